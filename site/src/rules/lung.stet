@@ -3,8 +3,8 @@
 // This is the emergency reserve. It's the same for every fish, since they all have as far to swim.
 pub const reserve = 5_000
 
-pub const smallest = 13_000
-pub const largest = 35_000
+pub const smallest = 17_000
+pub const largest = 47_000
 
 pub type Capacity = Int where smallest <= it <= largest
 pub type Air = Int where 0 <= it <= largest

@@ -1,14 +1,14 @@
 test "a gulp stops at the lung's capacity" {
-  var lung = Lung(14_000, 13_000)
+  var lung = Lung(20_000, 19_000)
   lung.gulp(600)
-  expect lung.air == 13_600 and not lung.is_full()
+  expect lung.air == 19_600 and not lung.is_full()
   lung.gulp(600)
-  expect lung.air == 14_000 and lung.is_full()
+  expect lung.air == 20_000 and lung.is_full()
 }
 
 test "the reserve and the joining level each begin at an exact amount" {
-  expect Lung(14_000, 5_000).is_at_reserve()
-  expect not Lung(14_000, 5_001).is_at_reserve()
-  expect Lung(14_000, 8_000).is_nearly_due()
-  expect not Lung(14_000, 8_001).is_nearly_due()
+  expect Lung(20_000, 5_000).is_at_reserve()
+  expect not Lung(20_000, 5_001).is_at_reserve()
+  expect Lung(20_000, 10_000).is_nearly_due()
+  expect not Lung(20_000, 10_001).is_nearly_due()
 }

@@ -1,0 +1,61 @@
+// One fish. Its Diver decides when it goes up, and this adds how it swims and what it remembers.
+import math { tau }
+import shading { Vec2, clamp, modulo }
+import ../rules/diver { Diver }
+import ../rules/lung { Capacity, largest, reserve, smallest }
+import ../rules/place { Place }
+import ../rules/warmth { Warmth }
+import ./rhythm { Rhythm }
+import ./units { tick_seconds, to_place, to_point }
+
+pub data Fish {
+  diver: Diver,
+  // A number from 0 to 1 that makes this fish swim a little differently from the others.
+  quirk: F32,
+  rhythm: Rhythm,
+  velocity: Vec2 = Vec2.zero(),
+  // The velocity that it's working toward.
+  urge: Vec2 = Vec2.zero(),
+  // This passes from -1 to 1 as it turns from left to right.
+  facing: F32 = 1,
+  // The angle that its tail has reached in its beat.
+  stroke: F32 = 0,
+}
+
+pub fn Fish.new(diver: Diver, quirk: F32) -> Fish {
+  Fish { diver, quirk, rhythm: rhythm.natural(diver.lung.capacity) }
+}
+
+// A build runs from 0 for the smallest lung to 1 for the largest. Equal steps in it multiply the
+// time between breaths by equal amounts.
+const rhythm_range = F32(largest - reserve) / F32(smallest - reserve)
+
+pub fn capacity_for(build: F32) -> Capacity {
+  (F32(reserve) + F32(smallest - reserve) * rhythm_range.pow(build)).to_int_clamped(
+    smallest, largest,
+  )
+}
+
+pub fn Fish.build(self) -> F32 {
+  (F32(@diver.lung.capacity - reserve) / F32(smallest - reserve)).ln() / rhythm_range.ln()
+}
+
+pub fn Fish.at(self) -> Vec2 { to_point(@diver.place) }
+
+// Returns true if the fish has just broken the surface.
+pub fn Fish.tick(edit self, warmth: Warmth, rises: [Place]) -> Bool {
+  (was_at, was_gulping) = (@at(), @diver.course == :gulping)
+  eagerness: F32 = if @diver.is_rising() { 4.5 } else { 2.6 }
+  velocity = @velocity.mix(@urge, eagerness * tick_seconds)
+  @diver.tick(warmth, to_place(was_at + velocity * tick_seconds), rises, false)
+
+  // The rules may have overruled its wish.
+  @velocity = (@at() - was_at) / tick_seconds
+  @move_body()
+  @diver.course == :gulping and not was_gulping
+}
+
+fn Fish.move_body(edit self) {
+  @facing = clamp(@facing + clamp(@velocity.x * 4 + @facing * 2, -7, 7) * tick_seconds, -1, 1)
+  @stroke = modulo(@stroke + (5 + @velocity.length() * 0.9) * tick_seconds, tau)
+}

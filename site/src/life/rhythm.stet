@@ -1,0 +1,39 @@
+// A rhythm is the amount of air that a fish expects to spend between breaths. Fish pick them up
+// from each other, and those that share one swim together as a company.
+import ../rules/lung { Capacity, reserve }
+
+pub type Rhythm = Int
+
+// The rhythm of a fish that always waits for its reserve.
+pub fn natural(capacity: Capacity) -> Rhythm { capacity - reserve }
+
+// A lung can keep a rhythm that's within about a seventh of its own. So when the smallest fish of a
+// company has to go up, even the largest is usually due.
+pub fn suits(rhythm: Rhythm, capacity: Capacity) -> Bool {
+  rhythm * 7 <= natural(capacity) * 8 and natural(capacity) * 7 <= rhythm * 8
+}
+
+// How many fish keep each rhythm.
+pub type Census { members: Map<Rhythm, Int> }
+
+pub fn Census.new(rhythms: [Rhythm]) -> Census {
+  var members = Map<Rhythm, Int>()
+  for rhythm in rhythms { members.get_or_insert(rhythm, 0) += 1 }
+  Census { members }
+}
+
+pub fn Census.size_of(self, rhythm: Rhythm) -> Int { @members.get(rhythm) else 0 }
+
+// A company is ten or more fish that keep the same rhythm.
+pub fn Census.company_count(self) -> Size { @members.count((_, size) => size >= 10) }
+
+// There's safety in numbers, so a fish goes over to the largest company that it has surfaced with
+// and can keep time with.
+pub fn Census.best_for(self, own: Rhythm, capacity: Capacity, companions: [Rhythm]) -> Rhythm {
+  var best = own
+  for rhythm in companions {
+    if suits(rhythm, capacity) and @size_of(rhythm) >= @size_of(best) { best = rhythm }
+  }
+
+  best
+}

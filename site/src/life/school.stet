@@ -1,0 +1,80 @@
+// All of the fish, and how they watch each other.
+import random { Rng }
+import shading { mix, vec2 }
+import ../rules/diver { Diver }
+import ../rules/lung { largest, reserve }
+import ../rules/warmth { Warmth }
+import ./fish { Fish, capacity_for }
+import ./steering { Neighbor, Surroundings }
+import ./units { to_place }
+import ./rhythm { Census }
+
+// Each fish changes its mind only once in this many ticks, which shares out the work of steering.
+const steering_turns = 8
+
+// A fish glances up about once in this many ticks, so a rise takes a moment to spread.
+const glance_ticks = 16
+
+pub type School { pub fish: List<Fish>, rng: Rng, turn: Int = 0 }
+
+// The fish begin as strangers, scattered at random and each at its own point in its breath.
+pub fn School.new(seed: Int, count: Size, half_width: F32) -> School {
+  var rng = random.new(seed), all = List<Fish>()
+  for _ in 0..count {
+    (build, fullness) = rng.float32_pair()
+    (across, down) = rng.float32_pair()
+    capacity = capacity_for(build)
+    air = mix(F32(reserve), F32(capacity), fullness).to_int_clamped(0, largest)
+    at = vec2(mix(-0.9, 0.9, across) * half_width, mix(20, 46, down))
+    all.push(Fish(Diver(capacity, air, to_place(at)), F32(rng.float())))
+  }
+
+  School { fish: all, rng }
+}
+
+// Returns the indexes of the fish that have just broken the surface.
+pub fn School.tick(edit self, warmth: Warmth, around: Surroundings) -> List<Int> {
+  @steer(around)
+  rises =
+    @fish.filter_map(fish => if fish.diver.is_rising() { some(fish.diver.place) } else { none })
+  var surfaced = List<Int>()
+  for index in 0..@fish.size {
+    is_looking = @rng.below(glance_ticks) == 0
+    if @fish[index].tick(warmth, if is_looking { rises[..] } else { rises[..0] }) {
+      surfaced.push(index)
+    }
+  }
+
+  for index in surfaced { @learn_rhythm(index) }
+  surfaced
+}
+
+fn School.steer(edit self, around: Surroundings) {
+  @turn = (@turn + 1) % steering_turns
+  neighbors = @fish.map(fish => Neighbor(fish))
+  for index in @turn..@fish.size by steering_turns {
+    @fish[index].urge = steering.urge(@fish[index], neighbors, around)
+  }
+}
+
+// The other fish that are rising or gulping within sight of this one.
+pub fn School.companions(self, index: Int) -> List<Fish> {
+  place = @fish[index].diver.place
+  var found = List<Fish>()
+  for k, other in @fish {
+    is_up = other.diver.course != :waiting
+    if k != index and is_up and place.can_see(other.diver.place) { found.push(other) }
+  }
+
+  found
+}
+
+// This is how companies form. Nothing else tells a fish which one it belongs to.
+fn School.learn_rhythm(edit self, index: Int) {
+  heard = @companions(index).map(other => other.rhythm)
+  census = @census()
+  edit learner = @fish[index]
+  learner.rhythm = census.best_for(learner.rhythm, learner.diver.lung.capacity, heard)
+}
+
+pub fn School.census(self) -> Census { Census(@fish.map(fish => fish.rhythm)) }

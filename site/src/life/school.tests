@@ -1,0 +1,52 @@
+// Returns the size of the crowd around each fish that surfaces.
+fn run_for(edit school: School, seconds: Int, warmth: Warmth = 27) -> List<Int> {
+  var crowds = List<Int>()
+  for tick in 0..seconds * 60 {
+    around = Surroundings { half_width: 80, seconds: F32(tick) / 60 }
+    for index in school.tick(warmth, around) { crowds.push(school.companions(index).size) }
+  }
+
+  crowds
+}
+
+// How much a fish's build differs from its nearest neighbor's, on average. By chance it's a third.
+fn mismatch(school: School) -> F32 {
+  var total: F32 = 0
+  for one in school.fish {
+    others = school.fish.filter(other => other.quirk != one.quirk)
+    nearest = others.min_by(other => (other.at() - one.at()).length()) else panic("it's alone")
+    total += (one.build() - nearest.build()).abs()
+  }
+
+  total / F32(school.fish.size)
+}
+
+test "strangers sort themselves into a few companies of similar fish, which rise together" {
+  set_time_limit(120s)
+  var school = School(each(1, 2, 3), 360, 80)
+  expect school.census().company_count() == 0 and mismatch(school) > 0.28
+
+  _ = run_for(edit school, 90)
+  crowds = run_for(edit school, 30)
+  expect 4 <= school.census().company_count() <= 9
+  expect mismatch(school) < 0.12
+  expect crowds.count(crowd => crowd >= 3) * 10 > crowds.size * 9
+  expect school.fish.all(one => one.at().x.abs() < 82)
+}
+
+test "fish go up far more often in warm water" {
+  var cool = School(1, 60, 80), warm = School(1, 60, 80)
+  expect run_for(edit warm, 90, warmth: 36).size > 2 * run_for(edit cool, 90, warmth: 20).size
+}
+
+test "a fish with air to spare never drifts up to the surface" {
+  var school = School(1, 120, 80)
+  for tick in 0..3600 {
+    before = copy school.fish
+    _ = school.tick(27, Surroundings { half_width: 40, seconds: F32(tick) / 60 })
+    for index, one in school.fish {
+      was = before[index]
+      if was.diver.course == :waiting and was.at().y >= 8 { expect one.at().y >= 8 }
+    }
+  }
+}
