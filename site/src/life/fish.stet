@@ -1,6 +1,6 @@
 // One fish. Its Diver decides when it goes up, and this adds how it swims and what it remembers.
 import math { tau }
-import shading { Vec2, clamp, modulo }
+import shading { Vec2, clamp, fract, modulo, vec2 }
 import ../rules/diver { Diver }
 import ../rules/lung { Capacity, largest, reserve, smallest }
 import ../rules/place { Place }
@@ -42,6 +42,12 @@ pub fn Fish.build(self) -> F32 {
 
 pub fn Fish.at(self) -> Vec2 { to_point(@diver.place) }
 
+// How far back from the viewer it swims, from 0 to 1. That only affects how it's drawn.
+pub fn Fish.distance(self) -> F32 { fract(@quirk * 37) }
+
+// The surface is seen at a slant, so a fish that's farther back is drawn a little higher.
+pub fn Fish.seen_at(self) -> Vec2 { @at() + vec2(0, 1 - @distance() * 2.4) }
+
 // Returns true if the fish has just broken the surface.
 pub fn Fish.tick(edit self, warmth: Warmth, rises: [Place]) -> Bool {
   (was_at, was_gulping) = (@at(), @diver.course == :gulping)
@@ -49,8 +55,8 @@ pub fn Fish.tick(edit self, warmth: Warmth, rises: [Place]) -> Bool {
   velocity = @velocity.mix(@urge, eagerness * tick_seconds)
   @diver.tick(warmth, to_place(was_at + velocity * tick_seconds), rises, false)
 
-  // The rules may have overruled its wish.
-  @velocity = (@at() - was_at) / tick_seconds
+  // The rules may have made a bolting fish climb faster than it wished.
+  @velocity = if @diver.course == :bolting { (@at() - was_at) / tick_seconds } else { velocity }
   @move_body()
   @diver.course == :gulping and not was_gulping
 }

@@ -7,10 +7,10 @@ pub type Rhythm = Int
 // The rhythm of a fish that always waits for its reserve.
 pub fn natural(capacity: Capacity) -> Rhythm { capacity - reserve }
 
-// A lung can keep a rhythm that's within about a seventh of its own. So when the smallest fish of a
+// A lung can keep a rhythm that's within about a sixth of its own. So when the smallest fish of a
 // company has to go up, even the largest is usually due.
 pub fn suits(rhythm: Rhythm, capacity: Capacity) -> Bool {
-  rhythm * 7 <= natural(capacity) * 8 and natural(capacity) * 7 <= rhythm * 8
+  rhythm * 11 <= natural(capacity) * 13 and natural(capacity) * 11 <= rhythm * 13
 }
 
 // How many fish keep each rhythm.

@@ -13,7 +13,7 @@ import ./rhythm { Census }
 const steering_turns = 8
 
 // A fish glances up about once in this many ticks, so a rise takes a moment to spread.
-const glance_ticks = 16
+const glance_ticks = 24
 
 pub type School { pub fish: List<Fish>, rng: Rng, turn: Int = 0 }
 

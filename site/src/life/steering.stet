@@ -6,7 +6,7 @@ import ./rhythm { Rhythm }
 const cruising_speed = 3.2
 const rising_speed = 24
 const falling_speed = 17
-const elbow_room = 3.0
+const elbow_room = 3.7
 const stranger_room = 20
 const column_reach = 22
 
@@ -43,7 +43,7 @@ type Impression {
 // A fish is drawn to its own company, and a little to any other that it could keep time with.
 fn kinship(fish: Fish, other: Neighbor) -> F32 {
   if other.rhythm == fish.rhythm { return 1 }
-  if rhythm.suits(other.rhythm, fish.diver.lung.capacity) { 0.04 } else { 0 }
+  if rhythm.suits(other.rhythm, fish.diver.lung.capacity) { 0.1 } else { 0 }
 }
 
 fn look_around(fish: Fish, neighbors: [Neighbor]) -> Impression {
@@ -80,7 +80,7 @@ pub fn urge(fish: Fish, neighbors: [Neighbor], around: Surroundings) -> Vec2 {
   match fish.diver.course {
     :waiting => shoal(fish, seen, around).mix(fall_back(fish, seen), exposure(fish)) + off_bank
     :joining | :bolting => surge(fish, seen) + off_bank
-    :gulping => vec2(seen.jostle.x * 3, -1)
+    :gulping => vec2(clamp(seen.jostle.x * 3, -5, 5), -9)
   }
 }
 
@@ -103,7 +103,7 @@ fn shoal(fish: Fish, seen: Impression, around: Surroundings) -> Vec2 {
 fn surge(fish: Fish, seen: Impression) -> Vec2 {
   weave = sin(fish.at().y * 0.22 + fish.quirk * 40) * 4
   closing = clamp(seen.to_column.value().x * 2.6, -14, 14)
-  vec2(closing + weave, -rising_speed * mix(0.8, 1.15, fish.quirk)) + at_most(seen.jostle * 5, 8)
+  vec2(closing + weave, -rising_speed * mix(0.7, 1.2, fish.quirk)) + at_most(seen.jostle * 5, 8)
 }
 
 // Fish that have breathed spill outward, as a fountain does, and leave the column its room.

@@ -1,0 +1,30 @@
+// Draws a frame, from far to near.
+import browser
+import graphics { Frame, RenderPass }
+import shading { transparent }
+import ../life/swamp { Swamp }
+import ../rules/warmth { coolest, warmest }
+import ./depths
+import ./film
+import ./fish_art { FishArt }
+import ./light { Light }
+import ./stage
+
+pub fn draw(swamp: Swamp, canvas: HTMLCanvasElement) {
+  var frame = Frame(canvas)
+  camera = stage.camera_for(F32(frame.width) / F32(frame.height))
+  heat = F32(swamp.warmth - coolest) / F32(warmest - coolest)
+  light = Light(camera, frame.height, swamp.seconds(), heat)
+
+  picture = frame.render_to_texture(frame.width, frame.height, transparent, (edit pass) => {
+    pass.camera = camera
+    draw_under_water(edit pass, swamp, light)
+  })
+
+  film.develop(frame, picture)
+}
+
+fn draw_under_water(edit pass: RenderPass, swamp: Swamp, light: Light) {
+  pass.fill(pixel => depths.color_at(pixel.position_2d(), light))
+  fish_art.draw(edit pass, swamp.school.fish.map(fish => FishArt(fish)), light)
+}

@@ -1,0 +1,49 @@
+// Helpers for tests that look at the picture. The swamp runs the same way every time, so a test
+// works out where things should be from a twin of it.
+import shading { Vec2 }
+import test_tabs { BrowserTab, TestColor, css, open_blank_tab, wait }
+import ./life/swamp { Swamp }
+
+// At this size a unit is four pixels, and the banks are at -80 and 80. A frame is 15 ticks.
+pub fn open_swamp() -> BrowserTab {
+  tab = open_blank_tab()
+  tab.add_gpu()
+  tab.resize(640, 416)
+  tab.set_frame_rate(4)
+  tab.visit("/")
+  wait(1s)
+  tab
+}
+
+// The swamp as it is when open_swamp returns.
+pub fn twin() -> Swamp {
+  var swamp = Swamp(1, 80)
+  for _ in 0..300 { swamp.tick() }
+  swamp
+}
+
+// Only the last of these frames is drawn, since drawing in software is slow.
+pub fn pass_frames(tab: BrowserTab, frames: Int) {
+  tab.set_gpu_drawing(false)
+  wait(250ms * (frames - 1))
+  tab.set_gpu_drawing(true)
+  wait(250ms)
+}
+
+// Runs both the page and its twin, up to the first frame that's wanted.
+pub fn run_until(tab: BrowserTab, edit swamp: Swamp, is_wanted: fn(Swamp) -> Bool) {
+  for frames in 1..=600 {
+    for _ in 0..15 { swamp.tick() }
+    if is_wanted(swamp) { return pass_frames(tab, frames) }
+  }
+
+  panic("it never happened")
+}
+
+pub fn color_at(tab: BrowserTab, at: Vec2) -> TestColor {
+  tab.color_at(css("canvas"), F64(320 + at.x * 4), F64(168 + at.y * 4))
+}
+
+pub fn is_bronze(color: TestColor) -> Bool { color.r > 90 and color.r > color.b + 25 }
+
+pub fn brightness(color: TestColor) -> Int { color.r + color.g + color.b }
