@@ -1,6 +1,8 @@
 import shading { vec2 }
 import test_tabs { open_tab, wait }
-import ./looking { color_at, is_bronze, open_swamp, pass_frames, run_until, twin }
+import ./life/ripples { Ring }
+import ./life/swamp { Swamp }
+import ./looking { brightness, color_at, is_bronze, open_swamp, pass_frames, run_until, twin }
 
 with test_tabs
 
@@ -24,4 +26,40 @@ test "bronze fish are drawn where they swim, in green water" {
     .filter(at => swamp.school.fish.all(fish => (fish.at() - at).length() > 7))
   expect open_water.size > 3
   expect open_water.all(at => color_at(tab, at).g > color_at(tab, at).r)
+}
+
+test "the sun shines over dark trees, and the water mirrors both" {
+  tab = open_swamp()
+  row = List.filled_by(80, k => vec2(F32(k) * 2 - 79, -15))
+  trunk = row.min_by(at => brightness(color_at(tab, at))) else panic("the row is empty")
+  expect brightness(color_at(tab, vec2(-32, -24))) > 700
+  expect brightness(color_at(tab, trunk)) < 200
+  expect brightness(color_at(tab, vec2(trunk.x, -9))) < 250
+  expect brightness(color_at(tab, vec2(-32, -7))) > 400
+}
+
+test "a gulp leaves a bright ring, which fades" {
+  set_time_limit(120s)
+  tab = open_swamp()
+  var swamp = twin()
+  run_until(tab, edit swamp, now => lone_ring(now) is not none)
+  ring = lone_ring(swamp) else panic("there's no ring")
+  crest = ring.at + vec2(ring.radius() - 0.55, 0)
+  lit = brightness(color_at(tab, crest))
+
+  run_until(
+    tab,
+    edit swamp,
+    now => now.rings.all(other => (other.at - crest).length() > other.radius() + 4),
+  )
+  expect lit > brightness(color_at(tab, crest)) + 40
+}
+
+// A fresh ring with no others close to it.
+fn lone_ring(swamp: Swamp) -> Ring? {
+  swamp.rings.first_where(
+    ring => ring.age < 0.3
+      and ring.radius() > 2.5
+      and swamp.rings.count(other => (other.at - ring.at).length() < 10) == 1
+  )
 }

@@ -1,9 +1,11 @@
 // What's behind the fish: open water, sunbeams and the muddy bed.
-import shading { Rgb, Vec2, noise, rgb, smoothstep, vec2 }
+import shading { Rgb, Vec2, black, noise, rgb, smoothstep, vec2 }
 import ./light { Light }
-import ./stage { bed }
+import ./stage { bed, horizon }
 
 pub fn color_at(at: Vec2, light: Light) -> Rgb {
+  if at.y < horizon - 1 { return black }
+
   silt = noise(at * vec2(0.04, 0.09) + vec2(light.seconds * 0.03, 0))
   var color = light.murk(at) * (0.85 + silt * 0.3)
   for layer in 0..3 { color = with_mud(color, at, F32(layer), light) }

@@ -46,7 +46,7 @@ pub fn FishArt.new(fish: Fish) -> FishArt {
   FishArt {
     at: fish.seen_at(),
     pitch: direction(fish.velocity.y.atan2(abs(fish.velocity.x) + 4)),
-    facing: if fish.facing < 0 { min(fish.facing, -0.3) } else { max(fish.facing, 0.3) },
+    facing: if fish.facing < 0 { min(fish.facing, -0.45) } else { max(fish.facing, 0.45) },
     half_length: mix(1.55, 2.75, fish.build()) * mix(1.06, 0.9, distance),
     stroke: fish.stroke,
     metal: metal_for(fish.build()),
@@ -82,7 +82,7 @@ fn FishArt.color_at(self, uv: Vec2, light: Light) -> Rgba {
   body = light.cover(body_outline(spot) * @half_length)
   fins = light.cover(fin_outline(spot) * @half_length)
   rays = 0.75 + 0.25 * sin(spot.y / (abs(spot.x + 0.3) + 0.2) * 26)
-  skin = (@metal * rays).mix(@flank(spot), body) * (1.05 + @haste * 0.5)
+  skin = (@metal * rays).mix(@flank(spot), body) * (1 + @haste * 0.25)
 
   // Bronze gleams a little even by moonlight, so that the fish can always be followed.
   lit = light.submerge(skin, @at, @distance * 0.45) + skin * 0.14

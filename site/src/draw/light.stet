@@ -53,6 +53,6 @@ pub fn Light.beams(self, at: Vec2) -> F32 {
 // How a thing of this color looks under water. `distance` runs from 0 to 1, where it's lost to
 // view.
 pub fn Light.submerge(self, color: Rgb, at: Vec2, distance: F32) -> Rgb {
-  lit = color * (@sky.ambient * (0.4 + 0.6 * smoothstep(60, 0, at.y)) + @sky.sun * @beams(at) * 1.5)
+  lit = color * (@sky.ambient * (0.45 + 0.3 * smoothstep(60, 10, at.y)) + @sky.sun * @beams(at))
   lit.mix(@murk(at), distance)
 }

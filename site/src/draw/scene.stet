@@ -7,8 +7,10 @@ import ../rules/warmth { coolest, warmest }
 import ./depths
 import ./film
 import ./fish_art { FishArt }
+import ./forest
 import ./light { Light }
 import ./stage
+import ./surface
 
 pub fn draw(swamp: Swamp, canvas: HTMLCanvasElement) {
   var frame = Frame(canvas)
@@ -16,9 +18,23 @@ pub fn draw(swamp: Swamp, canvas: HTMLCanvasElement) {
   heat = F32(swamp.warmth - coolest) / F32(warmest - coolest)
   light = Light(camera, frame.height, swamp.seconds(), heat)
 
+  trees = frame.render_to_texture(frame.width, frame.height, transparent, (edit pass) => {
+    pass.camera = camera
+    pass.fill(pixel => forest.color_at(pixel.position_2d(), light))
+  })
+
+  waves = frame.render_to_texture(frame.width, frame.height, transparent, (edit pass) => {
+    pass.camera = camera
+    surface.draw_waves(edit pass, swamp.rings)
+  })
+
   picture = frame.render_to_texture(frame.width, frame.height, transparent, (edit pass) => {
     pass.camera = camera
     draw_under_water(edit pass, swamp, light)
+    pass.fill_with_alpha(
+      :premultiplied,
+      pixel => surface.color_at(pixel.position_2d(), trees, waves, light),
+    )
   })
 
   film.develop(frame, picture)
