@@ -59,7 +59,7 @@ test "a gulp leaves a bright ring, which fades" {
 fn lone_ring(swamp: Swamp) -> Ring? {
   swamp.rings.first_where(
     ring => ring.age < 0.3
-      and ring.radius() > 2.5
+      and ring.radius() > 1.8
       and swamp.rings.count(other => (other.at - ring.at).length() < 10) == 1
   )
 }

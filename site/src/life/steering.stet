@@ -102,8 +102,8 @@ fn shoal(fish: Fish, seen: Impression, around: Surroundings) -> Vec2 {
 // Rising fish close ranks, and weave around each other like the strands of a rope.
 fn surge(fish: Fish, seen: Impression) -> Vec2 {
   weave = sin(fish.at().y * 0.22 + fish.quirk * 40) * 4
-  closing = clamp(seen.to_column.value().x * 2.6, -14, 14)
-  vec2(closing + weave, -rising_speed * mix(0.7, 1.2, fish.quirk)) + at_most(seen.jostle * 5, 8)
+  closing = clamp(seen.to_column.value().x * 2, -14, 14)
+  vec2(closing + weave, -rising_speed * mix(0.7, 1.2, fish.quirk)) + at_most(seen.jostle * 5, 10)
 }
 
 // Fish that have breathed spill outward, as a fountain does, and leave the column its room.

@@ -3,7 +3,7 @@ const nearby = Place { x: 13_000, depth: 30_000 }
 const out_of_sight = Place { x: 13_001, depth: 30_000 }
 const bottom = Place { x: 0, depth: place.deepest }
 
-// This lung is nearly due at 10,000.
+// This lung is nearly due at 11,750.
 fn course_with(air: Air, rises: [Place], is_frightened: Bool = false) -> Course {
   var diver = Diver(20_000, air, here)
   diver.tick(warmth.usual, here, rises, is_frightened)
@@ -14,7 +14,7 @@ test "a fish joins only a rise that it can see, and only when it's nearly due" {
   expect course_with(9_000, [out_of_sight, nearby]) == :joining
   expect course_with(9_000, [out_of_sight]) == :waiting
   expect course_with(9_000, []) == :waiting
-  expect course_with(11_000, [nearby]) == :waiting
+  expect course_with(12_000, [nearby]) == :waiting
 }
 
 test "fright keeps a fish down, unless it's at its reserve" {
@@ -38,7 +38,7 @@ test "a terrified fish that clings to the bottom of the warmest water still gets
 }
 
 test "a calm fish fills its lung, and a frightened one leaves once it's no longer due" {
-  (is_frightened, air_on_leaving) = each((false, 20_000), (true, 10_486))
+  (is_frightened, air_on_leaving) = each((false, 20_000), (true, 11_986))
   surface = Place { x: 0, depth: 0 }
   var diver = Diver(20_000, 5_001, surface)
   diver.tick(warmth.usual, surface, [], is_frightened)

@@ -39,11 +39,11 @@ pub fn Lung.is_full(self) -> Bool { @air == @capacity }
 pub fn Lung.is_at_reserve(self) -> Bool { @air <= reserve }
 
 // With this much air or less, it's worth going up with a crowd.
-pub fn Lung.joining_level(self) -> Int { reserve + (@capacity - reserve) / 3 }
+pub fn Lung.joining_level(self) -> Int { reserve + (@capacity - reserve) * 45 / 100 }
 
-// A fish is nearly due once it has used two thirds of the air that it can hold above its reserve.
+// A fish is nearly due when it's down to 45% of the air that it can hold above its reserve.
 pub fn Lung.is_nearly_due(self) -> Bool {
-  claim result == (3 * (@capacity - @air) >= 2 * (@capacity - reserve))
+  claim result == (100 * (@air - reserve) <= 45 * (@capacity - reserve))
 
   @air <= @joining_level()
 }

@@ -9,6 +9,6 @@ test "a gulp stops at the lung's capacity" {
 test "the reserve and the joining level each begin at an exact amount" {
   expect Lung(20_000, 5_000).is_at_reserve()
   expect not Lung(20_000, 5_001).is_at_reserve()
-  expect Lung(20_000, 10_000).is_nearly_due()
-  expect not Lung(20_000, 10_001).is_nearly_due()
+  expect Lung(20_000, 11_750).is_nearly_due()
+  expect not Lung(20_000, 11_751).is_nearly_due()
 }
