@@ -20,6 +20,11 @@ pub data Fish {
   facing: F32 = 1,
   // The angle that its tail has reached in its beat.
   stroke: F32 = 0,
+  fright_ticks: Int = 0,
+  // Whether it had next to no company at its latest gulp.
+  was_alone: Bool = false,
+  // A newcomer grows into view as this goes from 0 to 1.
+  growth: F32 = 1,
 }
 
 pub fn Fish.new(diver: Diver, quirk: F32) -> Fish {
@@ -48,12 +53,15 @@ pub fn Fish.distance(self) -> F32 { fract(@quirk * 37) }
 // The surface is seen at a slant, so a fish that's farther back is drawn a little higher.
 pub fn Fish.seen_at(self) -> Vec2 { @at() + vec2(0, 1 - @distance() * 2.4) }
 
+pub fn Fish.is_frightened(self) -> Bool { @fright_ticks > 0 }
+
 // Returns true if the fish has just broken the surface.
 pub fn Fish.tick(edit self, warmth: Warmth, rises: [Place]) -> Bool {
   (was_at, was_gulping) = (@at(), @diver.course == :gulping)
   eagerness: F32 = if @diver.is_rising() { 4.5 } else { 2.6 }
   velocity = @velocity.mix(@urge, eagerness * tick_seconds)
-  @diver.tick(warmth, to_place(was_at + velocity * tick_seconds), rises, false)
+  @diver.tick(warmth, to_place(was_at + velocity * tick_seconds), rises, @is_frightened())
+  @fright_ticks = max(@fright_ticks - 1, 0)
 
   // The rules may have made a bolting fish climb faster than it wished.
   @velocity = if @diver.course == :bolting { (@at() - was_at) / tick_seconds } else { velocity }
@@ -62,6 +70,7 @@ pub fn Fish.tick(edit self, warmth: Warmth, rises: [Place]) -> Bool {
 }
 
 fn Fish.move_body(edit self) {
+  @growth = min(@growth + tick_seconds / 4, 1)
   @facing = clamp(@facing + clamp(@velocity.x * 4 + @facing * 2, -7, 7) * tick_seconds, -1, 1)
   @stroke = modulo(@stroke + (5 + @velocity.length() * 0.9) * tick_seconds, tau)
 }

@@ -1,11 +1,12 @@
 // All of the fish, and how they watch each other.
 import random { Rng }
-import shading { mix, vec2 }
+import shading { Vec2, mix, vec2 }
 import ../rules/diver { Diver }
 import ../rules/lung { largest, reserve }
 import ../rules/warmth { Warmth }
 import ./fish { Fish, capacity_for }
 import ./steering { Neighbor, Surroundings }
+import ./tally
 import ./units { to_place }
 import ./rhythm { Census }
 
@@ -45,7 +46,7 @@ pub fn School.tick(edit self, warmth: Warmth, around: Surroundings) -> List<Int>
     }
   }
 
-  for index in surfaced { @learn_rhythm(index) }
+  for index in surfaced { @meet_companions(index) }
   surfaced
 }
 
@@ -70,11 +71,27 @@ pub fn School.companions(self, index: Int) -> List<Fish> {
 }
 
 // This is how companies form. Nothing else tells a fish which one it belongs to.
-fn School.learn_rhythm(edit self, index: Int) {
+fn School.meet_companions(edit self, index: Int) {
   heard = @companions(index).map(other => other.rhythm)
   census = @census()
   edit learner = @fish[index]
+  learner.was_alone = heard.size < tally.least_company
   learner.rhythm = census.best_for(learner.rhythm, learner.diver.lung.capacity, heard)
 }
 
 pub fn School.census(self) -> Census { Census(@fish.map(fish => fish.rhythm)) }
+
+// Frightens every fish that's inside an ellipse, for a second or two.
+pub fn School.frighten(edit self, center: Vec2, radii: Vec2) {
+  for edit fish in @fish {
+    if ((fish.at() - center) / radii).length() < 1 { fish.fright_ticks = @rng.between(60, 120) }
+  }
+}
+
+// A newcomer with the same size of lung comes out of the weeds, so the swamp never empties.
+pub fn School.replace(edit self, index: Int, half_width: F32) {
+  capacity = @fish[index].diver.lung.capacity
+  (across, quirk) = @rng.float32_pair()
+  weeds = to_place(vec2(mix(-0.9, 0.9, across) * half_width, 50))
+  @fish[index] = Fish { ..Fish(Diver(capacity, capacity, weeds), quirk), growth: 0 }
+}

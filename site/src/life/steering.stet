@@ -19,7 +19,7 @@ pub fn Neighbor.new(fish: Fish) -> Neighbor {
 }
 
 // The banks are at -half_width and half_width.
-pub data Surroundings { half_width: F32, seconds: F32 }
+pub data Surroundings { half_width: F32, seconds: F32, heron_x: F32 = 0 }
 
 // A weighted mean, which fades to zero when there's next to nothing in it.
 type Mean { sum: Vec2 = Vec2.zero(), weight: F32 = 0.001 }
@@ -96,7 +96,13 @@ fn shoal(fish: Fish, seen: Impression, around: Surroundings) -> Vec2 {
   swell = sin(fish.at().x * 0.09 + around.seconds * 0.35) * 4
   cruise = vec2(way * cruising_speed, (home_depth(fish) + swell - fish.at().y) * 0.3)
   shyness = seen.from_strangers * (5 / (2 + seen.from_strangers.length()))
-  cruise + whim + at_most(seen.to_kin.value() * 0.4, 7) + shyness + seen.jostle * 4
+  flight = if fish.is_frightened() {
+    vec2(sign(fish.at().x - around.heron_x) * 8, 2.5)
+  } else {
+    Vec2.zero()
+  }
+
+  cruise + flight + whim + at_most(seen.to_kin.value() * 0.4, 7) + shyness + seen.jostle * 4
 }
 
 // Rising fish close ranks, and weave around each other like the strands of a rope.

@@ -1,10 +1,14 @@
 // Everything that lives or moves in the swamp. None of it is on the GPU, so it outlasts a lost one.
-import shading { random }
+import random { Rng }
+import shading { vec2 }
+import ../rules/peril { Peril }
 import ../rules/warmth { Warmth }
+import ./heron { Heron, Prey }
 import ./ripples { Ring }
 import ./school { School }
 import ./steering { Surroundings }
-import ./units { tick_seconds }
+import ./tally { Tally }
+import ./units { tick_seconds, to_across }
 
 const fish_per_unit = 2.2
 
@@ -13,13 +17,17 @@ pub type Swamp {
   pub readonly school: School,
   pub readonly rings: List<Ring> = [],
   pub readonly ticks: Int = 0,
+  pub readonly tally: Tally = Tally {},
+  pub heron: Heron,
   pub half_width: F32,
   pub warmth: Warmth = warmth.usual,
+  rng: Rng,
 }
 
 pub fn Swamp.new(seed: Int, half_width: F32) -> Swamp {
   count = (half_width * 2 * fish_per_unit).to_int_clamped(0, 500)
-  Swamp { school: School(seed, count, half_width), half_width }
+  heron = Heron { x: half_width * 0.15, goal: half_width * 0.15 }
+  Swamp { school: School(seed, count, half_width), heron, half_width, rng: random.stream(seed, 1) }
 }
 
 // An F32 can't count for ever in small steps, so this starts again every two hours.
@@ -27,13 +35,48 @@ pub fn Swamp.seconds(self) -> F32 { F32(@ticks % (7200 * units.ticks_a_second)) 
 
 pub fn Swamp.tick(edit self) {
   @ticks += 1
-  around = Surroundings { half_width: @half_width, seconds: @seconds() }
+  around = Surroundings { half_width: @half_width, seconds: @seconds(), heron_x: @heron.x }
   for index in @school.tick(@warmth, around) { @break_surface(index) }
+  @hunt()
   ripples.spread(edit @rings)
 }
 
-// Most rings are small, so that the few wide ones stand out when a crowd comes up.
+// A crowd's rings are mostly small, so that the few wide ones stand out.
 fn Swamp.break_surface(edit self, index: Int) {
   fish = @school.fish[index]
-  @rings.push(Ring { at: fish.seen_at(), reach: 4 + random(@ticks + index * 99).powi(5) * 22 })
+  @tally.record(fish.was_alone).gulps += 1
+  @heron.notice_ripple(fish.at().x)
+  reach = if fish.was_alone { 11 } else { 4 + F32(@rng.float()).powi(5) * 24 }
+  @rings.push(Ring { at: fish.seen_at(), reach })
+}
+
+fn Swamp.peril(self) -> Peril { Peril { heron: to_across(@heron.x), covers: [] } }
+
+fn Swamp.hunt(edit self) {
+  if @heron.tick(@half_width) { @land_strike() }
+  if @heron.act == :watching { @choose_prey() }
+
+  // The shadow of open wings reaches all the way to the bed.
+  if @heron.spread > 0.5 { @school.frighten(vec2(@heron.x, 20), vec2(20, 50)) }
+}
+
+fn Swamp.choose_prey(edit self) {
+  peril = @peril()
+  index = @school.fish.find_where(fish => peril.threatens(fish.diver)) else return
+  fish = @school.fish[index]
+  @heron.strike(Prey { index, at: fish.seen_at(), build: fish.build() })
+}
+
+// By now the fish may have dived, or slipped under a leaf.
+fn Swamp.land_strike(edit self) {
+  (index, at) = (@heron.prey.index, @heron.prey.at)
+  fish = @school.fish[index]
+  if @peril().catches(fish.diver, @school.companions(index).size, @rng.below(100)) {
+    @tally.record(fish.was_alone).taken += 1
+    @heron.begin(:swallowing)
+    @school.replace(index, @half_width)
+  }
+
+  @school.frighten(at, vec2(8, 5))
+  @rings.push(Ring { at, reach: 20 })
 }

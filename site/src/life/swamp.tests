@@ -1,0 +1,47 @@
+fn run_for(edit swamp: Swamp, seconds: Int) {
+  for _ in 0..seconds * 60 { swamp.tick() }
+}
+
+test "a gulp alone is several times as risky as one in company, and the swamp never empties" {
+  set_time_limit(120s)
+  var swamp = Swamp(each(1, 2), 40)
+  lungs = swamp.school.fish.map(fish => fish.diver.lung.capacity)
+  run_for(edit swamp, 400)
+
+  (together, alone) = (swamp.tally.together, swamp.tally.alone)
+  expect together.taken > 0 and together.gulps > 10 * alone.gulps
+  expect alone.taken * together.gulps > 5 * together.taken * alone.gulps
+  expect swamp.school.fish.map(fish => fish.diver.lung.capacity) == lungs
+}
+
+test "the fish that's swallowed is gone from the surface, and a newcomer is in the weeds" {
+  var swamp = Swamp(1, 40)
+  while swamp.heron.act != :swallowing { swamp.tick() }
+  newcomer = swamp.school.fish[swamp.heron.prey.index]
+  expect newcomer.at().y == 50 and newcomer.diver.lung.is_full()
+  expect swamp.tally.alone.taken + swamp.tally.together.taken == 1
+}
+
+test "under open wings nobody joins a rise, but those at their reserve still go" {
+  var swamp = Swamp(1, 15)
+  swamp.heron.is_held = true
+  swamp.heron.lead_to(0)
+  run_for(edit swamp, 1)
+  for _ in 0..3600 {
+    swamp.tick()
+    expect not swamp.school.fish.any(
+      fish => fish.at().x.abs() < 14 and fish.diver.course == :joining
+    )
+  }
+
+  expect swamp.tally.alone.gulps + swamp.tally.together.gulps >= swamp.school.fish.size
+}
+
+test "the heron stays where it's put for a while, and then stalks again" {
+  var swamp = Swamp(1, 40)
+  swamp.heron.lead_to(-500)
+  run_for(edit swamp, 24)
+  expect (swamp.heron.x + 32).abs() < 0.01
+  run_for(edit swamp, 20)
+  expect swamp.heron.x > -30
+}

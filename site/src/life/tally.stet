@@ -1,0 +1,11 @@
+// How the fish have fared, in company and alone.
+
+// A fish with fewer companions than this is as good as alone.
+pub const least_company = 3
+
+pub data Record { gulps: Int = 0, taken: Int = 0 }
+pub data Tally { together: Record = Record {}, alone: Record = Record {} }
+
+pub fn Tally.record(self, is_alone: Bool) -> edit Record {
+  if is_alone { @alone } else { @together }
+}
