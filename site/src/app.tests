@@ -1,5 +1,6 @@
 import shading { vec2 }
-import test_tabs { open_tab, wait }
+import test_tabs { TestColor, open_tab, wait }
+import ./draw/heron_pose { Pose, beak_length }
 import ./life/ripples { Ring }
 import ./life/swamp { Swamp }
 import ./looking { brightness, color_at, is_bronze, open_swamp, pass_frames, run_until, twin }
@@ -63,3 +64,28 @@ fn lone_ring(swamp: Swamp) -> Ring? {
       and swamp.rings.count(other => (other.at - ring.at).length() < 10) == 1
   )
 }
+
+test "the heron stands on its log, dips its beak where the fish was, and lifts its catch" {
+  set_time_limit(240s)
+  tab = open_swamp()
+  var swamp = twin()
+  expect is_slate(color_at(tab, vec2(swamp.heron.x, -18)))
+  expect not is_slate(color_at(tab, vec2(swamp.heron.x - 14, -18)))
+
+  run_until(tab, edit swamp, now => now.heron.act == :recovering and now.heron.ticks_in_act < 7)
+  lunging = Pose(swamp.heron, swamp.seconds())
+  tip = lunging.to_swamp(lunging.head() + lunging.aim * beak_length)
+  expect (tip - swamp.heron.prey.at).length() < 1
+  expect is_bronze(color_at(tab, lunging.to_swamp(lunging.head() + lunging.aim * 2.8)))
+
+  run_until(
+    tab,
+    edit swamp,
+    now => now.heron.act == :swallowing and 50 < now.heron.ticks_in_act < 90,
+  )
+  holding = Pose(swamp.heron, swamp.seconds())
+  dangling = color_at(tab, holding.to_swamp(holding.head() + holding.aim * 5.4) + vec2(0, 0.8))
+  expect dangling.r > dangling.b + 60
+}
+
+fn is_slate(color: TestColor) -> Bool { color.b > color.r + 10 and color.b > color.g }

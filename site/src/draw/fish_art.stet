@@ -25,16 +25,18 @@ pub data FishArt {
   half_length: F32,
   stroke: F32,
   metal: Rgb,
-  fullness: F32,
-  lung_color: Rgb,
+  fullness: F32 = 0,
+  lung_color: Rgb = bronze,
   // These two run from 0 to 1. A fish flashes when it hurries, and fades when it's farther off.
-  haste: F32,
-  distance: F32,
+  haste: F32 = 0,
+  distance: F32 = 0,
 }
 
 pub fn metal_for(build: F32) -> Rgb {
   brass.mix(bronze, saturate(build * 2)).mix(copper, saturate(build * 2 - 1))
 }
+
+fn half_length_for(build: F32) -> F32 { mix(1.7, 2.8, build) }
 
 fn lung_color(lung: Lung) -> Rgb {
   if lung.is_at_reserve() { return rgb(4, 0.12, 0.1) }
@@ -47,13 +49,25 @@ pub fn FishArt.new(fish: Fish) -> FishArt {
     at: fish.seen_at(),
     pitch: direction(fish.velocity.y.atan2(abs(fish.velocity.x) + 4)),
     facing: if fish.facing < 0 { min(fish.facing, -0.45) } else { max(fish.facing, 0.45) },
-    half_length: mix(1.55, 2.75, fish.build()) * mix(1.06, 0.9, distance),
+    half_length: half_length_for(fish.build()) * mix(1.06, 0.9, distance) * fish.growth,
     stroke: fish.stroke,
     metal: metal_for(fish.build()),
     fullness: F32(lung.air) / F32(lung.capacity),
     lung_color: lung_color(lung),
     haste: smoothstep(4, 22, -fish.velocity.y),
     distance,
+  }
+}
+
+// A fish in the heron's beak, shrunk by `scale`.
+pub fn FishArt.dangling(at: Vec2, build: F32, scale: F32, seconds: F32) -> FishArt {
+  FishArt {
+    at,
+    pitch: direction(sin(seconds * 13) * 0.35 - 1.57),
+    facing: 1,
+    half_length: half_length_for(build) * scale,
+    stroke: seconds * 26,
+    metal: metal_for(build),
   }
 }
 

@@ -8,6 +8,7 @@ import ./depths
 import ./film
 import ./fish_art { FishArt }
 import ./forest
+import ./heron_art
 import ./light { Light }
 import ./stage
 import ./surface
@@ -35,6 +36,7 @@ pub fn draw(swamp: Swamp, canvas: HTMLCanvasElement) {
       :premultiplied,
       pixel => surface.color_at(pixel.position_2d(), trees, waves, light),
     )
+    heron_art.draw(edit pass, swamp.heron, light)
   })
 
   film.develop(frame, picture)
