@@ -55,6 +55,15 @@ pub fn Fish.seen_at(self) -> Vec2 { @at() + vec2(0, 1 - @distance() * 2.4) }
 
 pub fn Fish.is_frightened(self) -> Bool { @fright_ticks > 0 }
 
+// The more air a fish has left, the larger a crowd it takes to tempt it up. Without that, a thin
+// trickle of fish would draw up each one as soon as it was due, and they would never all go at
+// once.
+pub fn Fish.is_tempted_by(self, rises: [Place]) -> Bool {
+  lung = @diver.lung
+  comfort = F32(lung.air - reserve) / F32(lung.joining_level() - reserve)
+  F32(rises.count(rise => @diver.place.can_see(rise))) > comfort.powi(3) * 14
+}
+
 // Returns true if the fish has just broken the surface.
 pub fn Fish.tick(edit self, warmth: Warmth, rises: [Place]) -> Bool {
   (was_at, was_gulping) = (@at(), @diver.course == :gulping)

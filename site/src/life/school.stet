@@ -14,7 +14,7 @@ import ./rhythm { Census }
 const steering_turns = 8
 
 // A fish glances up about once in this many ticks, so a rise takes a moment to spread.
-const glance_ticks = 24
+const glance_ticks = 20
 
 pub type School { pub fish: List<Fish>, rng: Rng, turn: Int = 0 }
 
@@ -40,8 +40,8 @@ pub fn School.tick(edit self, warmth: Warmth, around: Surroundings) -> List<Int>
     @fish.filter_map(fish => if fish.diver.is_rising() { some(fish.diver.place) } else { none })
   var surfaced = List<Int>()
   for index in 0..@fish.size {
-    is_looking = @rng.below(glance_ticks) == 0
-    if @fish[index].tick(warmth, if is_looking { rises[..] } else { rises[..0] }) {
+    is_tempted = @rng.below(glance_ticks) == 0 and @fish[index].is_tempted_by(rises)
+    if @fish[index].tick(warmth, if is_tempted { rises[..] } else { rises[..0] }) {
       surfaced.push(index)
     }
   }

@@ -31,6 +31,7 @@ test "strangers sort themselves into a few companies of similar fish, which rise
   expect 4 <= school.census().company_count() <= 9
   expect mismatch(school) < 0.12
   expect crowds.count(crowd => crowd >= 3) * 10 > crowds.size * 9
+  expect crowds.sum() / crowds.size > 25
   expect school.fish.all(one => one.at().x.abs() < 82)
 }
 
