@@ -3,7 +3,9 @@ import test_tabs { TestColor, open_tab, wait }
 import ./draw/heron_pose { Pose, beak_length }
 import ./life/ripples { Ring }
 import ./life/swamp { Swamp }
-import ./looking { brightness, color_at, is_bronze, open_swamp, pass_frames, run_until, twin }
+import ./looking {
+  brightness, color_at, is_bronze, is_leaf_green, open_swamp, pass_frames, run_until, twin,
+}
 
 with test_tabs
 
@@ -89,3 +91,12 @@ test "the heron stands on its log, dips its beak where the fish was, and lifts i
 }
 
 fn is_slate(color: TestColor) -> Bool { color.b > color.r + 10 and color.b > color.g }
+
+test "a green leaf floats with a pink flower on it, and shades the water below" {
+  tab = open_swamp()
+  expect is_leaf_green(color_at(tab, vec2(-45, -1)))
+  expect not is_leaf_green(color_at(tab, vec2(-38, -1)))
+  petal = color_at(tab, vec2(-52, -2))
+  expect petal.r > petal.g + 40 and petal.b > petal.g
+  expect brightness(color_at(tab, vec2(-50, 9))) + 30 < brightness(color_at(tab, vec2(-62, 9)))
+}

@@ -47,3 +47,5 @@ pub fn color_at(tab: BrowserTab, at: Vec2) -> TestColor {
 pub fn is_bronze(color: TestColor) -> Bool { color.r > 90 and color.r > color.b + 25 }
 
 pub fn brightness(color: TestColor) -> Int { color.r + color.g + color.b }
+
+pub fn is_leaf_green(color: TestColor) -> Bool { color.g > color.r + 15 and color.g > color.b + 45 }

@@ -8,7 +8,7 @@ import ../life/heron { Heron }
 import ./fish_art { FishArt }
 import ./heron_pose { Pose, beak_length }
 import ./light { Light }
-import ./shapes { ellipse, taper }
+import ./shapes { ellipse, over, paint, relative, taper }
 
 const slate = rgb(0.085, 0.135, 0.21)
 const ink = rgb(0.012, 0.02, 0.045)
@@ -55,16 +55,7 @@ fn figure(pose: Pose, at: Vec2, light: Light) -> Rgba {
   with_legs = over(legs(pose, spot, light), over(wing(pose, spot, 0.55, light), perch))
   with_body = over(body(pose, spot, light), over(neck(pose, spot, light), with_legs))
   whole = over(head(pose, spot, light), over(wing(pose, spot, 0, light), with_body))
-  (whole.rgb() * (light.sky.ambient * 0.85 + 0.12)).with_alpha(whole.a)
-}
-
-fn over(front: Rgba, back: Rgba) -> Rgba { front + back * (1 - front.a) }
-
-fn paint(color: Rgb, distance: F32, light: Light) -> Rgba { color.opaque() * light.cover(distance) }
-
-// Measures a spot from `origin`, with x running along `forward`.
-fn relative(spot: Vec2, origin: Vec2, forward: Vec2) -> Vec2 {
-  (spot - origin).rotate(vec2(forward.x, -forward.y))
+  light.fall_on(whole)
 }
 
 fn log(spot: Vec2, light: Light) -> Rgba {

@@ -1,5 +1,5 @@
 // The light at one moment. Everything is colored by it, which makes the parts look like one place.
-import shading { Camera2d, Rgb, Vec2, exp, noise, rgb, saturate, smoothstep, vec2 }
+import shading { Camera2d, Rgb, Rgba, Vec2, exp, noise, rgb, saturate, smoothstep, vec2 }
 import ./stage
 
 pub data Light {
@@ -55,4 +55,9 @@ pub fn Light.beams(self, at: Vec2) -> F32 {
 pub fn Light.submerge(self, color: Rgb, at: Vec2, distance: F32) -> Rgb {
   lit = color * (@sky.ambient * (0.45 + 0.3 * smoothstep(60, 10, at.y)) + @sky.sun * @beams(at))
   lit.mix(@murk(at), distance)
+}
+
+// How a thing of this color looks above the water.
+pub fn Light.fall_on(self, color: Rgba) -> Rgba {
+  (color.rgb() * (@sky.ambient * 0.85 + 0.12)).with_alpha(color.a)
 }

@@ -9,6 +9,7 @@ import ./film
 import ./fish_art { FishArt }
 import ./forest
 import ./heron_art
+import ./leaf_art
 import ./light { Light }
 import ./stage
 import ./surface
@@ -36,6 +37,7 @@ pub fn draw(swamp: Swamp, canvas: HTMLCanvasElement) {
       :premultiplied,
       pixel => surface.color_at(pixel.position_2d(), trees, waves, light),
     )
+    leaf_art.draw(edit pass, swamp.leaves.all, light)
     heron_art.draw(edit pass, swamp.heron, light)
   })
 
@@ -44,5 +46,6 @@ pub fn draw(swamp: Swamp, canvas: HTMLCanvasElement) {
 
 fn draw_under_water(edit pass: RenderPass, swamp: Swamp, light: Light) {
   pass.fill(pixel => depths.color_at(pixel.position_2d(), light))
+  leaf_art.draw_shade(edit pass, swamp.leaves.all)
   fish_art.draw(edit pass, swamp.school.fish.map(fish => FishArt(fish)), light)
 }

@@ -1,5 +1,7 @@
-// Distances to the outlines of simple shapes. Each is negative inside its shape.
-import shading { Vec2, mix, saturate }
+// A shape is given by the distance to its outline, which is negative inside it. Shapes are painted
+// over each other in premultiplied colors.
+import shading { Rgb, Rgba, Vec2, mix, saturate, vec2 }
+import ./light { Light }
 
 // This is exact only for a circle, but it's close enough near any ellipse's outline.
 pub fn ellipse(offset: Vec2, radii: Vec2) -> F32 {
@@ -12,4 +14,15 @@ pub fn ellipse(offset: Vec2, radii: Vec2) -> F32 {
 pub fn taper(at: Vec2, from: Vec2, to: Vec2, from_radius: F32, to_radius: F32) -> F32 {
   along = saturate((at - from).dot(to - from) / max((to - from).length_squared(), 0.0001))
   (at - from.mix(to, along)).length() - mix(from_radius, to_radius, along)
+}
+
+pub fn over(front: Rgba, back: Rgba) -> Rgba { front + back * (1 - front.a) }
+
+pub fn paint(color: Rgb, distance: F32, light: Light) -> Rgba {
+  color.opaque() * light.cover(distance)
+}
+
+// Measures a spot from `origin`, with x running along `forward`.
+pub fn relative(spot: Vec2, origin: Vec2, forward: Vec2) -> Vec2 {
+  (spot - origin).rotate(vec2(forward.x, -forward.y))
 }

@@ -9,6 +9,7 @@ const falling_speed = 17
 const elbow_room = 3.7
 const stranger_room = 20
 const column_reach = 22
+const shelter_reach = 27
 
 // What one fish can tell of another.
 pub data Neighbor { at: Vec2, velocity: Vec2, rhythm: Rhythm, is_waiting: Bool }
@@ -18,8 +19,8 @@ pub fn Neighbor.new(fish: Fish) -> Neighbor {
   Neighbor { at: fish.at(), velocity: fish.velocity, rhythm: fish.rhythm, is_waiting }
 }
 
-// The banks are at -half_width and half_width.
-pub data Surroundings { half_width: F32, seconds: F32, heron_x: F32 = 0 }
+// The banks are at -half_width and half_width, and `shelters` has the middle of each leaf.
+pub data Surroundings { half_width: F32, seconds: F32, heron_x: F32 = 0, shelters: List<F32> = [] }
 
 // A weighted mean, which fades to zero when there's next to nothing in it.
 type Mean { sum: Vec2 = Vec2.zero(), weight: F32 = 0.001 }
@@ -79,7 +80,7 @@ pub fn urge(fish: Fish, neighbors: [Neighbor], around: Surroundings) -> Vec2 {
   off_bank = vec2(-sign(fish.at().x) * max(abs(fish.at().x) - around.half_width + 12, 0) * 0.8, 0)
   match fish.diver.course {
     :waiting => shoal(fish, seen, around).mix(fall_back(fish, seen), exposure(fish)) + off_bank
-    :joining | :bolting => surge(fish, seen) + off_bank
+    :joining | :bolting => surge(fish, seen) + (to_shelter(fish, around) else off_bank)
     :gulping => vec2(clamp(seen.jostle.x * 3, -5, 5), -9)
   }
 }
@@ -110,6 +111,13 @@ fn surge(fish: Fish, seen: Impression) -> Vec2 {
   weave = sin(fish.at().y * 0.22 + fish.quirk * 40) * 4
   closing = clamp(seen.to_column.value().x * 2, -14, 14)
   vec2(closing + weave, -rising_speed * mix(0.7, 1.2, fish.quirk)) + at_most(seen.jostle * 5, 10)
+}
+
+// A rising fish slants toward the nearest leaf, if there's one that it can get to.
+fn to_shelter(fish: Fish, around: Surroundings) -> Vec2? {
+  offset = try around.shelters.map(x => x - fish.at().x).min_by(x => abs(x))
+  if abs(offset) > shelter_reach { return none }
+  vec2(clamp(offset * 2, -22, 22), 0)
 }
 
 // Fish that have breathed spill outward, as a fountain does, and leave the column its room.

@@ -4,6 +4,7 @@ import shading { vec2 }
 import ../rules/peril { Peril }
 import ../rules/warmth { Warmth }
 import ./heron { Heron, Prey }
+import ./leaves { Leaves }
 import ./ripples { Ring }
 import ./school { School }
 import ./steering { Surroundings }
@@ -19,6 +20,7 @@ pub type Swamp {
   pub readonly ticks: Int = 0,
   pub readonly tally: Tally = Tally {},
   pub heron: Heron,
+  pub leaves: Leaves = Leaves(),
   pub half_width: F32,
   pub warmth: Warmth = warmth.usual,
   rng: Rng,
@@ -27,15 +29,31 @@ pub type Swamp {
 pub fn Swamp.new(seed: Int, half_width: F32) -> Swamp {
   count = (half_width * 2 * fish_per_unit).to_int_clamped(0, 500)
   heron = Heron { x: half_width * 0.15, goal: half_width * 0.15 }
-  Swamp { school: School(seed, count, half_width), heron, half_width, rng: random.stream(seed, 1) }
+  school = School(seed, count, half_width)
+  var swamp = Swamp { school, heron, half_width, rng: random.stream(seed, 1) }
+  _ = swamp.leaves.float(half_width * -0.62)
+  swamp
 }
 
 // An F32 can't count for ever in small steps, so this starts again every two hours.
 pub fn Swamp.seconds(self) -> F32 { F32(@ticks % (7200 * units.ticks_a_second)) * tick_seconds }
 
+// Returns the leaf's id.
+pub fn Swamp.float_leaf(edit self, x: F32) -> Int {
+  @rings.push(Ring { at: vec2(x, -0.4), reach: 22, age: 0.15 })
+  @leaves.float(x)
+}
+
 pub fn Swamp.tick(edit self) {
   @ticks += 1
-  around = Surroundings { half_width: @half_width, seconds: @seconds(), heron_x: @heron.x }
+  @leaves.tick(@half_width)
+  around = Surroundings {
+    half_width: @half_width,
+    seconds: @seconds(),
+    heron_x: @heron.x,
+    shelters: @leaves.all.map(leaf => leaf.x),
+  }
+
   for index in @school.tick(@warmth, around) { @break_surface(index) }
   @hunt()
   ripples.spread(edit @rings)
@@ -50,7 +68,9 @@ fn Swamp.break_surface(edit self, index: Int) {
   @rings.push(Ring { at: fish.seen_at(), reach })
 }
 
-fn Swamp.peril(self) -> Peril { Peril { heron: to_across(@heron.x), covers: [] } }
+fn Swamp.peril(self) -> Peril {
+  Peril { heron: to_across(@heron.x), covers: @leaves.covers() }
+}
 
 fn Swamp.hunt(edit self) {
   if @heron.tick(@half_width) { @land_strike() }

@@ -45,3 +45,32 @@ test "the heron stays where it's put for a while, and then stalks again" {
   run_for(edit swamp, 20)
   expect swamp.heron.x > -30
 }
+
+test "the heron goes hungry when leaves cover all that it can reach" {
+  has_leaves = each(true, false)
+  var swamp = Swamp(1, 30)
+  swamp.warmth = 36
+  if has_leaves {
+    for x in [-12, 0, 12] { _ = swamp.float_leaf(F32(x)) }
+  }
+
+  for _ in 0..7 {
+    swamp.heron.lead_to(0)
+    run_for(edit swamp, 20)
+  }
+
+  expect (swamp.tally.alone.taken + swamp.tally.together.taken == 0) == has_leaves
+}
+
+test "a leaf that covers a third of the water gets most of the gulps" {
+  var swamp = Swamp(1, 25), sheltered = 0, gulping = 0
+  for _ in 0..3600 {
+    swamp.tick()
+    for fish in swamp.school.fish.filter(fish => fish.diver.course == :gulping) {
+      gulping += 1
+      if swamp.peril().shelters(fish.diver.place.x) { sheltered += 1 }
+    }
+  }
+
+  expect sheltered * 10 > gulping * 7
+}
