@@ -48,7 +48,13 @@ view Page() {
     <canvas
       role="img"
       aria-label="A swamp, where companies of bronze fish rush to the surface for air."
+      class.can-grip={session.can_grip}
+      class.gripping={session.grip is not none}
       on.mount={@screen = element}
+      on.pointerdown={session.press(event)}
+      on.pointermove={session.point(event)}
+      on.pointerup={session.release()}
+      on.pointercancel={session.release()}
     ></canvas>
     if @has_gpu == false {
       <p class="notice" role="alert">"This page needs a browser with WebGPU."</p>

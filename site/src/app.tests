@@ -4,7 +4,8 @@ import ./draw/heron_pose { Pose, beak_length }
 import ./life/ripples { Ring }
 import ./life/swamp { Swamp }
 import ./looking {
-  brightness, color_at, is_bronze, is_leaf_green, open_swamp, pass_frames, run_until, twin,
+  brightness, color_at, is_bronze, is_leaf_green, open_swamp, pass_frames, point_at, press_at,
+  run_until, twin,
 }
 
 with test_tabs
@@ -99,4 +100,36 @@ test "a green leaf floats with a pink flower on it, and shades the water below" 
   petal = color_at(tab, vec2(-52, -2))
   expect petal.r > petal.g + 40 and petal.b > petal.g
   expect brightness(color_at(tab, vec2(-50, 9))) + 30 < brightness(color_at(tab, vec2(-62, 9)))
+}
+
+test "a press floats a leaf, which can be picked up again and dragged" {
+  set_time_limit(120s)
+  tab = open_swamp()
+  press_at(tab, vec2(50, -8))
+  tab.pointer_up()
+  point_at(tab, vec2(0, 20))
+  pass_frames(tab, 3)
+  expect is_leaf_green(color_at(tab, vec2(54, -1)))
+
+  press_at(tab, vec2(54, -1))
+  point_at(tab, vec2(-16, 10))
+  pass_frames(tab, 1)
+  expect is_leaf_green(color_at(tab, vec2(-25, -1)))
+  expect not is_leaf_green(color_at(tab, vec2(54, -1)))
+}
+
+test "the heron follows a drag with its wings open, and folds them when it's let go" {
+  set_time_limit(120s)
+  tab = open_swamp()
+  press_at(tab, vec2(twin().heron.x, -16))
+  point_at(tab, vec2(-46, -16))
+  pass_frames(tab, 8)
+  behind_its_neck = vec2(-42, -24)
+  expect is_slate(color_at(tab, vec2(-46, -16)))
+    and brightness(color_at(tab, behind_its_neck)) < 450
+
+  tab.pointer_up()
+  pass_frames(tab, 6)
+  expect is_slate(color_at(tab, vec2(-46, -16)))
+    and brightness(color_at(tab, behind_its_neck)) > 450
 }

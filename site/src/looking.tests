@@ -44,6 +44,15 @@ pub fn color_at(tab: BrowserTab, at: Vec2) -> TestColor {
   tab.color_at(css("canvas"), F64(320 + at.x * 4), F64(168 + at.y * 4))
 }
 
+pub fn point_at(tab: BrowserTab, at: Vec2) {
+  tab.point_at(css("canvas"), F64(320 + at.x * 4), F64(168 + at.y * 4))
+}
+
+pub fn press_at(tab: BrowserTab, at: Vec2) {
+  point_at(tab, at)
+  tab.pointer_down()
+}
+
 pub fn is_bronze(color: TestColor) -> Bool { color.r > 90 and color.r > color.b + 25 }
 
 pub fn brightness(color: TestColor) -> Int { color.r + color.g + color.b }

@@ -1,5 +1,7 @@
 // The swamp that the page is showing, and all that the viewer can do to it.
+import shading { Vec2, vec2 }
 import ./draw/stage
+import ./life/hand { Grip }
 import ./life/swamp { Swamp }
 import ./life/units { ticks_a_second }
 
@@ -9,7 +11,11 @@ const first_seed = 1
 const head_start = 4 * ticks_a_second
 
 pub var swamp = Swamp(first_seed, 0)
+pub var grip: Grip? = none
 var camera = stage.camera_for(1)
+var pointer: Vec2? = none
+
+pub live can_grip = @pointer is some(at) and hand.grip_at(@swamp, at) is not none
 
 // The swamp is stocked when the window's shape is first known, since a wider one holds more fish.
 pub fn fit(aspect: F32) {
@@ -25,4 +31,23 @@ fn stock(seed: Int) {
 
 pub fn advance(ticks: Int) {
   for _ in 0..ticks { @swamp.tick() }
+}
+
+fn place_of(event: PointerEvent) -> Vec2 {
+  uv = vec2(F32(event.x / max(event.width, 1.0)), F32(event.y / max(event.height, 1.0)))
+  stage.from_uv(@camera, uv)
+}
+
+pub fn press(event: PointerEvent) {
+  if event.button == 0 { @grip = hand.press(edit @swamp, place_of(event)) }
+}
+
+pub fn point(event: PointerEvent) {
+  @pointer = place_of(event)
+  if @grip is some(grip) { hand.drag(edit @swamp, grip, place_of(event)) }
+}
+
+pub fn release() {
+  @grip = none
+  hand.release(edit @swamp)
 }

@@ -1,0 +1,36 @@
+// What the viewer's pointer does in the swamp.
+import shading { Vec2, abs }
+import ./swamp { Swamp }
+
+pub type Thing = heron | leaf(id: Int)
+
+// `offset` is how far the thing's middle is from the pointer, so that it doesn't jump when taken.
+pub data Grip { thing: Thing, offset: F32 }
+
+// What a press here would take hold of. Leaves float in front of the heron.
+pub fn grip_at(swamp: Swamp, at: Vec2) -> Grip? {
+  leaf = swamp.leaves.all.last_where(one => abs(one.x - at.x) < one.radius() and abs(at.y) < 4)
+  if leaf is some(found) {
+    return Grip { thing: :leaf(found.id), offset: found.x - at.x }
+  }
+
+  offset = swamp.heron.x - at.x
+  if abs(offset) < 9 and -32 < at.y < 0 { Grip { thing: :heron, offset } } else { none }
+}
+
+// Where there's nothing to take hold of, a press floats a new leaf.
+pub fn press(edit swamp: Swamp, at: Vec2) -> Grip {
+  grip = grip_at(swamp, at) else Grip { thing: :leaf(swamp.float_leaf(at.x)), offset: 0 }
+  swamp.heron.is_held = grip.thing == :heron
+  drag(edit swamp, grip, at)
+  grip
+}
+
+pub fn drag(edit swamp: Swamp, grip: Grip, to: Vec2) {
+  match grip.thing {
+    :heron => swamp.heron.lead_to(to.x + grip.offset)
+    :leaf(id) => swamp.leaves.move(id, to.x + grip.offset)
+  }
+}
+
+pub fn release(edit swamp: Swamp) { swamp.heron.is_held = false }
