@@ -6,3 +6,53 @@ canvas { position: fixed; inset: 0; width: 100%; height: 100%; touch-action: non
 canvas.can-grip { cursor: grab; }
 canvas.gripping { cursor: grabbing; }
 .notice { position: fixed; inset: 45% 1rem auto; text-align: center; }
+
+/* The bar lies over the mud, and lets presses through to the swamp except at its controls. */
+.bar {
+  position: fixed; inset: auto 0 0; padding: 1.5rem 1.5rem 0.9rem;
+  display: grid; grid-template-columns: 1fr auto 1fr; align-items: center; gap: 0.5rem 1.5rem;
+  font-size: 0.8125rem; line-height: 1.35; color: #b5c2b2;
+  background: linear-gradient(transparent, #020807c0 70%);
+  pointer-events: none; user-select: none;
+}
+.bar p { margin: 0.15rem 0 0; font-size: inherit; }
+h1, h2 { margin: 0; font: italic 400 1.7rem/1.15 Georgia, serif; color: #f2cd8a; outline: none; }
+
+.controls {
+  display: flex; align-items: center; gap: 0.15rem; padding: 0.25rem 0.5rem 0.25rem 0.9rem;
+  border: 1px solid #f2cd8a30; border-radius: 2rem; color: #f2cd8a; background: #07130fd0;
+  pointer-events: auto;
+}
+.controls input { width: 7rem; min-width: 0; margin-inline: 0.4rem; }
+.controls output { min-width: 2.9rem; white-space: nowrap; font-variant-numeric: tabular-nums; }
+.controls button { border-radius: 50%; color: inherit; }
+
+.readings { display: block; justify-self: end; margin: 0; font-variant-numeric: tabular-nums; }
+.readings div { display: flex; justify-content: space-between; gap: 1rem; min-width: 15rem; }
+.readings dt, .readings dd { margin: 0; font: inherit; color: inherit; white-space: nowrap; }
+.readings dd { color: #f2cd8a; }
+
+.help { font-size: 0.9rem; line-height: 1.5; pointer-events: auto; user-select: text; }
+.help h2 { font-size: 1.4rem; }
+.help p, .help dl { margin: 0.8rem 0; }
+.legend { margin: 0; padding: 0; list-style: none; }
+.legend li::before {
+  content: ""; display: inline-block; width: 1.1rem; height: 0.5rem; margin-right: 0.6rem;
+  border-radius: 50%; background: var(--lung);
+}
+.full { --lung: #62cdbd; }
+.due { --lung: #fff0c0; }
+.reserve { --lung: #ff5548; }
+
+@media (width < 62rem) {
+  .bar { grid-template-columns: 1fr auto; padding: 1rem 0.75rem 0.6rem; font-size: 0.75rem; }
+  .bar header { position: fixed; inset: 0 0 auto; padding: 0.6rem 0.9rem 1.6rem; background: linear-gradient(#020807c0 55%, transparent); }
+  .controls { justify-self: start; }
+  h1 { font-size: 1.3rem; }
+}
+
+@media (width < 40rem) {
+  .bar { grid-template-columns: minmax(0, 1fr); }
+  .controls { order: 1; max-width: 100%; }
+  .controls, .readings { justify-self: center; }
+}

@@ -2,8 +2,11 @@
 import browser
 import gpu
 import graphics
+import widgets/tooltips { Tooltips }
+import ./controls { Controls }
 import ./draw/scene
 import ./life/units { ticks_a_second }
+import ./readings { Readings }
 import ./session
 
 // A hidden tab gets no frames, so the swamp makes up no more than this when it's shown again.
@@ -37,14 +40,17 @@ task play {
 
     graphics.resize_to_display(canvas, most_pixels: 2_500_000)
     session.fit(F32(max(canvas.width, 1)) / F32(max(canvas.height, 1)))
-    session.advance(ticks_owed.to_int_clamped(0, most_ticks_a_frame))
+    if not session.is_paused {
+      session.advance(ticks_owed.to_int_clamped(0, most_ticks_a_frame))
+    }
+
     ticks_owed -= ticks_owed.floor()
     scene.draw(session.swamp, canvas)
   }
 }
 
 view Page() {
-  <main class="dark">
+  <main class="dark" on.keydown={controls.hear_key(event)}>
     <canvas
       role="img"
       aria-label="A swamp, where companies of bronze fish rush to the surface for air."
@@ -56,6 +62,15 @@ view Page() {
       on.pointerup={session.release()}
       on.pointercancel={session.release()}
     ></canvas>
+    <div class="bar">
+      <header>
+        <h1>"All Up for Air"</h1>
+        <p>"Drag the heron. Touch the surface to float a leaf."</p>
+      </header>
+      <Controls/>
+      <Readings/>
+    </div>
+    <Tooltips/>
     if @has_gpu == false {
       <p class="notice" role="alert">"This page needs a browser with WebGPU."</p>
     }

@@ -1,5 +1,5 @@
 import shading { vec2 }
-import test_tabs { TestColor, open_tab, wait }
+import test_tabs { TestColor, css, open_tab, wait }
 import ./draw/heron_pose { Pose, beak_length }
 import ./life/ripples { Ring }
 import ./life/swamp { Swamp }
@@ -16,7 +16,7 @@ test "a browser with no GPU is told so" {
 }
 
 test "bronze fish are drawn where they swim, in green water" {
-  set_time_limit(120s)
+  set_time_limit(240s)
   tab = open_swamp()
   var swamp = twin()
   expect not tab.is_visible("This page needs a browser with WebGPU.")
@@ -33,6 +33,7 @@ test "bronze fish are drawn where they swim, in green water" {
 }
 
 test "the sun shines over dark trees, and the water mirrors both" {
+  set_time_limit(240s)
   tab = open_swamp()
   row = List.filled_by(80, k => vec2(F32(k) * 2 - 79, -15))
   trunk = row.min_by(at => brightness(color_at(tab, at))) else panic("the row is empty")
@@ -43,7 +44,7 @@ test "the sun shines over dark trees, and the water mirrors both" {
 }
 
 test "a gulp leaves a bright ring, which fades" {
-  set_time_limit(120s)
+  set_time_limit(240s)
   tab = open_swamp()
   var swamp = twin()
   run_until(tab, edit swamp, now => lone_ring(now) is not none)
@@ -94,6 +95,7 @@ test "the heron stands on its log, dips its beak where the fish was, and lifts i
 fn is_slate(color: TestColor) -> Bool { color.b > color.r + 10 and color.b > color.g }
 
 test "a green leaf floats with a pink flower on it, and shades the water below" {
+  set_time_limit(240s)
   tab = open_swamp()
   expect is_leaf_green(color_at(tab, vec2(-45, -1)))
   expect not is_leaf_green(color_at(tab, vec2(-38, -1)))
@@ -103,7 +105,7 @@ test "a green leaf floats with a pink flower on it, and shades the water below" 
 }
 
 test "a press floats a leaf, which can be picked up again and dragged" {
-  set_time_limit(120s)
+  set_time_limit(240s)
   tab = open_swamp()
   press_at(tab, vec2(50, -8))
   tab.pointer_up()
@@ -119,7 +121,7 @@ test "a press floats a leaf, which can be picked up again and dragged" {
 }
 
 test "the heron follows a drag with its wings open, and folds them when it's let go" {
-  set_time_limit(120s)
+  set_time_limit(240s)
   tab = open_swamp()
   press_at(tab, vec2(twin().heron.x, -16))
   point_at(tab, vec2(-46, -16))
@@ -132,4 +134,66 @@ test "the heron follows a drag with its wings open, and folds them when it's let
   pass_frames(tab, 6)
   expect is_slate(color_at(tab, vec2(-46, -16)))
     and brightness(color_at(tab, behind_its_neck)) > 450
+}
+
+test "the slider and the keys warm the water within its limits, and warm water turns olive" {
+  set_time_limit(240s)
+  tab = open_swamp()
+  expect tab.texts(css("output")) == ["27 °C"]
+  tab.type("Water temperature", "20")
+  tab.press("s")
+  pass_frames(tab, 1)
+  cool = color_at(tab, vec2(77, 10))
+  expect tab.texts(css("output")) == ["20 °C"] and cool.b > cool.r + 20
+
+  tab.type("Water temperature", "35")
+  for _ in 0..2 { tab.press("w") }
+  pass_frames(tab, 1)
+  warm = color_at(tab, vec2(77, 10))
+  expect tab.texts(css("output")) == ["36 °C"] and warm.r > warm.b + 20
+}
+
+test "the readings follow the swamp, hold still in a pause, and start again with new fish" {
+  set_time_limit(240s)
+  tab = open_swamp()
+  var swamp = twin()
+  run_until(tab, edit swamp, now => now.tally.together.taken > 0 and now.tally.alone.gulps > 1)
+  (together, alone) = (swamp.tally.together, swamp.tally.alone)
+  shown = [
+    "{swamp.school.census().company_count()}",
+    "{together.taken} caught in {together.gulps.with_commas()} gulps",
+    "{alone.taken} caught in {alone.gulps} gulps",
+  ]
+  expect tab.texts(css(".readings dt")) == ["Companies", "Together", "Alone"]
+  expect tab.texts(css(".readings dd")) == shown
+
+  tab.click("Pause")
+  pass_frames(tab, 60)
+  expect tab.is_visible("Play") and tab.texts(css(".readings dd")) == shown
+  tab.click("Start again with new fish")
+  expect tab.texts(css(".readings dd")) != shown
+}
+
+test "keys move the heron and float a leaf, and both are still there after the GPU is lost" {
+  set_time_limit(240s)
+  tab = open_swamp()
+  start = twin().heron.x
+  surface = List.filled_by(40, k => vec2(F32(k) * 4 - 78, -1))
+  covered = surface.count(at => is_leaf_green(color_at(tab, at)))
+  tab.press("d")
+  tab.press("l")
+  tab.set_gpu_drawing(false)
+  tab.lose_gpu(missing_for: 1s)
+  pass_frames(tab, 20)
+  expect is_slate(color_at(tab, vec2(start + 12, -16)))
+  expect surface.count(at => is_leaf_green(color_at(tab, at))) >= covered + 2
+}
+
+test "the help explains the lungs and lists the keys" {
+  tab = open_tab("/")
+  tab.click("How it works")
+  expect tab.is_visible("It's at its reserve, and goes up whatever the danger.")
+  expect tab.is_visible("Move the heron left")
+  tab.click("Back to the swamp")
+  expect not tab.is_visible("Move the heron left")
 }

@@ -4,6 +4,7 @@ import ./draw/stage
 import ./life/hand { Grip }
 import ./life/swamp { Swamp }
 import ./life/units { ticks_a_second }
+import ./rules/warmth { coolest, warmest }
 
 const first_seed = 1
 
@@ -11,6 +12,7 @@ const first_seed = 1
 const head_start = 4 * ticks_a_second
 
 pub var swamp = Swamp(first_seed, 0)
+pub var is_paused = false
 pub var grip: Grip? = none
 var camera = stage.camera_for(1)
 var pointer: Vec2? = none
@@ -25,12 +27,29 @@ pub fn fit(aspect: F32) {
 }
 
 fn stock(seed: Int) {
+  degrees = @swamp.warmth
   @swamp = Swamp(seed, @swamp.half_width)
+  @swamp.warmth = degrees
   advance(head_start)
 }
 
 pub fn advance(ticks: Int) {
   for _ in 0..ticks { @swamp.tick() }
+}
+
+// Until the first frame there's no swamp to stock.
+pub fn restock() {
+  if @swamp.ticks > 0 { stock(Random.below(1_000_000)) }
+}
+
+pub fn toggle_pause() { @is_paused = not @is_paused }
+
+pub fn set_warmth(degrees: Int) { @swamp.warmth = degrees.clamp(coolest, warmest) }
+
+pub fn nudge_heron(distance: F32) { @swamp.heron.lead_to(@swamp.heron.x + distance) }
+
+pub fn float_leaf_anywhere() {
+  _ = @swamp.float_leaf(F32(Random.below(181) - 90) / 100 * @swamp.half_width)
 }
 
 fn place_of(event: PointerEvent) -> Vec2 {

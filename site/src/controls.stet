@@ -1,0 +1,72 @@
+// The slider, the buttons and the keys.
+import icons { Icon }
+import widgets/shortcuts { Command }
+import ./help { Help }
+import ./rules/warmth { coolest, warmest }
+import ./session
+
+pub type Order = heron_left | heron_right | leaf | warmer | cooler | pause | restock | help
+
+pub live commands = [
+  Command { id: Order.heron_left, label: "Move the heron left", keys: "a" },
+  Command { id: Order.heron_right, label: "Move the heron right", keys: "d" },
+  Command { id: Order.warmer, label: "Warm the water", keys: "w" },
+  Command { id: Order.cooler, label: "Cool the water", keys: "s" },
+  Command { id: Order.leaf, label: "Float a leaf", keys: "l" },
+  Command { id: Order.pause, label: "Pause or play", keys: "p" },
+  Command { id: Order.help, label: "Show this help", keys: "?" },
+]
+
+var listener = shortcuts.Listener()
+var shows_help = false
+
+pub fn hear_key(event: KeyEvent) {
+  if @listener.press(event, @commands) is some(order) { carry_out(order) }
+}
+
+fn carry_out(order: Order) {
+  match order {
+    :heron_left => session.nudge_heron(-12)
+    :heron_right => session.nudge_heron(12)
+    :leaf => session.float_leaf_anywhere()
+    :warmer => session.set_warmth(session.swamp.warmth + 1)
+    :cooler => session.set_warmth(session.swamp.warmth - 1)
+    :pause => session.toggle_pause()
+    :restock => session.restock()
+    :help => @shows_help = true
+  }
+}
+
+pub view Controls() {
+  live degrees: Int = session.swamp.warmth
+
+  <div class="controls">
+    <Icon name={icons.thermometer_sun}/>
+    <input
+      type="range"
+      aria-label="Water temperature"
+      min={coolest}
+      max={warmest}
+      value={@degrees}
+      on.input={session.set_warmth(value)}
+    />
+    <output>"{@degrees} °C"</output>
+    <Button order={:leaf} label="Float a leaf" icon={icons.leaf}/>
+    <Button
+      order={:pause}
+      label={if session.is_paused { "Play" } else { "Pause" }}
+      icon={if session.is_paused { icons.play } else { icons.pause }}
+    />
+    <Button order={:restock} label="Start again with new fish" icon={icons.rotate_ccw}/>
+    <Button order={:help} label="How it works" icon={icons.info}/>
+  </div>
+  if @shows_help {
+    <Help on.close={@shows_help = false}><shortcuts.Sheet commands={@commands}/></Help>
+  }
+}
+
+view Button(order: Order, label: Str, icon: icons.Drawing) {
+  <button class="ghost icon" aria-label={label} data-tip={label} on.click={carry_out(order)}>
+    <Icon name={icon}/>
+  </button>
+}

@@ -1,0 +1,22 @@
+// A short guide to what's on the screen.
+import widgets/dialog { Dialog }
+
+// `children` is the list of keys.
+pub view Help(children: view(), on.close) {
+  <Dialog class="help" aria-label="How it works" on.close={on.close()}>
+    <h2 tabindex="-1" autofocus>"Early with the crowd, or late and alone"</h2>
+    <p>
+      "This water has too little oxygen, so the fish gulp air, and a crowd confuses the heron. "
+      "Brassy fish have small lungs, and coppery ones have large. Those with a similar rhythm find "
+      "each other and stay together. The spot on a fish's side is its lung."
+    </p>
+    <ul class="legend">
+      <li class="full">"It has plenty of air, and stays down."</li>
+      <li class="due">"It's nearly due, and may join a rise that it can see."</li>
+      <li class="reserve">"It's at its reserve, and goes up whatever the danger."</li>
+    </ul>
+    <p>"Hold the heron over a company, and watch it wait until it can't."</p>
+    children()
+    <button on.click={on.close()}>"Back to the swamp"</button>
+  </Dialog>
+}
