@@ -197,3 +197,17 @@ test "the help explains the lungs and lists the keys" {
   tab.click("Back to the swamp")
   expect not tab.is_visible("Move the heron left")
 }
+
+test "a rise leaves pale bubbles in the water" {
+  set_time_limit(240s)
+  tab = open_swamp()
+  swamp = twin()
+  in_the_clear = swamp.specks.filter(
+    speck => speck.radius > 0.3
+      and speck.at.y > 8
+      and swamp.school.fish.all(fish => (fish.at() - speck.at).length() > 4.5)
+  )
+  bubble = in_the_clear.first() else panic("there's no bubble")
+  beside = bubble.at + vec2(0, 1)
+  expect brightness(color_at(tab, bubble.at)) > brightness(color_at(tab, beside)) + 40
+}

@@ -11,8 +11,10 @@ import ./forest
 import ./heron_art
 import ./leaf_art
 import ./light { Light }
+import ./speck_art
 import ./stage
 import ./surface
+import ./weeds
 
 pub fn draw(swamp: Swamp, canvas: HTMLCanvasElement) {
   var frame = Frame(canvas)
@@ -39,6 +41,7 @@ pub fn draw(swamp: Swamp, canvas: HTMLCanvasElement) {
     )
     leaf_art.draw(edit pass, swamp.leaves.all, light)
     heron_art.draw(edit pass, swamp.heron, light)
+    speck_art.draw(edit pass, swamp.specks, light)
   })
 
   film.develop(frame, picture)
@@ -46,6 +49,10 @@ pub fn draw(swamp: Swamp, canvas: HTMLCanvasElement) {
 
 fn draw_under_water(edit pass: RenderPass, swamp: Swamp, light: Light) {
   pass.fill(pixel => depths.color_at(pixel.position_2d(), light))
+  weeds.draw(edit pass, :far, light)
+  weeds.draw(edit pass, :middle, light)
+  speck_art.draw_motes(edit pass, light)
   leaf_art.draw_shade(edit pass, swamp.leaves.all)
   fish_art.draw(edit pass, swamp.school.fish.map(fish => FishArt(fish)), light)
+  weeds.draw(edit pass, :near, light)
 }

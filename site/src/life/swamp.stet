@@ -1,12 +1,13 @@
 // Everything that lives or moves in the swamp. None of it is on the GPU, so it outlasts a lost one.
 import random { Rng }
-import shading { vec2 }
+import shading { Vec2, vec2 }
 import ../rules/peril { Peril }
 import ../rules/warmth { Warmth }
 import ./heron { Heron, Prey }
 import ./leaves { Leaves }
 import ./ripples { Ring }
 import ./school { School }
+import ./specks { Speck }
 import ./steering { Surroundings }
 import ./tally { Tally }
 import ./units { tick_seconds, to_across }
@@ -17,6 +18,7 @@ const fish_per_unit = 2.2
 pub type Swamp {
   pub readonly school: School,
   pub readonly rings: List<Ring> = [],
+  pub readonly specks: List<Speck> = [],
   pub readonly ticks: Int = 0,
   pub readonly tally: Tally = Tally {},
   pub heron: Heron,
@@ -56,7 +58,23 @@ pub fn Swamp.tick(edit self) {
 
   for index in @school.tick(@warmth, around) { @break_surface(index) }
   @hunt()
+  @exhale()
   ripples.spread(edit @rings)
+  specks.move(edit @specks)
+}
+
+// A rising fish lets out its stale air, so a rise leaves a pillar of bubbles behind it.
+fn Swamp.exhale(edit self) {
+  for fish in @school.fish {
+    if fish.diver.is_rising() and @rng.below(22) == 0 {
+      @specks.push(specks.bubble(fish.seen_at(), edit @rng))
+    }
+  }
+}
+
+fn Swamp.splash(edit self, at: Vec2, reach: F32, drops: Int) {
+  @rings.push(Ring { at, reach })
+  for _ in 0..drops { @specks.push(specks.drop(at, 14 + reach * 0.5, edit @rng)) }
 }
 
 // A crowd's rings are mostly small, so that the few wide ones stand out.
@@ -65,7 +83,7 @@ fn Swamp.break_surface(edit self, index: Int) {
   @tally.record(fish.was_alone).gulps += 1
   @heron.notice_ripple(fish.at().x)
   reach = if fish.was_alone { 11 } else { 4 + F32(@rng.float()).powi(5) * 24 }
-  @rings.push(Ring { at: fish.seen_at(), reach })
+  @splash(fish.seen_at(), reach, 2)
 }
 
 fn Swamp.peril(self) -> Peril {
@@ -98,5 +116,5 @@ fn Swamp.land_strike(edit self) {
   }
 
   @school.frighten(at, vec2(8, 5))
-  @rings.push(Ring { at, reach: 20 })
+  @splash(at, 20, 30)
 }
