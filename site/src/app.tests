@@ -136,7 +136,7 @@ test "the heron follows a drag with its wings open, and folds them when it's let
     and brightness(color_at(tab, behind_its_neck)) > 450
 }
 
-test "the slider and the keys warm the water within its limits, and warm water turns olive" {
+test "the slider and the keys warm the water within its limits, and warm water loses its blue" {
   set_time_limit(240s)
   tab = open_swamp()
   expect tab.texts(css("output")) == ["27 °C"]
@@ -210,4 +210,14 @@ test "a rise leaves pale bubbles in the water" {
   bubble = in_the_clear.first() else panic("there's no bubble")
   beside = bubble.at + vec2(0, 1)
   expect brightness(color_at(tab, bubble.at)) > brightness(color_at(tab, beside)) + 40
+}
+
+test "at night the sky is dark blue, and the fish can still be seen" {
+  set_time_limit(400s)
+  tab = open_swamp()
+  var swamp = twin()
+  run_until(tab, edit swamp, now => now.seconds() > 150)
+  sky = color_at(tab, vec2(-70, -22))
+  expect brightness(sky) < 250 and sky.b > sky.r
+  expect swamp.school.fish[..10].count(fish => is_bronze(color_at(tab, fish.seen_at()))) >= 8
 }

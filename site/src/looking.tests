@@ -11,7 +11,7 @@ pub fn open_swamp() -> BrowserTab {
   tab.resize(640, 416)
   tab.set_frame_rate(4)
   tab.visit("/")
-  pass_frames(tab, 4)
+  pass_frames(tab, 15)
   tab
 }
 

@@ -3,13 +3,13 @@ import shading { Vec2, vec2 }
 import ./draw/stage
 import ./life/hand { Grip }
 import ./life/swamp { Swamp }
-import ./life/units { ticks_a_second }
 import ./rules/warmth { coolest, warmest }
 
 const first_seed = 1
 
-// The swamp has been going for this long when it's first seen, so that fish are already rising.
-const head_start = 4 * ticks_a_second
+// The swamp has been going for this many ticks when it's first seen, so that fish are already
+// rising.
+const head_start = 75
 
 pub var swamp = Swamp(first_seed, 0)
 pub var is_paused = false

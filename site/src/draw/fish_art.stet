@@ -99,7 +99,7 @@ fn FishArt.color_at(self, uv: Vec2, light: Light) -> Rgba {
   skin = (@metal * rays).mix(@flank(spot), body) * (1 + @haste * 0.25)
 
   // Bronze gleams a little even by moonlight, so that the fish can always be followed.
-  lit = light.submerge(skin, @at, @distance * 0.45) + skin * 0.14
+  lit = light.submerge(skin, @at, @distance * 0.45) + skin * (0.14 + light.sky.night * 0.24)
   lit.mix(@lung_color, @lung_cover(spot) * (0.9 - @distance * 0.4))
     .with_alpha(max(body, fins * 0.62))
 }

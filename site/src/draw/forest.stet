@@ -1,5 +1,5 @@
 // The sky, and the ranks of mossy cypresses that stand in the mist beyond the open water.
-import shading { Rgb, Vec2, abs, exp, floor, mix, noise, random, rgb, sin, smoothstep, vec2 }
+import shading { Rgb, Vec2, abs, exp, floor, mix, noise, random, rgb, sin, smoothstep, vec2, white }
 import ./light { Light }
 import ./stage { horizon }
 
@@ -10,6 +10,7 @@ pub fn color_at(at: Vec2, light: Light) -> Rgb {
   if at.y > horizon + 2 { return haze }
 
   var color = haze + light.sky.sun * (2.5 * smoothstep(3, 2.6, (at - light.sun_at).length()))
+  color += white * (stars(at, light.seconds) * light.sky.night)
   for rank in 0..ranks {
     nearness = F32(rank + 1) / ranks
     shade = haze.mix(rgb(0.012, 0.034, 0.024) * light.sky.ambient, 1 - (1.12 - nearness).powi(3))
@@ -24,6 +25,14 @@ fn haze_at(at: Vec2, light: Light) -> Rgb {
   from_sun = ((at - light.sun_at) * vec2(0.6, 1)).length()
   height = smoothstep(horizon, horizon - 40, at.y - from_sun * 0.25)
   light.sky.haze.mix(light.sky.zenith, height) + light.sky.sun * (exp(from_sun * -0.13) * 0.55)
+}
+
+fn stars(at: Vec2, seconds: F32) -> F32 {
+  cell = (at / 3).map(floor)
+  seed = (cell.x * 3 + cell.y * 999 + 99_000).to_int_clamped(0, 200_000)
+  star = (cell + vec2(random(seed), random(seed + 1)) * 0.8 + 0.1) * 3
+  twinkle = 0.8 + 0.3 * sin(seconds * 2 + star.x * 9)
+  smoothstep(0.22, 0, (at - star).length()) * random(seed + 2).powi(4) * twinkle
 }
 
 // Each cell of a rank has one tree, whose trunk flares where it meets the water.

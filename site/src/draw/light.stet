@@ -1,5 +1,6 @@
 // The light at one moment. Everything is colored by it, which makes the parts look like one place.
 import shading { Camera2d, Rgb, Rgba, Vec2, exp, noise, rgb, saturate, smoothstep, vec2 }
+import ./sky { Sky, sky_at }
 import ./stage
 
 pub data Light {
@@ -13,28 +14,18 @@ pub data Light {
   sun_at: Vec2,
 }
 
-// `ambient` is the light that falls on things from all around.
-pub data Sky { zenith: Rgb, haze: Rgb, sun: Rgb, ambient: Rgb }
-
-const morning = Sky {
-  zenith: rgb(0.2, 0.42, 0.42),
-  haze: rgb(0.95, 0.68, 0.3),
-  sun: rgb(1.5, 1.05, 0.5),
-  ambient: rgb(1, 0.95, 0.82),
-}
-
 pub fn Light.new(camera: Camera2d, rows: Int, seconds: F32, heat: F32) -> Light {
-  sun_at = vec2(camera.size.x * -0.2, -24)
-  Light { camera, pixel: camera.size.y / F32(rows), seconds, heat, sky: morning, sun_at }
+  sun_at = sky.sun_at(seconds, camera.size.x)
+  Light { camera, pixel: camera.size.y / F32(rows), seconds, heat, sky: sky_at(seconds), sun_at }
 }
 
 // How much of a pixel a shape covers, when its outline is this far away. Inside is negative.
 pub fn Light.cover(self, distance: F32) -> F32 { saturate(0.5 - distance / (@pixel * 1.2)) }
 
-// The color of open water, which turns from teal to a stewed olive as it warms.
+// The color of open water, which turns from teal to a soupy green as it warms.
 pub fn Light.murk(self, at: Vec2) -> Rgb {
-  shallow = rgb(0.02, 0.19, 0.22).mix(rgb(0.15, 0.17, 0.035), @heat * @heat)
-  deep = rgb(0.002, 0.016, 0.028).mix(rgb(0.012, 0.018, 0.007), @heat * @heat)
+  shallow = rgb(0.02, 0.19, 0.22).mix(rgb(0.14, 0.21, 0.05), @heat * @heat)
+  deep = rgb(0.002, 0.016, 0.028).mix(rgb(0, 0.022, 0.017), @heat * @heat)
   sunward = 0.65 + 0.5 * smoothstep(110, 0, (at.x - @sun_at.x).abs())
   (deep + shallow * (exp(max(at.y - stage.brim, 0) * -0.062) * sunward)) * @sky.ambient
 }

@@ -42,6 +42,7 @@ pub fn draw(swamp: Swamp, canvas: HTMLCanvasElement) {
     leaf_art.draw(edit pass, swamp.leaves.all, light)
     heron_art.draw(edit pass, swamp.heron, light)
     speck_art.draw(edit pass, swamp.specks, light)
+    speck_art.draw_fireflies(edit pass, light)
   })
 
   film.develop(frame, picture)

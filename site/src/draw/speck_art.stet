@@ -1,7 +1,7 @@
-// The small bright things: bubbles, drops, and the motes that hang in the water.
+// The small bright things: bubbles, drops, fireflies, and the motes that hang in the water.
 import gpu
 import graphics { RenderPass }
-import shading { Quad, Rgb, Vec2, exp, fract, mix, random, sin, smoothstep, vec2 }
+import shading { Quad, Rgb, Vec2, exp, fract, mix, random, rgb, sin, smoothstep, vec2 }
 import ../life/specks { Speck }
 import ./light { Light }
 import ./stage { bed, brim }
@@ -39,6 +39,19 @@ pub fn draw_motes(edit pass: RenderPass, light: Light) {
       at,
       radius: mix(0.25, 0.6, size * size),
       color: light.sky.sun * (0.06 + light.beams(at) * 2.5),
+    }
+  }))
+}
+
+pub fn draw_fireflies(edit pass: RenderPass, light: Light) {
+  draw_glimmers(edit pass, List.filled_by(70, k => {
+    phase = light.seconds * mix(0.2, 0.4, random(k + 900)) + F32(k)
+    home = vec2((random(k + 1000) - 0.5) * light.camera.size.x, mix(-28, -6, random(k + 1100)))
+    glow = smoothstep(0, 1, sin(phase * 4)) * light.sky.night
+    Glimmer {
+      at: home + vec2(sin(phase) * 7, sin(phase * 1.7) * 3),
+      radius: mix(0.4, 0.75, random(k + 1200)),
+      color: rgb(5, 6, 0.8) * glow,
     }
   }))
 }
