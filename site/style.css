@@ -32,7 +32,19 @@ h1, h2 { margin: 0; font: italic 400 1.7rem/1.15 Georgia, serif; color: #f2cd8a;
 .readings dt, .readings dd { margin: 0; font: inherit; color: inherit; white-space: nowrap; }
 .readings dd { color: #f2cd8a; }
 
-.help { font-size: 0.9rem; line-height: 1.5; pointer-events: auto; user-select: text; }
+.fish-card {
+  position: fixed; top: 0.9rem; right: 0.9rem; width: 19.5rem; max-width: calc(100% - 1.8rem);
+  display: grid; grid-template-columns: 1fr auto; align-items: center; gap: 0.3rem;
+  padding: 0.4rem 0.8rem 0.6rem; border: 1px solid #f2cd8a30; border-radius: 0.8rem;
+  font-size: 0.8125rem; font-variant-numeric: tabular-nums; color: #f2cd8a; background: #07130fd8;
+}
+.fish-card p { margin: 0; }
+.gauge { grid-column: span 2; position: relative; height: 0.5rem; overflow: hidden; border-radius: 1rem; background: #ffffff20; }
+.gauge div { position: absolute; height: 100%; }
+.gauge .air { background: var(--lung); }
+.gauge .mark { border-right: 2px solid #07130f; }
+
+.help { background: #0a1a16; font-size: 0.9rem; line-height: 1.5; pointer-events: auto; user-select: text; }
 .help h2 { font-size: 1.4rem; }
 .help p, .help dl { margin: 0.8rem 0; }
 .legend { margin: 0; padding: 0; list-style: none; }
@@ -53,6 +65,7 @@ h1, h2 { margin: 0; font: italic 400 1.7rem/1.15 Georgia, serif; color: #f2cd8a;
 
 @media (width < 40rem) {
   .bar { grid-template-columns: minmax(0, 1fr); }
+  .fish-card { top: 4rem; }
   .controls { order: 1; max-width: 100%; }
   .controls, .readings { justify-self: center; }
 }

@@ -5,6 +5,7 @@ import graphics
 import widgets/tooltips { Tooltips }
 import ./controls { Controls }
 import ./draw/scene
+import ./fish_card { FishCard }
 import ./life/units { ticks_a_second }
 import ./readings { Readings }
 import ./session
@@ -65,11 +66,14 @@ view Page() {
     <div class="bar">
       <header>
         <h1>"All Up for Air"</h1>
-        <p>"Drag the heron. Touch the surface to float a leaf."</p>
+        <p>"Drag the heron. Touch the surface for a leaf, or a fish to follow it."</p>
       </header>
       <Controls/>
       <Readings/>
     </div>
+    if session.swamp.followed_fish() is some(fish) {
+      <FishCard fish={fish} on.close={session.stop_following()}/>
+    }
     <Tooltips/>
     if @has_gpu == false {
       <p class="notice" role="alert">"This page needs a browser with WebGPU."</p>

@@ -1,12 +1,15 @@
 import shading { vec2 }
-import test_tabs { TestColor, css, open_tab, wait }
+import test_tabs { BrowserTab, TestColor, css, open_tab, wait }
+import ./draw/fish_art { FishArt }
 import ./draw/heron_pose { Pose, beak_length }
+import ./life/fish { Fish }
 import ./life/ripples { Ring }
 import ./life/swamp { Swamp }
 import ./looking {
   brightness, color_at, is_bronze, is_leaf_green, open_swamp, pass_frames, point_at, press_at,
   run_until, twin,
 }
+import ./rules/lung { Lung }
 
 with test_tabs
 
@@ -220,4 +223,55 @@ test "at night the sky is dark blue, and the fish can still be seen" {
   sky = color_at(tab, vec2(-70, -22))
   expect brightness(sky) < 250 and sky.b > sky.r
   expect swamp.school.fish[..10].count(fish => is_bronze(color_at(tab, fish.seen_at()))) >= 8
+}
+
+test "a fish that's touched is ringed, and its card follows it through a breath" {
+  set_time_limit(400s)
+  tab = open_swamp()
+  var swamp = twin()
+  index = swamp.school.fish.find_where(fish => 10 < fish.at().y < 30) else panic("none is there")
+  press_at(tab, swamp.school.fish[index].seen_at())
+  tab.pointer_up()
+
+  run_until(tab, edit swamp, now => not now.school.fish[index].diver.lung.is_nearly_due())
+  chosen = swamp.school.fish[index]
+  (air, capacity) = (chosen.diver.lung.air, chosen.diver.lung.capacity)
+  expect tab.is_visible("Resting, with air to spare")
+  expect tab.is_visible("Air: {air.with_commas()} of {capacity.with_commas()}")
+  expect brightness(color_at(tab, chosen.seen_at() + vec2(0, 3.4))) > 400
+
+  run_until(tab, edit swamp, now => now.school.fish[index].diver.lung.is_nearly_due())
+  expect tab.is_visible("Nearly due, and watching for a rise")
+  run_until(tab, edit swamp, now => now.school.fish[index].diver.course == :joining)
+  expect tab.is_visible("Going up early, with the crowd")
+  tab.click("Stop following")
+  expect not tab.is_visible("Going up early, with the crowd")
+}
+
+test "a lung glows green when it's full, pale when it's nearly due, and red at the reserve" {
+  set_time_limit(400s)
+  tab = open_swamp()
+  var swamp = twin()
+  tab.resize(640, 416, pixel_ratio: 2.0)
+  full = look_at_lung(tab, edit swamp, lung => not lung.is_nearly_due())
+  expect full.g > full.r and full.b > 100
+  due = look_at_lung(tab, edit swamp, lung => lung.is_nearly_due() and not lung.is_at_reserve())
+  expect due.r > 220 and due.g > 200
+  spent = look_at_lung(tab, edit swamp, lung => lung.is_at_reserve())
+  expect spent.r > 220 and spent.g < 170
+}
+
+// Waits for a fish with such a lung to be in clear view.
+fn look_at_lung(tab: BrowserTab, edit swamp: Swamp, is_wanted: fn(Lung) -> Bool) -> TestColor {
+  run_until(tab, edit swamp, now => in_clear_view(now).any(fish => is_wanted(fish.diver.lung)))
+  found = in_clear_view(swamp).first_where(fish => is_wanted(fish.diver.lung)) else panic("it went")
+  body = FishArt(found).quad()
+  color_at(tab, body.center + body.across * 0.32 + body.down * 0.08)
+}
+
+fn in_clear_view(swamp: Swamp) -> List<Fish> {
+  near = swamp.school.fish.filter(
+    fish => 8 < fish.at().y < 38 and fish.distance() < 0.4 and fish.build() > 0.4
+  )
+  near.filter(fish => swamp.school.fish.count(other => (other.at() - fish.at()).length() < 3) == 1)
 }

@@ -42,6 +42,8 @@ pub fn restock() {
   if @swamp.ticks > 0 { stock(Random.below(1_000_000)) }
 }
 
+pub fn stop_following() { @swamp.followed = none }
+
 pub fn toggle_pause() { @is_paused = not @is_paused }
 
 pub fn set_warmth(degrees: Int) { @swamp.warmth = degrees.clamp(coolest, warmest) }

@@ -81,7 +81,7 @@ pub fn draw(edit pass: RenderPass, school: [FishArt], light: Light) {
 }
 
 // A fish's place is near its head, so that it's the mouth that meets the surface.
-fn FishArt.quad(self) -> Quad {
+pub fn FishArt.quad(self) -> Quad {
   forward = vec2(@pitch.x * @facing, @pitch.y) * @half_length
   down = vec2(-@pitch.y * @facing, @pitch.x) * (@half_length * slimness)
   Quad { center: @at - forward * 0.5, across: forward, down }

@@ -12,6 +12,7 @@ import ./heron_art
 import ./leaf_art
 import ./light { Light }
 import ./speck_art
+import ./spotlight
 import ./stage
 import ./surface
 import ./weeds
@@ -56,4 +57,8 @@ fn draw_under_water(edit pass: RenderPass, swamp: Swamp, light: Light) {
   leaf_art.draw_shade(edit pass, swamp.leaves.all)
   fish_art.draw(edit pass, swamp.school.fish.map(fish => FishArt(fish)), light)
   weeds.draw(edit pass, :near, light)
+  if swamp.followed_fish() is some(fish) {
+    spotlight.draw(edit pass, fish.seen_at(), light)
+    fish_art.draw(edit pass, [FishArt(fish)], light)
+  }
 }

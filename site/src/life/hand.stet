@@ -2,6 +2,9 @@
 import shading { Vec2, abs }
 import ./swamp { Swamp }
 
+const under_water = 7
+const picking_reach = 8
+
 pub type Thing = heron | leaf(id: Int)
 
 // `offset` is how far the thing's middle is from the pointer, so that it doesn't jump when taken.
@@ -18,12 +21,29 @@ pub fn grip_at(swamp: Swamp, at: Vec2) -> Grip? {
   if abs(offset) < 9 and -32 < at.y < 0 { Grip { thing: :heron, offset } } else { none }
 }
 
-// Where there's nothing to take hold of, a press floats a new leaf.
-pub fn press(edit swamp: Swamp, at: Vec2) -> Grip {
+// A press under the water picks a fish to follow. Anywhere else it takes hold of something, and if
+// there's nothing there, that's a new leaf.
+pub fn press(edit swamp: Swamp, at: Vec2) -> Grip? {
+  release(edit swamp)
+  if at.y > under_water {
+    swamp.followed = fish_near(swamp, at)
+    return none
+  }
+
   grip = grip_at(swamp, at) else Grip { thing: :leaf(swamp.float_leaf(at.x)), offset: 0 }
   swamp.heron.is_held = grip.thing == :heron
   drag(edit swamp, grip, at)
   grip
+}
+
+fn fish_near(swamp: Swamp, at: Vec2) -> Int? {
+  var nearest: Int? = none, least: F32 = picking_reach
+  for index, fish in swamp.school.fish {
+    distance = (fish.seen_at() - at).length()
+    if distance < least { (nearest, least) = (index, distance) }
+  }
+
+  nearest
 }
 
 pub fn drag(edit swamp: Swamp, grip: Grip, to: Vec2) {

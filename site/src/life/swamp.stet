@@ -3,6 +3,7 @@ import random { Rng }
 import shading { Vec2, vec2 }
 import ../rules/peril { Peril }
 import ../rules/warmth { Warmth }
+import ./fish { Fish }
 import ./heron { Heron, Prey }
 import ./leaves { Leaves }
 import ./ripples { Ring }
@@ -25,6 +26,8 @@ pub type Swamp {
   pub leaves: Leaves = Leaves(),
   pub half_width: F32,
   pub warmth: Warmth = warmth.usual,
+  // The index of the fish that the viewer is following.
+  pub followed: Int? = none,
   rng: Rng,
 }
 
@@ -39,6 +42,8 @@ pub fn Swamp.new(seed: Int, half_width: F32) -> Swamp {
 
 // An F32 can't count for ever in small steps, so this starts again every two hours.
 pub fn Swamp.seconds(self) -> F32 { F32(@ticks % (7200 * units.ticks_a_second)) * tick_seconds }
+
+pub fn Swamp.followed_fish(self) -> Fish? { @school.fish[try @followed] }
 
 // Returns the leaf's id.
 pub fn Swamp.float_leaf(edit self, x: F32) -> Int {
@@ -112,6 +117,7 @@ fn Swamp.land_strike(edit self) {
   if @peril().catches(fish.diver, @school.companions(index).size, @rng.below(100)) {
     @tally.record(fish.was_alone).taken += 1
     @heron.begin(:swallowing)
+    if @followed == index { @followed = none }
     @school.replace(index, @half_width)
   }
 

@@ -1,0 +1,33 @@
+// A card that shows what the fish that's being followed has in its lung, and on its mind.
+import icons { Icon }
+import ./life/fish { Fish }
+import ./rules/diver { Course }
+import ./rules/lung { reserve }
+
+table plight(course: Course, is_due: Bool, is_frightened: Bool) -> Str {
+  :bolting | _ | _ => "At its reserve, and going up regardless"
+  :joining | _ | _ => "Going up early, with the crowd"
+  :gulping | _ | _ => "Gulping"
+  :waiting | true | true => "Nearly due, but too frightened to join"
+  :waiting | true | false => "Nearly due, and watching for a rise"
+  :waiting | false | _ => "Resting, with air to spare"
+}
+
+pub view FishCard(fish: Fish, on.close) {
+  live lung = fish.diver.lung
+
+  <aside class="fish-card" aria-label="The fish that you're following">
+    <p>{plight(fish.diver.course, @lung.is_nearly_due(), fish.is_frightened())}</p>
+    <button class="ghost icon small" aria-label="Stop following" on.click={on.close()}>
+      <Icon name={icons.x}/>
+    </button>
+    <div class="gauge full" class.due={@lung.is_nearly_due()} class.reserve={@lung.is_at_reserve()}>
+      <div class="air" style.width="{percent(@lung.air, @lung.capacity)}%"></div>
+      <div class="mark" style.width="{percent(reserve, @lung.capacity)}%"></div>
+      <div class="mark" style.width="{percent(@lung.joining_level(), @lung.capacity)}%"></div>
+    </div>
+    <small>"Air: {@lung.air.with_commas()} of {@lung.capacity.with_commas()}"</small>
+  </aside>
+}
+
+fn percent(part: Int, whole: Int) -> F64 { F64(part) * 100.0 / F64(whole) }
