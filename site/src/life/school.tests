@@ -51,3 +51,20 @@ test "a fish with air to spare never drifts up to the surface" {
     }
   }
 }
+
+test "each fish that joins has a rising neighbor within 13 units" {
+  var school = School(4, 100, 80), joins = 0
+  for tick in 0..1800 {
+    before = copy school.fish
+    _ = school.tick(36, Surroundings { half_width: 80, seconds: F32(tick) / 60 })
+    for index, one in school.fish {
+      if before[index].diver.course != :waiting or one.diver.course != :joining { continue }
+      expect before.any(
+        other => other.diver.is_rising() and (other.at() - one.at()).length() < 13.001
+      )
+      joins += 1
+    }
+  }
+
+  expect joins > 100
+}

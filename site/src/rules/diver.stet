@@ -31,6 +31,8 @@ spec fn air_to_surface(depth: Depth) -> Int {
 
 // A new fish always has more than its reserve.
 pub fn Diver.new(capacity: Capacity, air: Air, place: Place) -> Diver {
+  claim result.course == :waiting
+
   Diver { lung: Lung(capacity, max(air, reserve + 1)), place, course: :waiting }
 }
 
@@ -50,6 +52,8 @@ pub fn Diver.tick(edit self, warmth: Warmth, wish: Place, rises: [Place], is_fri
         and @lung.is_nearly_due()
         and any rise in rises { @place.can_see(rise) })
   }
+
+  claim if was.course == :gulping { @course is :gulping | :waiting }
 
   // Air comes only from gulps, and a lung never changes its size.
   claim @lung.capacity == was.lung.capacity
