@@ -12,8 +12,8 @@ four minutes.
 
 ## What you can do
 
-- **Drag the heron.** Its open wings frighten the fish below, which then wait until they can't. Left
-  alone for 25 seconds, it goes after the ripples by itself.
+- **Drag the heron.** Its open wings frighten the fish below, which flee, and stay down until they
+  can't. Left alone for 25 seconds, it goes after the ripples by itself.
 - **Touch the surface** to float a leaf, or drag one. Rising fish make for it. A leaf lasts two and
   a half minutes, and a sixth makes the oldest wither.
 - **Warm the water.** At 36 °C, fish use air three times as fast as at 20 °C.

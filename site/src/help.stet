@@ -15,7 +15,7 @@ pub view Help(children: view(), on.close) {
       <li class="due">"It's nearly due, and may join a rise that it can see."</li>
       <li class="reserve">"It's at its reserve, and goes up whatever the danger."</li>
     </ul>
-    <p>"Hold the heron over a company, and watch it wait until it can't."</p>
+    <p>"Chase a company with the heron, and its fish will wait until they can't."</p>
     children()
     <button on.click={on.close()}>"Back to the swamp"</button>
   </Dialog>

@@ -52,7 +52,7 @@ fn color_at(pose: Pose, at: Vec2, light: Light) -> Rgba {
 fn figure(pose: Pose, at: Vec2, light: Light) -> Rgba {
   spot = pose.from_swamp(at)
   perch = log(at - pose.feet, light)
-  with_legs = over(legs(pose, spot, light), over(wing(pose, spot, 0.55, light), perch))
+  with_legs = over(legs(pose, spot, light), over(wing(pose, spot, 0.4, light), perch))
   with_body = over(body(pose, spot, light), over(neck(pose, spot, light), with_legs))
   whole = over(head(pose, spot, light), over(wing(pose, spot, 0, light), with_body))
   light.fall_on(whole)
@@ -137,7 +137,7 @@ fn head(pose: Pose, spot: Vec2, light: Light) -> Rgba {
 fn wing(pose: Pose, spot: Vec2, lean: F32, light: Light) -> Rgba {
   if pose.spread < 0.02 { return transparent }
 
-  angle = mix(-3.5, -2.05 + lean + pose.flap * 0.33, pose.spread)
+  angle = mix(-3.5, -2.4 + lean + pose.flap * 0.33, pose.spread)
   root = pose.body + pose.tilt * 2
   var painted = transparent
   for k in 0..13 {
