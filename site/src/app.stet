@@ -60,8 +60,8 @@ view Page() {
       on.mount={@screen = element}
       on.pointerdown={session.press(event)}
       on.pointermove={session.point(event)}
-      on.pointerup={session.release()}
-      on.pointercancel={session.release()}
+      on.pointerup={session.release(event)}
+      on.pointercancel={session.release(event)}
     ></canvas>
     <div class="bar">
       <header>

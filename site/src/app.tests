@@ -275,3 +275,13 @@ fn in_clear_view(swamp: Swamp) -> List<Fish> {
   )
   near.filter(fish => swamp.school.fish.count(other => (other.at() - fish.at()).length() < 3) == 1)
 }
+
+test "another pointer doesn't drag off the leaf that a finger is holding" {
+  set_time_limit(240s)
+  tab = open_swamp()
+  tab.set_gpu_drawing(false)
+  tab.finger_down(css("canvas"), 520, 160)
+  point_at(tab, vec2(-20, 0))
+  pass_frames(tab, 3)
+  expect is_leaf_green(color_at(tab, vec2(54, -1)))
+}

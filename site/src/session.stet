@@ -17,6 +17,9 @@ pub var grip: Grip? = none
 var camera = stage.camera_for(1)
 var pointer: Vec2? = none
 
+// Only the finger that took hold of something can move it or let it go.
+var gripping_finger = 0
+
 pub live can_grip = @pointer is some(at) and hand.grip_at(@swamp, at) is not none
 
 // The swamp is stocked when the window's shape is first known, since a wider one holds more fish.
@@ -60,15 +63,18 @@ fn place_of(event: PointerEvent) -> Vec2 {
 }
 
 pub fn press(event: PointerEvent) {
-  if event.button == 0 { @grip = hand.press(edit @swamp, place_of(event)) }
+  if event.button != 0 { return }
+  @gripping_finger = event.id
+  @grip = hand.press(edit @swamp, place_of(event))
 }
 
 pub fn point(event: PointerEvent) {
   @pointer = place_of(event)
-  if @grip is some(grip) { hand.drag(edit @swamp, grip, place_of(event)) }
+  if @grip is some(grip) and event.id == @gripping_finger { hand.drag(edit @swamp, grip, place_of(event)) }
 }
 
-pub fn release() {
+pub fn release(event: PointerEvent) {
+  if event.id != @gripping_finger { return }
   @grip = none
   hand.release(edit @swamp)
 }
