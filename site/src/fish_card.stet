@@ -5,12 +5,12 @@ import ./rules/diver { Course }
 import ./rules/lung { reserve }
 
 table plight(course: Course, is_due: Bool, is_frightened: Bool) -> Str {
-  :bolting | _ | _ => "At its reserve, and going up regardless"
-  :joining | _ | _ => "Going up early, with the crowd"
-  :gulping | _ | _ => "Gulping"
-  :waiting | true | true => "Nearly due, but too frightened to join"
-  :waiting | true | false => "Nearly due, and watching for a rise"
-  :waiting | false | _ => "Resting, with air to spare"
+  :bolting | _     | _     => "At its reserve, and going up regardless"
+  :joining | _     | _     => "Going up early, with the crowd"
+  :gulping | _     | _     => "Gulping"
+  :waiting | true  | true  => "Nearly due, but too frightened to join"
+  :waiting | true  | false => "Nearly due, and watching for a rise"
+  :waiting | false | _     => "Resting, with air to spare"
 }
 
 pub view FishCard(fish: Fish, on.close) {

@@ -70,7 +70,9 @@ pub fn press(event: PointerEvent) {
 
 pub fn point(event: PointerEvent) {
   @pointer = place_of(event)
-  if @grip is some(grip) and event.id == @gripping_finger { hand.drag(edit @swamp, grip, place_of(event)) }
+  if @grip is some(grip) and event.id == @gripping_finger {
+    hand.drag(edit @swamp, grip, place_of(event))
+  }
 }
 
 pub fn release(event: PointerEvent) {
