@@ -63,11 +63,12 @@ test "a gulp leaves a bright ring, which fades" {
   expect lit > brightness(color_at(tab, crest)) + 40
 }
 
-// A fresh ring with no others close to it.
+// A fresh ring with no others close to it, and no leaf to hide it.
 fn lone_ring(swamp: Swamp) -> Ring? {
   swamp.rings.first_where(
     ring => ring.age < 0.3
       and ring.radius() > 1.8
+      and swamp.leaves.all.all(leaf => (leaf.x - ring.at.x).abs() > 15)
       and swamp.rings.count(other => (other.at - ring.at).length() < 10) == 1
   )
 }

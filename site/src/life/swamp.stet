@@ -88,7 +88,8 @@ fn Swamp.break_surface(edit self, index: Int) {
   @tally.record(fish.was_alone).gulps += 1
   @heron.notice_ripple(fish.at().x)
   reach = if fish.was_alone { 11 } else { 4 + F32(@rng.float()).powi(5) * 24 }
-  @splash(fish.seen_at(), reach, 2)
+  drops = if @peril().shelters(fish.diver.place.x) { 0 } else { 2 }
+  @splash(fish.seen_at(), reach, drops)
 }
 
 fn Swamp.peril(self) -> Peril {

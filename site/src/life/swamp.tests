@@ -74,3 +74,15 @@ test "a leaf that covers a third of the water gets most of the gulps" {
 
   expect sheltered * 10 > gulping * 7
 }
+
+test "a gulp throws up spray, but not through a leaf" {
+  has_leaves = each(true, false)
+  var swamp = Swamp(1, 20)
+  swamp.leaves = Leaves()
+  if has_leaves {
+    for x in [-13, 0, 13] { _ = swamp.float_leaf(F32(x)) }
+  }
+
+  while swamp.tally.together.gulps < 10 { swamp.tick() }
+  expect swamp.specks.all(speck => speck.is_bubble) == has_leaves
+}
