@@ -28,6 +28,10 @@ These are **proved**, in site/src/rules, for any steering, fright and changes of
   in every tick until it reaches the surface.
 - Any other fish sets off just when one of the rises that it's told of is within sight, it's down to
   45% of the air that it holds above its reserve, and it isn't frightened.
+- A fish that has joined never sinks, and carries on even if the others are gone. It turns back just
+  when it's frightened while it's still above its reserve.
+- A gulp ends just when the lung is full, or when the fish is frightened and back above that 45%. So
+  no fish stays up without gaining air, or goes down while it's still nearly due.
 - A lung holds a whole number of units, and never more than its capacity. It gains air only by
   gulping at the surface.
 - No fish ever runs out of air. Warmer water always uses air faster.

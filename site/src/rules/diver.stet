@@ -53,7 +53,26 @@ pub fn Diver.tick(edit self, warmth: Warmth, wish: Place, rises: [Place], is_fri
         and any rise in rises { @place.can_see(rise) })
   }
 
-  claim if was.course == :gulping { @course is :gulping | :waiting }
+  // Once it has joined, it carries on whatever it sees, and turns back just when it's frightened.
+  claim if was.course == :joining and @lung.air > reserve { (@course == :waiting) == is_frightened }
+
+  // A gulp ends just when the lung is full, or when the fish is frightened and no longer due.
+  claim if was.course == :gulping {
+    has_enough = @lung.air == @lung.capacity or (is_frightened and not @lung.is_nearly_due())
+    @course == if has_enough { :waiting } else { :gulping }
+  }
+
+  // So no fish lingers by the heron for nothing, or leaves while it still needs air.
+  claim if was.course == :gulping and @course == :gulping {
+    was.lung.air < @lung.air < @lung.capacity
+  }
+
+  claim if was.course == :gulping and @course != :gulping { not @lung.is_nearly_due() }
+
+  // It gets its wish, except that it can't sink during a rise or a gulp.
+  claim @place.x == wish.x and @place.depth <= wish.depth
+  claim if was.course == :waiting { @place.depth == wish.depth }
+  claim if was.course is :joining | :gulping { @place.depth == min(wish.depth, was.place.depth) }
 
   // Air comes only from gulps, and a lung never changes its size.
   claim @lung.capacity == was.lung.capacity

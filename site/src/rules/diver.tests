@@ -31,6 +31,19 @@ test "a fish that has joined carries on alone, but turns back if it's frightened
   expect diver.course == :waiting
 }
 
+test "a fish that has joined gulps when it arrives, and no longer turns back at its reserve" {
+  surface = Place { x: 0, depth: 0 }
+  var early = Diver(20_000, 9_000, here), late = Diver(20_000, 5_030, here)
+  early.tick(warmth.usual, here, [nearby], false)
+  late.tick(warmth.usual, here, [nearby], false)
+  expect early.course == :joining and late.course == :joining
+
+  early.tick(warmth.usual, surface, [], false)
+  late.tick(warmth.usual, bottom, [], true)
+  expect early.course == :gulping
+  expect late.course == :bolting and late.lung.air == 5_000
+}
+
 test "a terrified fish that clings to the bottom of the warmest water still gets its breath" {
   var diver = Diver(20_000, 5_001, bottom)
   for _ in 0..=200 { diver.tick(warmest, bottom, [], true) }
