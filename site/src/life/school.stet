@@ -3,6 +3,7 @@ import random { Rng }
 import shading { Vec2, mix, vec2 }
 import ../rules/diver { Diver }
 import ../rules/lung { largest, reserve }
+import ../rules/place { Place }
 import ../rules/warmth { Warmth }
 import ./fish { Fish, capacity_for }
 import ./steering { Neighbor, Surroundings }
@@ -16,7 +17,7 @@ const steering_turns = 8
 // A fish glances up about once in this many ticks, so a rise takes a moment to spread.
 const glance_ticks = 20
 
-pub type School { pub fish: List<Fish>, rng: Rng, turn: Int = 0 }
+pub type School { pub readonly fish: List<Fish>, rng: Rng, turn: Int = 0 }
 
 // The fish begin as strangers, scattered at random and each at its own point in its breath.
 pub fn School.new(seed: Int, count: Size, half_width: F32) -> School {
@@ -33,24 +34,60 @@ pub fn School.new(seed: Int, count: Size, half_width: F32) -> School {
   School { fish: all, rng }
 }
 
+// Where the fish that are on their way up really are.
+spec fn School.real_rises(self) -> [Place] {
+  @fish.filter(fish => fish.diver.course is :joining | :bolting).map(fish => fish.diver.place)
+}
+
+// Whether `now` is what a single `Diver.tick` makes of one of these fish, when it's given its own
+// fright, and is told of the real rises or of none.
+pub spec fn School.ticks_to(self, index: Int, warmth: Warmth, now: Diver) -> Bool {
+  was = @fish.get(index) else return false
+  now.is_tick_after(was.diver, warmth, @real_rises(), was.fright_ticks > 0)
+    or now.is_tick_after(was.diver, warmth, [], was.fright_ticks > 0)
+}
+
+// Whether each fish is in the same place, on the same course and with the same air as it was.
+pub spec fn School.has_divers_of(self, was: School) -> Bool {
+  @fish.size == was.fish.size and every index, fish in @fish { fish.diver == was.fish[index].diver }
+}
+
 // Returns the indexes of the fish that have just broken the surface.
 pub fn School.tick(edit self, warmth: Warmth, around: Surroundings) -> List<Int> {
-  @steer(around)
+  claim @fish.size == old @fish.size
+  claim every index, fish in @fish { (old self).ticks_to(index, warmth, fish.diver) }
+
   rises =
     @fish.filter_map(fish => if fish.diver.is_rising() { some(fish.diver.place) } else { none })
+  @steer(around)
   var surfaced = List<Int>()
+  spec steered = self
+  prove rises == (old self).real_rises()
   for index in 0..@fish.size {
+    invariant @fish.size == steered.fish.size
+    invariant every done in 0..index { (old self).ticks_to(done, warmth, @fish[done].diver) }
+    invariant every left in index..@fish.size { identical(@fish[left], steered.fish[left]) }
+
     is_tempted = @rng.below(glance_ticks) == 0 and @fish[index].is_tempted_by(rises)
     if @fish[index].tick(warmth, if is_tempted { rises[..] } else { rises[..0] }) {
       surfaced.push(index)
     }
   }
 
-  for index in surfaced { @meet_companions(index) }
+  spec swum = self
+  for index in surfaced {
+    invariant @has_divers_of(swum)
+
+    @meet_companions(index)
+  }
+
   surfaced
 }
 
 fn School.steer(edit self, around: Surroundings) {
+  claim @has_divers_of(old self)
+  claim every index, fish in @fish { fish.fright_ticks == old @fish[index].fright_ticks }
+
   @turn = (@turn + 1) % steering_turns
   neighbors = @fish.map(fish => Neighbor(fish))
   for index in @turn..@fish.size by steering_turns {
@@ -72,6 +109,8 @@ pub fn School.companions(self, index: Int) -> List<Fish> {
 
 // This is how companies form. Nothing else tells a fish which one it belongs to.
 fn School.meet_companions(edit self, index: Int) {
+  claim @has_divers_of(old self)
+
   heard = @companions(index).map(other => other.rhythm)
   census = @census()
   edit learner = @fish[index]
@@ -83,6 +122,8 @@ pub fn School.census(self) -> Census { Census(@fish.map(fish => fish.rhythm)) }
 
 // Frightens every fish that's inside an ellipse, for a second or two.
 pub fn School.frighten(edit self, center: Vec2, radii: Vec2) {
+  claim @has_divers_of(old self)
+
   for edit fish in @fish {
     if ((fish.at() - center) / radii).length() < 1 { fish.fright_ticks = @rng.between(60, 120) }
   }
@@ -90,6 +131,10 @@ pub fn School.frighten(edit self, center: Vec2, radii: Vec2) {
 
 // A newcomer with the same size of lung comes out of the weeds, so the swamp never empties.
 pub fn School.replace(edit self, index: Int, half_width: F32) {
+  claim @fish.size == old @fish.size
+  claim @fish[index].diver.is_newcomer_for(old @fish[index].diver)
+  claim every other, fish in @fish { other == index or fish.diver == old @fish[other].diver }
+
   capacity = @fish[index].diver.lung.capacity
   (across, quirk) = @rng.float32_pair()
   weeds = to_place(vec2(mix(-0.9, 0.9, across) * half_width, 50))

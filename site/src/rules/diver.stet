@@ -90,6 +90,24 @@ pub fn Diver.tick(edit self, warmth: Warmth, wish: Place, rises: [Place], is_fri
   self = Diver { lung, place, course: if has_arrived { :gulping } else { chosen } }
 }
 
+// Whether a single `Diver.tick` leads here from `was`. A fish that got here could have wished to.
+pub spec fn Diver.is_tick_after(
+  self,
+  was: Diver,
+  warmth: Warmth,
+  rises: [Place],
+  is_frightened: Bool,
+) -> Bool {
+  var diver = was
+  diver.tick(warmth, @place, rises, is_frightened)
+  diver == self
+}
+
+// Whether this fish is resting with a full lung, of the same size as that of the one it replaces.
+pub spec fn Diver.is_newcomer_for(self, gone: Diver) -> Bool {
+  @course == :waiting and @lung.air == @lung.capacity == gone.lung.capacity
+}
+
 fn Diver.deepest_allowed(self) -> Depth {
   match @course {
     :waiting => place.deepest
