@@ -6,9 +6,16 @@ import widgets/tooltips { Tooltips }
 import ./controls { Controls }
 import ./draw/scene
 import ./fish_card { FishCard }
+import ./life/swamp { Swamp }
 import ./life/units { ticks_a_second }
 import ./readings { Readings }
+import ./rules/diver { Diver }
 import ./session
+
+// Whatever the viewer does, a fish is made only to stock the swamp or to replace one that's caught,
+// and it breathes and moves only in a tick of the whole swamp.
+claim never uses Diver.new except [Swamp.new, Swamp.land_strike]
+claim never uses Diver.tick except [Swamp.tick]
 
 // A hidden tab gets no frames, so the swamp makes up no more than this when it's shown again.
 const most_ticks_a_frame = 15

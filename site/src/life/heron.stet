@@ -26,7 +26,7 @@ pub data Heron {
   is_held: Bool = false,
   ticks_to_stay: Int = 0,
   act: Act = :watching,
-  ticks_in_act: Int = 0,
+  ticks_in_act: Size = 0,
   // The fish of its latest strike.
   prey: Prey = Prey {},
 }

@@ -1,8 +1,9 @@
 // Everything that lives or moves in the swamp. None of it is on the GPU, so it outlasts a lost one.
 import random { Rng }
 import shading { Vec2, vec2 }
+import ../rules/lung { reserve }
 import ../rules/peril { Peril }
-import ../rules/warmth { Warmth }
+import ../rules/warmth { Warmth, air_cost }
 import ./fish { Fish }
 import ./heron { Heron, Prey }
 import ./leaves { Leaves }
@@ -47,11 +48,53 @@ pub fn Swamp.followed_fish(self) -> Fish? { @school.fish[try @followed] }
 
 // Returns the leaf's id.
 pub fn Swamp.float_leaf(edit self, x: F32) -> Int {
+  claim @school.has_divers_of(old @school)
+
   @rings.push(Ring { at: vec2(x, -0.4), reach: 22, age: 0.15 })
   @leaves.float(x)
 }
 
+// Whether the heron has just this moment caught the fish at this index.
+spec fn Swamp.has_just_caught(self, index: Int) -> Bool {
+  @heron.act == :swallowing and @heron.ticks_in_act == 0 and @heron.prey.index == index
+}
+
 pub fn Swamp.tick(edit self) {
+  spec was = old self
+
+  // Each fish gets a single `Diver.tick`, in water as warm as the viewer has made it, unless it's
+  // caught. So all that's claimed of that is true of every fish in the swamp.
+  claim @school.fish.size == was.school.fish.size and @warmth == was.warmth
+  claim every index, fish in @school.fish {
+    if @has_just_caught(index) {
+      fish.diver.is_newcomer_for(was.school.fish[index].diver)
+    } else {
+      was.school.ticks_to(index, was.warmth, fish.diver)
+    }
+  }
+
+  // No fish gets air for nothing. Unless it was gulping at the surface, it pays what this water
+  // costs.
+  claim every index, fish in @school.fish {
+    before = was.school.fish[index].diver
+    has_gulped = before.course == :gulping and before.place.depth == 0
+    @has_just_caught(index)
+      or has_gulped
+      or fish.diver.lung.air == before.lung.air - air_cost(was.warmth)
+  }
+
+  // No fish is lured up by a rise that isn't there, or while it's frightened.
+  claim every index, fish in @school.fish {
+    before = was.school.fish[index]
+    if before.diver.course == :waiting
+        and fish.diver.course != :waiting
+        and fish.diver.lung.air > reserve {
+      before.fright_ticks <= 0 and any other in was.school.fish {
+        other.diver.course is :joining | :bolting and fish.diver.place.can_see(other.diver.place)
+      }
+    }
+  }
+
   @ticks += 1
   @leaves.tick(@half_width)
   around = Surroundings {
@@ -97,6 +140,12 @@ fn Swamp.peril(self) -> Peril {
 }
 
 fn Swamp.hunt(edit self) {
+  claim @school.fish.size == old @school.fish.size and @warmth == old @warmth
+  claim every index, fish in @school.fish {
+    was = old @school.fish[index].diver
+    if @has_just_caught(index) { fish.diver.is_newcomer_for(was) } else { fish.diver == was }
+  }
+
   if @heron.tick(@half_width) { @land_strike() }
   if @heron.act == :watching { @choose_prey() }
 

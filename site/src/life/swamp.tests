@@ -22,6 +22,16 @@ test "the fish that's swallowed is gone from the surface, and a newcomer is in t
   expect swamp.tally.alone.taken + swamp.tally.together.taken == 1
 }
 
+test "each fish's use of air follows the water's temperature from the very next tick" {
+  var swamp = Swamp(1, 10)
+  for (warmth, cost) in [(27, 15), (36, 24), (20, 8)] {
+    swamp.warmth = warmth
+    before = swamp.school.fish.map(fish => fish.diver.lung.air - cost)
+    swamp.tick()
+    expect swamp.school.fish.map(fish => fish.diver.lung.air) == before
+  }
+}
+
 test "under open wings nobody joins a rise, but those at their reserve still go" {
   var swamp = Swamp(1, 15)
   swamp.heron.is_held = true
