@@ -1,6 +1,7 @@
 // The lily leaves that shelter fish from the heron. Each unfurls, floats for a while, and withers.
 import shading { Vec2, abs, clamp, random, sin, smoothstep, vec2 }
 import ../rules/peril { Cover }
+import ../rules/place { Across }
 import ./units { tick_seconds, ticks_a_second, to_across }
 
 pub const most_leaves = 5
@@ -13,6 +14,11 @@ pub data Leaf { id: Int, x: F32, age: Int = 0, ticks_left: Int = lifetime }
 pub fn Leaf.radius(self) -> F32 {
   grown = 7.5 + random(@id) * 1.5
   grown * smoothstep(-6, 24, F32(@age)) * smoothstep(-6, 120, F32(@ticks_left))
+}
+
+// Whether the leaf, at the size that it's drawn, lies over this part of the surface.
+pub spec fn Leaf.is_over(self, x: Across) -> Bool {
+  to_across(@x - @radius()) <= x <= to_across(@x + @radius())
 }
 
 // This runs from 0 for a green leaf to 1 for a brown one.

@@ -52,6 +52,16 @@ pub spec fn School.has_divers_of(self, was: School) -> Bool {
   @fish.size == was.fish.size and every index, fish in @fish { fish.diver == was.fish[index].diver }
 }
 
+// How many other fish are rising or gulping within sight of this one.
+pub spec fn School.company_of(self, index: Int) -> Int {
+  one = @fish.get(index) else return 0
+  range_list(0, @fish.size).count(
+    k => k != index
+      and @fish[k].diver.course != :waiting
+      and one.diver.place.can_see(@fish[k].diver.place)
+  )
+}
+
 // Returns the indexes of the fish that have just broken the surface.
 pub fn School.tick(edit self, warmth: Warmth, around: Surroundings) -> List<Int> {
   claim @fish.size == old @fish.size
@@ -97,6 +107,8 @@ fn School.steer(edit self, around: Surroundings) {
 
 // The other fish that are rising or gulping within sight of this one.
 pub fn School.companions(self, index: Int) -> List<Fish> {
+  claim result.size == @company_of(index)
+
   place = @fish[index].diver.place
   var found = List<Fish>()
   for k, other in @fish {

@@ -1,8 +1,9 @@
 // Everything that lives or moves in the swamp. None of it is on the GPU, so it outlasts a lost one.
 import random { Rng }
 import shading { Vec2, vec2 }
+import ../rules/diver { Diver }
 import ../rules/lung { reserve }
-import ../rules/peril { Peril }
+import ../rules/peril { Percent, Peril }
 import ../rules/warmth { Warmth, air_cost }
 import ./fish { Fish }
 import ./heron { Heron, Prey }
@@ -59,6 +60,14 @@ spec fn Swamp.has_just_caught(self, index: Int) -> Bool {
   @heron.act == :swallowing and @heron.ticks_in_act == 0 and @heron.prey.index == index
 }
 
+// Whether this fish is gulping within reach of where the heron is now, and under none of the
+// leaves.
+spec fn Swamp.exposes(self, diver: Diver) -> Bool {
+  diver.course == :gulping
+    and (diver.place.x - to_across(@heron.x)).abs() <= peril.reach
+    and every leaf in @leaves.all { not leaf.is_over(diver.place.x) }
+}
+
 pub fn Swamp.tick(edit self) {
   spec was = old self
 
@@ -93,6 +102,22 @@ pub fn Swamp.tick(edit self) {
         other.diver.course is :joining | :bolting and fish.diver.place.can_see(other.diver.place)
       }
     }
+  }
+
+  // A fish is caught only by a strike at it, and only if it's still exposed once everything has
+  // moved.
+  claim if succeeds { School.tick.calls.size == 1 }
+  claim every School.tick(moved, _, _) returned _ {
+    every index, fish in moved.fish {
+      if @has_just_caught(index) {
+        was.heron.act == :striking and was.heron.prey.index == index and @exposes(fish.diver)
+      }
+    }
+  }
+
+  // The heron never just watches while there's a fish that it could take.
+  claim if @heron.act == :watching {
+    every fish in @school.fish { not @exposes(fish.diver) }
   }
 
   @ticks += 1
@@ -146,7 +171,7 @@ fn Swamp.hunt(edit self) {
     if @has_just_caught(index) { fish.diver.is_newcomer_for(was) } else { fish.diver == was }
   }
 
-  if @heron.tick(@half_width) { @land_strike() }
+  if @heron.tick(@half_width) { @land_strike(@rng.below(100)) }
   if @heron.act == :watching { @choose_prey() }
 
   // The shadow of open wings reaches all the way to the bed.
@@ -161,10 +186,18 @@ fn Swamp.choose_prey(edit self) {
 }
 
 // By now the fish may have dived, or slipped under a leaf.
-fn Swamp.land_strike(edit self) {
+fn Swamp.land_strike(edit self, luck: Percent) {
+  proved require @heron.act == :recovering
+  spec was = old self
+  spec prey = was.heron.prey.index
+
+  // Where it's exposed, the odds are those of its real companions, as if nothing else were there.
+  claim @has_just_caught(prey)
+    == (was.exposes(was.school.fish[prey].diver) and luck < peril.odds(was.school.company_of(prey)))
+
   (index, at) = (@heron.prey.index, @heron.prey.at)
   fish = @school.fish[index]
-  if @peril().catches(fish.diver, @school.companions(index).size, @rng.below(100)) {
+  if @peril().catches(fish.diver, @school.companions(index).size, luck) {
     @tally.record(fish.was_alone).taken += 1
     @heron.begin(:swallowing)
     if @followed == index { @followed = none }

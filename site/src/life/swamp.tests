@@ -22,6 +22,56 @@ test "the fish that's swallowed is gone from the surface, and a newcomer is in t
   expect swamp.tally.alone.taken + swamp.tally.together.taken == 1
 }
 
+// A swamp whose heron has just begun a strike that will catch its fish, some way off to one side.
+fn before_a_catch() -> Swamp {
+  var swamp = Swamp(1, 40), at_start = copy swamp
+  loop {
+    swamp.tick()
+    if swamp.heron.act == :striking and swamp.heron.ticks_in_act == 0 { at_start = copy swamp }
+    is_aside = (at_start.heron.prey.at.x - at_start.heron.x).abs() > 8
+    if swamp.heron.act == :swallowing and is_aside { return at_start }
+  }
+}
+
+fn finish_strike(edit swamp: Swamp) {
+  while swamp.heron.act == :striking { swamp.tick() }
+}
+
+type Rescue = nothing | leaf | drag
+
+test "a leaf or a drag saves a fish even after the strike at it has begun" {
+  rescue = each(Rescue.all)
+  var swamp = before_a_catch()
+  (index, x) = (swamp.heron.prey.index, swamp.heron.prey.at.x)
+  match rescue {
+    :nothing => {}
+    :leaf => _ = swamp.float_leaf(x)
+    :drag => swamp.heron.lead_to(if x < swamp.heron.x { 40 } else { -40 })
+  }
+
+  finish_strike(edit swamp)
+  is_saved = rescue != :nothing
+  expect swamp.heron.act == if is_saved { :recovering } else { :swallowing }
+
+  // It wasn't diving that saved it.
+  expect (swamp.school.fish[index].diver.course == :gulping) == is_saved
+}
+
+test "the heron's luck is fair, so about three strikes in four take a fish that's alone" {
+  var alone = Swamp(1, 0.3), catches = 0
+  (alone.half_width, alone.leaves) = (12, Leaves())
+  expect alone.school.fish.size == 1
+  while alone.heron.act != :striking { alone.tick() }
+  for seed in 0..1000 {
+    var swamp = Swamp { ..alone, rng: random.new(seed) }
+    finish_strike(edit swamp)
+    if swamp.heron.act == :swallowing { catches += 1 }
+  }
+
+  // That's three standard deviations to either side.
+  expect 709 <= catches <= 791
+}
+
 test "each fish's use of air follows the water's temperature from the very next tick" {
   var swamp = Swamp(1, 10)
   for (warmth, cost) in [(27, 15), (36, 24), (20, 8)] {

@@ -24,7 +24,7 @@ pub fn Peril.threatens(self, diver: Diver) -> Bool {
 }
 
 // A crowd confuses the heron, so each companion makes a strike less likely to land.
-fn odds(companions: Size) -> Percent { 3 + 144 / (2 + companions) }
+pub fn odds(companions: Size) -> Percent { 3 + 144 / (2 + companions) }
 
 // `luck` is drawn at random, and a higher number is better for the fish.
 pub fn Peril.catches(self, diver: Diver, companions: Size, luck: Percent) -> Bool {
