@@ -249,6 +249,30 @@ test "a fish that's touched is ringed, and its card follows it through a breath"
   expect not tab.is_visible("Going up early, with the crowd")
 }
 
+test "the card goes when its fish is eaten" {
+  set_time_limit(400s)
+  tab = open_swamp()
+  var swamp = twin()
+  prey = next_catch(swamp)
+  press_at(tab, swamp.school.fish[prey].seen_at())
+  tab.pointer_up()
+
+  run_until(tab, edit swamp, now => now.school.fish[prey].diver.course == :gulping)
+  expect tab.texts(css(".fish-card p")) == ["Gulping"]
+  run_until(tab, edit swamp, now => now.heron.act == :swallowing and now.heron.prey.index == prey)
+  expect tab.count(css(".fish-card")) == 0
+}
+
+// The index of the next fish to be caught, of those that are now well below the surface.
+fn next_catch(swamp: Swamp) -> Int {
+  var later = copy swamp
+  loop {
+    later.tick()
+    prey = later.heron.prey.index
+    if later.heron.act == :swallowing and swamp.school.fish[prey].at().y > 20 { return prey }
+  }
+}
+
 test "a lung glows green when it's full, pale when it's nearly due, and red at the reserve" {
   set_time_limit(400s)
   tab = open_swamp()

@@ -120,6 +120,17 @@ pub fn Swamp.tick(edit self) {
     every fish in @school.fish { not @exposes(fish.diver) }
   }
 
+  // The viewer goes on following the same fish until it's caught, and never follows its newcomer.
+  claim if was.followed is some(index) and @has_just_caught(index) {
+    @followed is none
+  } else {
+    @followed == was.followed
+  }
+
+  // Each catch is counted once, and nothing else is.
+  claim @tally.taken()
+    == was.tally.taken() + if @has_just_caught(@heron.prey.index) { 1 } else { 0 }
+
   @ticks += 1
   @leaves.tick(@half_width)
   around = Surroundings {

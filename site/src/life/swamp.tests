@@ -57,6 +57,17 @@ test "a leaf or a drag saves a fish even after the strike at it has begun" {
   expect (swamp.school.fish[index].diver.course == :gulping) == is_saved
 }
 
+test "a catch ends the following of that fish, and of no other" {
+  is_following_prey = each(true, false)
+  var swamp = before_a_catch()
+  prey = swamp.heron.prey.index
+  followed = if is_following_prey { prey } else { (prey + 1) % swamp.school.fish.size }
+  swamp.followed = followed
+  finish_strike(edit swamp)
+  expect swamp.followed_fish()
+    == if is_following_prey { none } else { some(swamp.school.fish[followed]) }
+}
+
 test "the heron's luck is fair, so about three strikes in four take a fish that's alone" {
   var alone = Swamp(1, 0.3), catches = 0
   (alone.half_width, alone.leaves) = (12, Leaves())

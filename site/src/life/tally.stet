@@ -9,3 +9,5 @@ pub data Tally { together: Record = Record {}, alone: Record = Record {} }
 pub fn Tally.record(self, is_alone: Bool) -> edit Record {
   if is_alone { @alone } else { @together }
 }
+
+pub spec fn Tally.taken(self) -> Int { @together.taken + @alone.taken }
