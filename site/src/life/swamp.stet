@@ -182,6 +182,10 @@ fn Swamp.hunt(edit self) {
     if @has_just_caught(index) { fish.diver.is_newcomer_for(was) } else { fish.diver == was }
   }
 
+  claim if @heron.act == :watching {
+    every fish in @school.fish { not @exposes(fish.diver) }
+  }
+
   if @heron.tick(@half_width) { @land_strike(@rng.below(100)) }
   if @heron.act == :watching { @choose_prey() }
 
@@ -190,6 +194,15 @@ fn Swamp.hunt(edit self) {
 }
 
 fn Swamp.choose_prey(edit self) {
+  proved require @heron.act == :watching
+
+  // It strikes just when there's an exposed fish, and at one that is.
+  claim if @heron.act == :watching {
+    every fish in @school.fish { not @exposes(fish.diver) }
+  } else {
+    @heron.act == :striking and @exposes(@school.fish[@heron.prey.index].diver)
+  }
+
   peril = @peril()
   index = @school.fish.find_where(fish => peril.threatens(fish.diver)) else return
   fish = @school.fish[index]
