@@ -108,6 +108,63 @@ test "under open wings nobody joins a rise, but those at their reserve still go"
   expect swamp.tally.alone.gulps + swamp.tally.together.gulps >= swamp.school.fish.size
 }
 
+// The heron is held here with its wings open, and is too busy to strike.
+fn with_wings_open_at(x: F32) -> Swamp {
+  var swamp = Swamp(1, 60)
+  swamp.heron = Heron { x, goal: x, spread: 1, is_held: true, act: :swallowing, ticks_in_act: 1 }
+  swamp.heron.lead_to(x)
+  swamp
+}
+
+test "open wings frighten just the fish below them, for a second or two after they close" {
+  x = F32(each(-30, 30))
+  var swamp = with_wings_open_at(x)
+  swamp.tick()
+  below = swamp.school.fish.filter(fish => (fish.at().x - x).abs() < 15)
+  aside = swamp.school.fish.filter(fish => (fish.at().x - x).abs() > 20)
+  expect below.size > 50 and below.all(fish => fish.is_frightened())
+  expect aside.size > 50 and not aside.any(fish => fish.is_frightened())
+
+  frightened = swamp.school.fish.count(fish => fish.is_frightened())
+  (swamp.heron.is_held, swamp.heron.spread) = (false, 0)
+  for _ in 0..59 { swamp.tick() }
+  expect swamp.school.fish.count(fish => fish.is_frightened()) == frightened
+  for _ in 59..120 { swamp.tick() }
+  expect not swamp.school.fish.any(fish => fish.is_frightened())
+}
+
+test "the water under open wings empties of resting fish" {
+  x = F32(each(-30, 30))
+  var swamp = with_wings_open_at(x)
+  at_first = resting_near(swamp, x)
+  run_for(edit swamp, 10)
+  expect resting_near(swamp, x) * 3 < at_first
+}
+
+fn resting_near(swamp: Swamp, x: F32) -> Size {
+  swamp.school.fish.count(fish => fish.diver.course == :waiting and (fish.at().x - x).abs() < 12)
+}
+
+test "a strike frightens the fish that it misses" {
+  var swamp = before_a_catch()
+  _ = swamp.float_leaf(swamp.heron.prey.at.x)
+  expect not swamp.school.fish[swamp.heron.prey.index].is_frightened()
+  finish_strike(edit swamp)
+  expect swamp.school.fish[swamp.heron.prey.index].is_frightened()
+}
+
+test "left to itself, the heron makes for the side where a fish has come up" {
+  side = F32(each(-1, 1))
+  var swamp = Swamp(1, 80)
+  while swamp.school.fish.all(fish => fish.diver.course != :gulping) {
+    (swamp.heron.x, swamp.heron.goal) = (side * 70, side * 70)
+    swamp.tick()
+  }
+
+  gulping = swamp.school.fish.filter(fish => fish.diver.course == :gulping)
+  expect gulping.any(fish => (fish.at().x - swamp.heron.goal).abs() < 15)
+}
+
 test "the heron stays where it's put for a while, and then stalks again" {
   var swamp = Swamp(1, 40)
   swamp.heron.lead_to(-500)
