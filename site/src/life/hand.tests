@@ -30,3 +30,43 @@ test "whatever the viewer does, the heron and the leaves end up between the bank
   expect swamp.leaves.all.all(leaf => abs(leaf.x) < swamp.half_width)
   expect swamp.school.fish.all(fish => fish.velocity.is_finite())
 }
+
+// Its heron is at 12, and it has one leaf, at -49.6.
+fn wide_swamp() -> Swamp { Swamp(1, 80) }
+
+test "a drag moves just the leaf that was taken, which doesn't jump to the pointer" {
+  var swamp = wide_swamp()
+  for x in [-20, 40] { _ = press(edit swamp, vec2(F32(x), -1)) }
+  for _ in 0..60 { swamp.tick() }
+  first = swamp.leaves.all[0].x
+
+  grip = press(edit swamp, vec2(-17, 0)) else panic("it took nothing")
+  drag(edit swamp, grip, vec2(-7, 30))
+  expect swamp.leaves.all.map(leaf => leaf.x) == [first, -10, 40]
+  expect not swamp.heron.is_held
+}
+
+test "the heron is held from a press on it until a release or another press" {
+  is_released = each(true, false)
+  var swamp = wide_swamp()
+  grip = press(edit swamp, vec2(15, -16)) else panic("it took nothing")
+  drag(edit swamp, grip, vec2(-27, -16))
+  for _ in 0..180 { swamp.tick() }
+  expect swamp.heron.is_held and abs(swamp.heron.x + 30) < 0.01
+  expect swamp.leaves.all.size == 1
+
+  if is_released { release(edit swamp) } else { _ = press(edit swamp, vec2(0, 30)) }
+  expect not swamp.heron.is_held
+}
+
+test "a press under the water follows the very fish that's touched, or none in open water" {
+  var swamp = wide_swamp()
+  for index in 0..swamp.school.fish.size {
+    expect press(edit swamp, swamp.school.fish[index].seen_at()) is none
+    expect swamp.followed == index
+  }
+
+  // The fish all begin more than ten units below this.
+  expect press(edit swamp, vec2(0, 7.5)) is none
+  expect swamp.followed is none and swamp.leaves.all.size == 1
+}

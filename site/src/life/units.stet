@@ -19,3 +19,4 @@ pub fn to_place(point: Vec2) -> Place {
 
 expect to_place(vec2(-1.5, -3)) == Place { x: -1_500, depth: 0 }
 expect to_point(Place { x: -1_500, depth: 250 }) == vec2(-1.5, 0.25)
+expect to_place(vec2(0.0006, 0.0006)) == Place { x: 1, depth: 1 }
