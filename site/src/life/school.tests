@@ -68,3 +68,19 @@ test "each fish that joins has a rising neighbor within 13 units" {
 
   expect joins > 100
 }
+
+test "about two tempted fish in three notice a rise within a third of a second" {
+  var school = School(1, 0, 80), noticed = 0
+  for _ in 0..300 {
+    // The second fish bolts in the first tick, and the first has a few seconds in hand.
+    school.fish = [7_500, 5_001].map(air => Fish(Diver(47_000, air, to_place(vec2(0, 45))), 0.5))
+    for _ in 0..=20 {
+      _ = school.tick(20, Surroundings { half_width: 80, seconds: 0 })
+    }
+
+    if school.fish[0].diver.course == :joining { noticed += 1 }
+  }
+
+  // Twenty glances of one in twenty would make it 192, with a standard deviation of 8.
+  expect 168 <= noticed <= 216
+}

@@ -14,12 +14,103 @@ test "a gulp alone is several times as risky as one in company, and the swamp ne
   expect swamp.school.fish.map(fish => fish.diver.lung.capacity) == lungs
 }
 
+test "companies form, and nine gulps in ten are in company, at the extremes of width and warmth" {
+  set_time_limit(120s)
+  (half_width, warmth) = each((38, 20), (38, 36), (160, 20), (160, 36))
+  var swamp = Swamp(1, F32(half_width))
+  swamp.warmth = Warmth(warmth)
+  run_for(edit swamp, 120)
+  expect 3 <= swamp.school.census().company_count() <= 9
+  early = copy swamp.tally
+  run_for(edit swamp, 60)
+  (together, alone) = (swamp.tally.together, swamp.tally.alone)
+  expect together.gulps - early.together.gulps > 9 * (alone.gulps - early.alone.gulps)
+}
+
+// Whether fewer than three others are rising or gulping within 13,000 grains of this fish.
+fn seems_alone(fish: [Fish], index: Int) -> Bool {
+  here = fish[index].diver.place
+  var others = 0
+  for k, other in fish {
+    (across, down) = (other.diver.place.x - here.x, other.diver.place.depth - here.depth)
+    is_near = across * across + down * down <= 169_000_000
+    if k != index and is_near and other.diver.course != :waiting { others += 1 }
+  }
+
+  others < 3
+}
+
+test "the tally is what someone who watched every fish would have counted" {
+  set_time_limit(120s)
+  var swamp = Swamp(1, 40), counted = Tally {}
+  swamp.warmth = 36
+  var came_up_alone = swamp.school.fish.map(_ => false)
+  for _ in 0..120 * 60 {
+    before = copy swamp.school.fish
+    swamp.tick()
+    for index, fish in swamp.school.fish {
+      was_gulping = before[index].diver.course == :gulping
+      if fish.diver.course == :gulping and not was_gulping {
+        came_up_alone[index] = seems_alone(swamp.school.fish, index)
+        if came_up_alone[index] { counted.alone.gulps += 1 } else { counted.together.gulps += 1 }
+      }
+
+      // Only a newcomer can be on the bed a tick after there was a gulp in its place.
+      if was_gulping and fish.at().y == 50 {
+        if came_up_alone[index] { counted.alone.taken += 1 } else { counted.together.taken += 1 }
+      }
+    }
+
+    expect swamp.tally == counted
+  }
+
+  expect counted.alone.taken > 2 and counted.together.taken > 2
+}
+
+test "each gulp starts a ring where the fish is, and only rising fish let out bubbles" {
+  var swamp = Swamp(1, 20), gulps = 0, bubbles = 0
+  for _ in 0..1200 {
+    before = copy swamp.school.fish
+    swamp.specks.clear()
+    swamp.tick()
+    for index, fish in swamp.school.fish {
+      if fish.diver.course != :gulping or before[index].diver.course == :gulping { continue }
+      expect swamp.rings.any(ring => ring.at == fish.seen_at() and ring.age < 0.01)
+      gulps += 1
+    }
+
+    for bubble in swamp.specks.filter(speck => speck.is_bubble) {
+      expect swamp.school.fish.any(
+        fish => fish.diver.is_rising() and (fish.seen_at() - bubble.at).length() < 0.1
+      )
+      bubbles += 1
+    }
+  }
+
+  expect gulps > 50 and bubbles > 50
+}
+
+test "rings, bubbles and spray all die away, so they can't pile up" {
+  var swamp = Swamp(1, 20)
+  run_for(edit swamp, 10)
+  expect not swamp.rings.is_empty() and not swamp.specks.is_empty()
+  (swamp.school, swamp.heron) = (School(1, 0, 20), Heron { x: 0, goal: 0 })
+  run_for(edit swamp, 11)
+  expect swamp.rings.is_empty() and swamp.specks.is_empty()
+}
+
 test "the fish that's swallowed is gone from the surface, and a newcomer is in the weeds" {
   var swamp = Swamp(1, 40)
   while swamp.heron.act != :swallowing { swamp.tick() }
   newcomer = swamp.school.fish[swamp.heron.prey.index]
   expect newcomer.at().y == 50 and newcomer.diver.lung.is_full()
   expect swamp.tally.alone.taken + swamp.tally.together.taken == 1
+
+  // What dangles from the beak looks like the fish that it was, and the newcomer grows into view.
+  expect swamp.heron.prey.build == newcomer.build() and newcomer.growth == 0
+  index = swamp.heron.prey.index
+  run_for(edit swamp, 5)
+  expect swamp.school.fish[index].growth == 1
 }
 
 // A swamp whose heron has just begun a strike that will catch its fish, some way off to one side.
