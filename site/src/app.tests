@@ -249,6 +249,56 @@ test "a fish that's touched is ringed, and its card follows it through a breath"
   expect not tab.is_visible("Going up early, with the crowd")
 }
 
+// These two use the twin only to find a fish, so a mistake that it shares can't hide in them.
+test "the slider sets how fast a followed fish uses its air, and new fish get the same water" {
+  set_time_limit(240s)
+  tab = open_swamp()
+  follow(tab, fish => fish.diver.lung.air > 30_000)
+
+  // A frame is 15 ticks, and each costs 24 at 36 °C and 8 at 20 °C.
+  for (degrees, cost) in [(36, 360), (20, 120)] {
+    tab.type("Water temperature", "{degrees}")
+    before = air_on_card(tab)
+    pass_frames(tab, 1)
+    expect air_on_card(tab) == before - cost
+  }
+
+  tab.click("Start again with new fish")
+  expect tab.texts(css("output")) == ["20 °C"] and tab.count(css(".fish-card")) == 0
+}
+
+test "a fish that's nearly due is held down by the heron's wings, until it's at its reserve" {
+  set_time_limit(240s)
+  tab = open_swamp()
+  heron_x = twin().heron.x
+  follow(tab, fish => (fish.at().x - heron_x).abs() < 5 and 6_000 < fish.diver.lung.air < 8_000)
+  press_at(tab, vec2(heron_x, -16))
+  tab.set_gpu_drawing(false)
+  wait(250ms)
+  while air_on_card(tab) > 5_000 {
+    expect tab.texts(css(".fish-card p")) == ["Nearly due, but too frightened to join"]
+    wait(250ms)
+  }
+
+  expect tab.texts(css(".fish-card p")) == ["At its reserve, and going up regardless"]
+  expect tab.count(css(".gauge.reserve")) == 1
+}
+
+// Touches a resting fish in deep water.
+fn follow(tab: BrowserTab, is_wanted: fn(Fish) -> Bool) {
+  found = twin().school.fish.first_where(
+    fish => fish.diver.course == :waiting and 15 < fish.at().y < 40 and is_wanted(fish)
+  )
+  press_at(tab, (found else panic("there's no such fish")).seen_at())
+  tab.pointer_up()
+}
+
+// The card says "Air: 12,345 of 20,000".
+fn air_on_card(tab: BrowserTab) -> Int {
+  words = tab.texts(css(".fish-card small")).join(" ").words().list()
+  words[1].replace(",", "").to_int() else panic("that isn't a number")
+}
+
 test "the card goes when its fish is eaten" {
   set_time_limit(400s)
   tab = open_swamp()

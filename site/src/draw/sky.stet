@@ -78,3 +78,8 @@ pub fn sun_at(seconds: F32, width: F32) -> Vec2 {
     pi * (min(time / sunset_time, 1) + max(time - sunset_time, 0) / (day_length - sunset_time))
   vec2(-cos(angle) * width / 4, horizon + 5 - sqrt(abs(sin(angle))) * 22)
 }
+
+test "a day passes in four minutes, and has a night in it" {
+  for second in 0..240 { expect sky_at(F32(second + 240)) == sky_at(F32(second)) }
+  expect sky_at(0).night == 0 and sky_at(120).night == 0 and sky_at(170).night == 1
+}
