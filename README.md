@@ -22,41 +22,64 @@ four minutes.
 
 ## Its rules
 
-These are **proved**, in site/src/rules, for any steering, fright and changes of temperature:
+These are **proved** of every fish in every tick of the swamp, whatever its steering and whatever
+the viewer does:
 
+- Each fish gets just one tick of the rules below, at the swamp's temperature, unless it's caught.
+  Nothing else on the page ticks a fish, and one is only made to stock a swamp or replace a catch.
 - A fish at its emergency reserve is always heading up or gulping. It climbs a set distance or more
   in every tick until it reaches the surface.
-- Any other fish sets off just when one of the rises that it's told of is within sight, it's down to
-  45% of the air that it holds above its reserve, and it isn't frightened.
+- Any other fish sets off only when a fish that's really rising is within sight, it's down to 45% of
+  the air that it holds above its reserve, and it isn't frightened. If it looks up then, it does go.
 - A fish that has joined never sinks, and carries on even if the others are gone. It turns back just
   when it's frightened while it's still above its reserve.
 - A gulp ends just when the lung is full, or when the fish is frightened and back above that 45%. So
-  no fish stays up without gaining air, or goes down while it's still nearly due.
+  no fish goes on gulping without gaining air, or stops while it's still nearly due.
 - A lung holds a whole number of units, and never more than its capacity. It gains air only by
   gulping at the surface.
 - No fish ever runs out of air. Warmer water always uses air faster.
-- A strike can't catch a fish that's below the surface, out of reach or under cover. Any other
-  gulping fish may be caught and may escape, and more companions never make its odds worse.
 
-These are **only tested**:
+These are **proved** of the heron:
 
-- What's fed to those rules. The rises that a fish is told of are real ones, though it ignores a
-  small one while it has air in hand. The cover is where the leaves are, and the heron takes nothing
-  from under them.
-- Companies form, and over nine gulps in ten are made in company. A gulp alone is several times as
-  risky. A fish that's resting in deep water doesn't drift to the surface.
-- A fish that's caught is replaced by one with the same size of lung, so the swamp never empties.
+- It strikes only at a fish that's gulping, in reach and under no leaf, and never just watches one.
+- It catches only the fish that it struck at, and only if that's still so as the strike lands, with
+  the heron and the leaves where they are by then. Such a fish may be caught and may escape. Its
+  odds go by the fish that are really up within its sight, and more of them never make those worse.
+- A fish that's caught is counted once, and is no longer followed. No other tick changes which fish
+  is followed. A resting newcomer with a full lung of the same size takes its place, so the swamp
+  never empties.
+
+The proofs stop at these, which are **only tested**:
+
+- The numbers: the reserve, the range of sight, the heron's reach, its odds and its luck, the speed
+  of a climb and of a gulp, and what each temperature costs. The claims share them with the code, as
+  they do a leaf's size and the rounding of the heron's and the leaves' places to whole numbers.
+- When a fish looks up. That's about three times a second, and it ignores a small rise while it has
+  air in hand. The proofs would allow a fish that never did.
+- Who's frightened. Open wings frighten the fish below them, and a strike those beside it, for a
+  second or two.
+- Where things go. Frightened fish flee, rising ones make for a leaf, and one that's resting in deep
+  water doesn't drift to the surface. The heron stalks, and leaves wither, at the times given above.
+- Companies form, and over nine gulps in ten are made in company, from the narrowest swamp to the
+  widest and the coolest to the warmest. A gulp alone is several times as risky.
+- The count of gulps, and whether a gulp or a catch is counted as together or alone. A fish is alone
+  if it comes up with fewer than three others.
+- What a press takes hold of, and that the slider sets the swamp's temperature.
 - The picture and the page. Tests on a software GPU look for the fish and their lungs, the heron and
   its catch, leaves, ripples, bubbles, the forest and the night. They also work the controls and
-  read the text.
+  read the text. Most find what to look at in a twin of the swamp, so they can't see a mistake in
+  life/, which has tests of its own.
+
+That a tick never panics is only tested too. No rule rests on a check at run time.
 
 Weeds, spray, motes, stars and fireflies have only been looked at. It hasn't been run on a real GPU.
 
 ## The code
 
 In site/src, rules/ has the proved rules, in whole numbers. life/ has the swimming, the heron and
-the leaves, and starts at swamp.stet. It can only propose where a fish goes. draw/ has the shaders,
-and starts at scene.stet. There are no images. The rest is the page, which starts at app.stet.
+the leaves, and starts at swamp.stet. It can only propose where a fish goes, and the claims on
+`Swamp.tick` say what it feeds to the rules. draw/ has the shaders, and starts at scene.stet. There
+are no images. The rest is the page, which starts at app.stet.
 
 The page uses Stet's look, icons, dialog, tooltips and shortcuts. It leaves out extra/data_table,
 since the readings are three labeled figures with no columns to sort.
