@@ -115,6 +115,16 @@ pub fn Swamp.tick(edit self) {
     }
   }
 
+  // A strike begins only at an exposed fish, and lands once, when its time is up.
+  claim if @heron.act == :striking and @heron.ticks_in_act == 0 {
+    @exposes(@school.fish[@heron.prey.index].diver)
+  }
+
+  claim if succeeds {
+    is_due = was.heron.act == :striking and was.heron.ticks_in_act + 1 >= was.heron.act.ticks
+    Swamp.land_strike.calls.size == if is_due { 1 } else { 0 }
+  }
+
   // The heron never just watches while there's a fish that it could take.
   claim if @heron.act == :watching {
     every fish in @school.fish { not @exposes(fish.diver) }
