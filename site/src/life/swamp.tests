@@ -305,3 +305,15 @@ test "a gulp throws up spray, but not through a leaf" {
   while swamp.tally.together.gulps < 10 { swamp.tick() }
   expect swamp.specks.all(speck => speck.is_bubble) == has_leaves
 }
+
+test "a strike throws up spray, but not through a leaf that has covered the spot since it began" {
+  has_leaf = each(true, false)
+  var swamp = before_a_catch()
+  aim = swamp.heron.prey.at
+  if has_leaf { _ = swamp.float_leaf(aim.x) }
+  finish_strike(edit swamp)
+
+  // A drop flies less than half a unit in its first tick.
+  spray = swamp.specks.count(speck => not speck.is_bubble and (speck.at - aim).length() < 0.5)
+  expect if has_leaf { spray == 0 } else { spray >= 30 }
+}
