@@ -6,6 +6,7 @@ import widgets/tooltips { Tooltips }
 import ./controls { Controls }
 import ./draw/scene
 import ./fish_card { FishCard }
+import ./life/specks
 import ./life/swamp { Swamp }
 import ./life/units { ticks_a_second }
 import ./readings { Readings }
@@ -16,6 +17,9 @@ import ./session
 // and it breathes and moves only in a tick of the whole swamp.
 claim never uses Diver.new except [Swamp.new, Swamp.land_strike]
 claim never uses Diver.tick except [Swamp.tick]
+
+// All spray comes from a splash, which knows about leaves.
+claim never uses specks.drop except [Swamp.splash]
 
 // A hidden tab gets no frames, so the swamp makes up no more than this when it's shown again.
 const most_ticks_a_frame = 15

@@ -167,6 +167,11 @@ fn Swamp.exhale(edit self) {
 }
 
 fn Swamp.splash(edit self, at: Vec2, reach: F32, drops: Int) {
+  // Whatever makes the splash, none of its spray comes up through a leaf.
+  claim before specks.drop(from, _, _) {
+    every leaf in old @leaves.all { not leaf.is_over(to_across(from.x)) }
+  }
+
   @rings.push(Ring { at, reach })
   for _ in 0..drops { @specks.push(specks.drop(at, 14 + reach * 0.5, edit @rng)) }
 }
