@@ -173,6 +173,7 @@ fn Swamp.splash(edit self, at: Vec2, reach: F32, drops: Int) {
   }
 
   @rings.push(Ring { at, reach })
+  if @peril().shelters(to_across(at.x)) { return }
   for _ in 0..drops { @specks.push(specks.drop(at, 14 + reach * 0.5, edit @rng)) }
 }
 
@@ -182,8 +183,7 @@ fn Swamp.break_surface(edit self, index: Int) {
   @tally.record(fish.was_alone).gulps += 1
   @heron.notice_ripple(fish.at().x)
   reach = if fish.was_alone { 11 } else { 4 + F32(@rng.float()).powi(5) * 24 }
-  drops = if @peril().shelters(fish.diver.place.x) { 0 } else { 2 }
-  @splash(fish.seen_at(), reach, drops)
+  @splash(fish.seen_at(), reach, 2)
 }
 
 fn Swamp.peril(self) -> Peril {
