@@ -317,3 +317,11 @@ test "a strike throws up spray, but not through a leaf that has covered the spot
   spray = swamp.specks.count(speck => not speck.is_bubble and (speck.at - aim).length() < 0.5)
   expect if has_leaf { spray == 0 } else { spray >= 30 }
 }
+
+test "a heron that's dragged away in mid-strike doesn't splash beyond its reach" {
+  var swamp = before_a_catch()
+  swamp.heron.lead_to(if swamp.heron.prey.at.x < swamp.heron.x { 40 } else { -40 })
+  finish_strike(edit swamp)
+  splash = swamp.rings.last() else panic("there's no ring")
+  expect (splash.at.x - swamp.heron.x).abs() < 15.001
+}
