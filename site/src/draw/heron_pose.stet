@@ -24,7 +24,7 @@ pub fn Pose.new(heron: Heron, seconds: F32) -> Pose {
   feet = vec2(heron.x, perch_y + sin(seconds * 1.1) * 0.12)
   facing = if heron.facing < 0 { min(heron.facing, -0.25) } else { max(heron.facing, 0.25) }
   (lunge, toss) = (lunge_of(heron), toss_of(heron))
-  prey = vec2(abs(heron.prey.at.x - feet.x), heron.prey.at.y - feet.y).min(vec2(16, 9))
+  prey = vec2(abs(heron.beak_at().x - feet.x), heron.beak_at().y - feet.y)
 
   body = vec2(-0.8, -12.6).mix(vec2(prey.x * 0.3 - 2.5, -10), lunge)
   tilt = direction(mix(-0.5, 0.35, lunge))

@@ -1,10 +1,12 @@
 // The heron, which rides a drifting log and stabs at fish that come up beside it.
-import shading { Vec2, abs, clamp, mix, sign }
-import ./units { tick_seconds, ticks_a_second }
+import shading { Vec2, abs, clamp, mix, sign, vec2 }
+import ../rules/peril
+import ./units { from_grains, tick_seconds, ticks_a_second }
 
 // It stays where the viewer has put it for this long, and then goes looking for fish again.
 const patience = 25 * ticks_a_second
 
+const reach = from_grains(peril.reach)
 const stalking_speed = 3.5
 const hurrying_speed = 70
 
@@ -46,6 +48,9 @@ pub fn Heron.strike(edit self, prey: Prey) {
 }
 
 pub fn Heron.begin(edit self, act: Act) { (@act, @ticks_in_act) = (act, 0) }
+
+// Where its beak comes down. That's short of its prey if it has been dragged out of reach.
+pub fn Heron.beak_at(self) -> Vec2 { vec2(clamp(@prey.at.x, @x - reach, @x + reach), @prey.at.y) }
 
 // How far it has got through its act, from 0 to 1.
 pub fn Heron.progress(self) -> F32 { F32(@ticks_in_act) / F32(@act.ticks) }

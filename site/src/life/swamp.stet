@@ -234,7 +234,7 @@ fn Swamp.land_strike(edit self, luck: Percent) {
   claim @has_just_caught(prey)
     == (was.exposes(was.school.fish[prey].diver) and luck < peril.odds(was.school.company_of(prey)))
 
-  (index, at) = (@heron.prey.index, @heron.prey.at)
+  (index, at) = (@heron.prey.index, @heron.beak_at())
   fish = @school.fish[index]
   if @peril().catches(fish.diver, @school.companions(index).size, luck) {
     @tally.record(fish.was_alone).taken += 1
