@@ -360,3 +360,15 @@ test "another pointer doesn't drag off the leaf that a finger is holding" {
   pass_frames(tab, 3)
   expect is_leaf_green(color_at(tab, vec2(54, -1)))
 }
+
+test "a finger that held a leaf doesn't drag off the new swamp's leaf after starting again" {
+  set_time_limit(240s)
+  tab = open_swamp()
+  tab.set_gpu_drawing(false)
+  press_at(tab, vec2(-49, -1))
+  tab.press_in("Start again with new fish", "enter")
+  point_at(tab, vec2(50, -1))
+  pass_frames(tab, 1)
+  expect is_leaf_green(color_at(tab, vec2(-45, -1)))
+  expect not is_leaf_green(color_at(tab, vec2(54, -1)))
+}
