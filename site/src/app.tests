@@ -6,8 +6,8 @@ import ./life/fish { Fish }
 import ./life/ripples { Ring }
 import ./life/swamp { Swamp }
 import ./looking {
-  brightness, color_at, is_bronze, is_leaf_green, open_swamp, pass_frames, point_at, press_at,
-  run_until, twin,
+  brightness, can_grip_at, color_at, is_bronze, is_leaf_green, open_swamp, open_undrawn_swamp,
+  pass_frames, point_at, press_at, run_until, twin,
 }
 import ./rules/lung { Lung }
 
@@ -371,4 +371,23 @@ test "a finger that held a leaf doesn't drag off the new swamp's leaf after star
   pass_frames(tab, 1)
   expect is_leaf_green(color_at(tab, vec2(-45, -1)))
   expect not is_leaf_green(color_at(tab, vec2(54, -1)))
+}
+
+test "a new swamp is as it was at first, whatever the viewer was in the middle of" {
+  set_time_limit(240s)
+  tab = open_undrawn_swamp()
+
+  // These are the heron, a leaf, open water and a fish.
+  for at in [vec2(12, -16), vec2(-49, -1), vec2(50, -1), vec2(0, 30)] {
+    press_at(tab, at)
+    expect tab.count(css(".gripping, .fish-card")) == 1
+    tab.press_in("Start again with new fish", "enter")
+    point_at(tab, vec2(-20, -1))
+    wait(500ms)
+    expect tab.count(css(".gripping, .fish-card")) == 0
+
+    tab.pointer_up()
+    expect can_grip_at(tab, vec2(12, -16)) and can_grip_at(tab, vec2(-49, -1))
+    expect not can_grip_at(tab, vec2(-20, -1)) and not can_grip_at(tab, vec2(50, -1))
+  }
 }

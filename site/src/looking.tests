@@ -4,14 +4,27 @@ import shading { Vec2 }
 import test_tabs { BrowserTab, TestColor, css, open_blank_tab, wait }
 import ./life/swamp { Swamp }
 
-// At this size a unit is four pixels, and the banks are at -80 and 80. A frame is 15 ticks.
 pub fn open_swamp() -> BrowserTab {
+  tab = visit_swamp()
+  pass_frames(tab, 15)
+  tab
+}
+
+// The same, for a test that reads no pixels. Nothing is drawn, which is much quicker.
+pub fn open_undrawn_swamp() -> BrowserTab {
+  tab = visit_swamp()
+  tab.set_gpu_drawing(false)
+  wait(250ms * 15)
+  tab
+}
+
+// At this size a unit is four pixels, and the banks are at -80 and 80. A frame is 15 ticks.
+fn visit_swamp() -> BrowserTab {
   tab = open_blank_tab()
   tab.add_gpu()
   tab.resize(640, 416)
   tab.set_frame_rate(4)
   tab.visit("/")
-  pass_frames(tab, 15)
   tab
 }
 
@@ -51,6 +64,12 @@ pub fn point_at(tab: BrowserTab, at: Vec2) {
 pub fn press_at(tab: BrowserTab, at: Vec2) {
   point_at(tab, at)
   tab.pointer_down()
+}
+
+// Whether the mouse's cursor shows that the heron or a leaf is here.
+pub fn can_grip_at(tab: BrowserTab, at: Vec2) -> Bool {
+  point_at(tab, at)
+  tab.count(css(".can-grip")) == 1
 }
 
 pub fn is_bronze(color: TestColor) -> Bool { color.r > 90 and color.r > color.b + 25 }
