@@ -1,7 +1,7 @@
 // The swamp that the page is showing, and all that the viewer can do to it.
 import shading { Vec2, vec2 }
 import ./draw/stage
-import ./life/hand { Grip }
+import ./life/hand
 import ./life/swamp { Swamp }
 import ./rules/warmth { coolest, warmest }
 
@@ -13,14 +13,10 @@ const head_start = 75
 
 pub var swamp = Swamp(first_seed, 0)
 pub var is_paused = false
-pub var grip: Grip? = none
 var camera = stage.camera_for(1)
 var pointer: Vec2? = none
 
-// Only the finger that took hold of something can move it or let it go.
-var gripping_finger = 0
-
-pub live can_grip = @pointer is some(at) and hand.grip_at(@swamp, at) is not none
+pub live can_grip = @pointer is some(at) and hand.grip_at(@swamp, 0, at) is not none
 
 // The swamp is stocked when the window's shape is first known, since a wider one holds more fish.
 pub fn fit(aspect: F32) {
@@ -63,20 +59,12 @@ fn place_of(event: PointerEvent) -> Vec2 {
 }
 
 pub fn press(event: PointerEvent) {
-  if event.button != 0 { return }
-  @gripping_finger = event.id
-  @grip = hand.press(edit @swamp, place_of(event))
+  if event.button == 0 { hand.press(edit @swamp, event.id, place_of(event)) }
 }
 
 pub fn point(event: PointerEvent) {
   @pointer = place_of(event)
-  if @grip is some(grip) and event.id == @gripping_finger {
-    hand.drag(edit @swamp, grip, place_of(event))
-  }
+  hand.drag(edit @swamp, event.id, place_of(event))
 }
 
-pub fn release(event: PointerEvent) {
-  if event.id != @gripping_finger { return }
-  @grip = none
-  hand.release(edit @swamp)
-}
+pub fn release(event: PointerEvent) { hand.release(edit @swamp, event.id) }

@@ -5,35 +5,39 @@ import ./swamp { Swamp }
 const under_water = 7
 const picking_reach = 8
 
+// The browser's id for a pointer, which may also be a mouse or a pen.
+pub type Finger = Int
+
 pub type Thing = heron | leaf(id: Int)
 
 // `offset` is how far the thing's middle is from the pointer, so that it doesn't jump when taken.
-pub data Grip { thing: Thing, offset: F32 }
+pub data Grip { finger: Finger, thing: Thing, offset: F32 }
 
 // What a press here would take hold of. Leaves float in front of the heron.
-pub fn grip_at(swamp: Swamp, at: Vec2) -> Grip? {
+pub fn grip_at(swamp: Swamp, finger: Finger, at: Vec2) -> Grip? {
   leaf = swamp.leaves.all.last_where(one => abs(one.x - at.x) < one.radius() and abs(at.y) < 4)
   if leaf is some(found) {
-    return Grip { thing: :leaf(found.id), offset: found.x - at.x }
+    return Grip { finger, thing: :leaf(found.id), offset: found.x - at.x }
   }
 
   offset = swamp.heron.x - at.x
-  if abs(offset) < 9 and -32 < at.y < 0 { Grip { thing: :heron, offset } } else { none }
+  if abs(offset) < 9 and -32 < at.y < 0 { Grip { finger, thing: :heron, offset } } else { none }
 }
 
 // A press under the water picks a fish to follow. Anywhere else it takes hold of something, and if
 // there's nothing there, that's a new leaf.
-pub fn press(edit swamp: Swamp, at: Vec2) -> Grip? {
-  release(edit swamp)
+pub fn press(edit swamp: Swamp, finger: Finger, at: Vec2) {
+  (swamp.grip, swamp.heron.is_held) = (none, false)
   if at.y > under_water {
     swamp.followed = fish_near(swamp, at)
-    return none
+    return
   }
 
-  grip = grip_at(swamp, at) else Grip { thing: :leaf(swamp.float_leaf(at.x)), offset: 0 }
+  grip = grip_at(swamp, finger, at)
+    else Grip { finger, thing: :leaf(swamp.float_leaf(at.x)), offset: 0 }
   swamp.heron.is_held = grip.thing == :heron
-  drag(edit swamp, grip, at)
-  grip
+  swamp.grip = grip
+  drag(edit swamp, finger, at)
 }
 
 fn fish_near(swamp: Swamp, at: Vec2) -> Int? {
@@ -46,11 +50,15 @@ fn fish_near(swamp: Swamp, at: Vec2) -> Int? {
   nearest
 }
 
-pub fn drag(edit swamp: Swamp, grip: Grip, to: Vec2) {
+pub fn drag(edit swamp: Swamp, finger: Finger, to: Vec2) {
+  grip = swamp.grip else return
+  if grip.finger != finger { return }
   match grip.thing {
     :heron => swamp.heron.lead_to(to.x + grip.offset)
     :leaf(id) => swamp.leaves.move(id, to.x + grip.offset)
   }
 }
 
-pub fn release(edit swamp: Swamp) { swamp.heron.is_held = false }
+pub fn release(edit swamp: Swamp, finger: Finger) {
+  if swamp.grip?.finger == finger { (swamp.grip, swamp.heron.is_held) = (none, false) }
+}

@@ -12,13 +12,13 @@ type Move =
 test "whatever the viewer does, the heron and the leaves end up between the banks" (
   moves: List<Move>,
 ) {
-  var swamp = Swamp(1, 3), held: Grip? = none
+  var swamp = Swamp(1, 3)
   swamp.half_width = 38
   for move in moves {
     match move {
-      :press(x, y) => held = press(edit swamp, vec2(F32(x), F32(y)))
-      :drag(x) => if held is some(grip) { drag(edit swamp, grip, vec2(F32(x) * 9, 0)) }
-      :release => release(edit swamp)
+      :press(x, y) => press(edit swamp, 1, vec2(F32(x), F32(y)))
+      :drag(x) => drag(edit swamp, 1, vec2(F32(x) * 9, 0))
+      :release => release(edit swamp, 1)
       :warm(warmth) => swamp.warmth = warmth
       :resize(extra) => swamp.half_width = 38 + F32(extra) / 2
       :idle(ticks) => for _ in 0..ticks { swamp.tick() }
@@ -36,12 +36,12 @@ fn wide_swamp() -> Swamp { Swamp(1, 80) }
 
 test "a drag moves just the leaf that was taken, which doesn't jump to the pointer" {
   var swamp = wide_swamp()
-  for x in [-20, 40] { _ = press(edit swamp, vec2(F32(x), -1)) }
+  for x in [-20, 40] { press(edit swamp, 1, vec2(F32(x), -1)) }
   for _ in 0..60 { swamp.tick() }
   first = swamp.leaves.all[0].x
 
-  grip = press(edit swamp, vec2(-17, 0)) else panic("it took nothing")
-  drag(edit swamp, grip, vec2(-7, 30))
+  press(edit swamp, 1, vec2(-17, 0))
+  drag(edit swamp, 1, vec2(-7, 30))
   expect swamp.leaves.all.map(leaf => leaf.x) == [first, -10, 40]
   expect not swamp.heron.is_held
 }
@@ -49,24 +49,24 @@ test "a drag moves just the leaf that was taken, which doesn't jump to the point
 test "the heron is held from a press on it until a release or another press" {
   is_released = each(true, false)
   var swamp = wide_swamp()
-  grip = press(edit swamp, vec2(15, -16)) else panic("it took nothing")
-  drag(edit swamp, grip, vec2(-27, -16))
+  press(edit swamp, 1, vec2(15, -16))
+  drag(edit swamp, 1, vec2(-27, -16))
   for _ in 0..180 { swamp.tick() }
   expect swamp.heron.is_held and abs(swamp.heron.x + 30) < 0.01
   expect swamp.leaves.all.size == 1
 
-  if is_released { release(edit swamp) } else { _ = press(edit swamp, vec2(0, 30)) }
+  if is_released { release(edit swamp, 1) } else { press(edit swamp, 1, vec2(0, 30)) }
   expect not swamp.heron.is_held
 }
 
 test "a press under the water follows the very fish that's touched, or none in open water" {
   var swamp = wide_swamp()
   for index in 0..swamp.school.fish.size {
-    expect press(edit swamp, swamp.school.fish[index].seen_at()) is none
-    expect swamp.followed == index
+    press(edit swamp, 1, swamp.school.fish[index].seen_at())
+    expect swamp.followed == index and swamp.grip is none
   }
 
   // The fish all begin more than ten units below this.
-  expect press(edit swamp, vec2(0, 7.5)) is none
-  expect swamp.followed is none and swamp.leaves.all.size == 1
+  press(edit swamp, 1, vec2(0, 7.5))
+  expect swamp.followed is none and swamp.grip is none and swamp.leaves.all.size == 1
 }

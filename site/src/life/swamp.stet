@@ -6,6 +6,7 @@ import ../rules/lung { reserve }
 import ../rules/peril { Percent, Peril }
 import ../rules/warmth { Warmth, air_cost }
 import ./fish { Fish }
+import ./hand { Grip }
 import ./heron { Heron, Prey }
 import ./leaves { Leaves }
 import ./ripples { Ring }
@@ -30,6 +31,8 @@ pub type Swamp {
   pub warmth: Warmth = warmth.usual,
   // The index of the fish that the viewer is following.
   pub followed: Int? = none,
+  // What the viewer has hold of.
+  pub grip: Grip? = none,
   rng: Rng,
 }
 
