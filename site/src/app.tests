@@ -391,3 +391,15 @@ test "a new swamp is as it was at first, whatever the viewer was in the middle o
     expect not can_grip_at(tab, vec2(-20, -1)) and not can_grip_at(tab, vec2(50, -1))
   }
 }
+
+test "one finger keeps hold of the heron while another floats a leaf" {
+  set_time_limit(240s)
+  tab = open_undrawn_swamp()
+  tab.finger_down(css("canvas"), 368, 104, finger: 1)
+  tab.finger_down(css("canvas"), 520, 160, finger: 2)
+  tab.finger_up(finger: 2)
+  tab.finger_move(css("canvas"), 240, 104, finger: 1)
+  wait(2s)
+  expect can_grip_at(tab, vec2(50, -1))
+  expect can_grip_at(tab, vec2(-20, -16)) and not can_grip_at(tab, vec2(12, -16))
+}
