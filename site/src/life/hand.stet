@@ -13,6 +13,17 @@ pub type Thing = heron | leaf(id: Int)
 // `offset` is how far the thing's middle is from the pointer, so that it doesn't jump when taken.
 pub data Grip { finger: Finger, thing: Thing, offset: F32 }
 
+spec fn held_by(swamp: Swamp, finger: Finger) -> Thing? {
+  if swamp.grip?.finger == finger { swamp.grip?.thing } else { none }
+}
+
+// Whether every finger but this one still holds just what it held.
+spec fn leaves_others_alone(now: Swamp, was: Swamp, finger: Finger) -> Bool {
+  every other: Finger {
+    other == finger or held_by(now, other) == held_by(was, other)
+  }
+}
+
 // What a press here would take hold of. Leaves float in front of the heron.
 pub fn grip_at(swamp: Swamp, finger: Finger, at: Vec2) -> Grip? {
   leaf = swamp.leaves.all.last_where(one => abs(one.x - at.x) < one.radius() and abs(at.y) < 4)
@@ -27,6 +38,8 @@ pub fn grip_at(swamp: Swamp, finger: Finger, at: Vec2) -> Grip? {
 // A press under the water picks a fish to follow. Anywhere else it takes hold of something, and if
 // there's nothing there, that's a new leaf.
 pub fn press(edit swamp: Swamp, finger: Finger, at: Vec2) {
+  claim leaves_others_alone(swamp, old swamp, finger)
+
   (swamp.grip, swamp.heron.is_held) = (none, false)
   if at.y > under_water {
     swamp.followed = fish_near(swamp, at)
@@ -51,6 +64,8 @@ fn fish_near(swamp: Swamp, at: Vec2) -> Int? {
 }
 
 pub fn drag(edit swamp: Swamp, finger: Finger, to: Vec2) {
+  claim leaves_others_alone(swamp, old swamp, finger)
+
   grip = swamp.grip else return
   if grip.finger != finger { return }
   match grip.thing {
@@ -60,5 +75,7 @@ pub fn drag(edit swamp: Swamp, finger: Finger, to: Vec2) {
 }
 
 pub fn release(edit swamp: Swamp, finger: Finger) {
+  claim leaves_others_alone(swamp, old swamp, finger) and held_by(swamp, finger) is none
+
   if swamp.grip?.finger == finger { (swamp.grip, swamp.heron.is_held) = (none, false) }
 }
