@@ -67,7 +67,7 @@ view Page() {
       role="img"
       aria-label="A swamp, where companies of bronze fish rush to the surface for air."
       class.can-grip={session.can_grip}
-      class.gripping={session.swamp.grip is not none}
+      class.gripping={session.swamp.grips.size > 0}
       on.mount={@screen = element}
       on.pointerdown={session.press(event)}
       on.pointermove={session.point(event)}

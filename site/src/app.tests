@@ -403,3 +403,15 @@ test "one finger keeps hold of the heron while another floats a leaf" {
   expect can_grip_at(tab, vec2(50, -1))
   expect can_grip_at(tab, vec2(-20, -16)) and not can_grip_at(tab, vec2(12, -16))
 }
+
+// Nothing else can take the heron from a finger, so the page mustn't miss the end of a touch.
+test "a finger lets go when it lifts behind the help, or its touch is interrupted" {
+  set_time_limit(240s)
+  is_interrupted = each(false, true)
+  tab = open_undrawn_swamp()
+  tab.finger_down(css("canvas"), 368, 104)
+  tab.press("?")
+  expect tab.count(css(".gripping")) == 1
+  if is_interrupted { tab.cancel_touch() } else { tab.finger_up() }
+  expect tab.count(css(".gripping")) == 0
+}

@@ -1,4 +1,4 @@
-// What the viewer's pointer does in the swamp.
+// What the viewer's pointers do in the swamp.
 import shading { Vec2, abs }
 import ./swamp { Swamp }
 
@@ -11,11 +11,9 @@ pub type Finger = Int
 pub type Thing = heron | leaf(id: Int)
 
 // `offset` is how far the thing's middle is from the pointer, so that it doesn't jump when taken.
-pub data Grip { finger: Finger, thing: Thing, offset: F32 }
+pub data Grip { thing: Thing, offset: F32 }
 
-spec fn held_by(swamp: Swamp, finger: Finger) -> Thing? {
-  if swamp.grip?.finger == finger { swamp.grip?.thing } else { none }
-}
+spec fn held_by(swamp: Swamp, finger: Finger) -> Thing? { swamp.grips.get(finger)?.thing }
 
 // Whether every finger but this one still holds just what it held.
 spec fn leaves_others_alone(now: Swamp, was: Swamp, finger: Finger) -> Bool {
@@ -25,33 +23,36 @@ spec fn leaves_others_alone(now: Swamp, was: Swamp, finger: Finger) -> Bool {
 }
 
 // What a press here would take hold of. Leaves float in front of the heron.
-pub fn grip_at(swamp: Swamp, finger: Finger, at: Vec2) -> Grip? {
+pub fn grip_at(swamp: Swamp, at: Vec2) -> Grip? {
   leaf = swamp.leaves.all.last_where(one => abs(one.x - at.x) < one.radius() and abs(at.y) < 4)
   if leaf is some(found) {
-    return Grip { finger, thing: :leaf(found.id), offset: found.x - at.x }
+    return Grip { thing: :leaf(found.id), offset: found.x - at.x }
   }
 
   offset = swamp.heron.x - at.x
-  if abs(offset) < 9 and -32 < at.y < 0 { Grip { finger, thing: :heron, offset } } else { none }
+  if abs(offset) < 9 and -32 < at.y < 0 { Grip { thing: :heron, offset } } else { none }
 }
 
 // A press under the water picks a fish to follow. Anywhere else it takes hold of something, and if
-// there's nothing there, that's a new leaf.
+// there's nothing there, that's a new leaf. It can't take what another finger is holding.
 pub fn press(edit swamp: Swamp, finger: Finger, at: Vec2) {
   claim leaves_others_alone(swamp, old swamp, finger)
+  claim swamp.heron.is_held == any _, grip in swamp.grips { grip.thing == :heron }
 
-  (swamp.grip, swamp.heron.is_held) = (none, false)
+  release(edit swamp, finger)
   if at.y > under_water {
     swamp.followed = fish_near(swamp, at)
     return
   }
 
-  grip = grip_at(swamp, finger, at)
-    else Grip { finger, thing: :leaf(swamp.float_leaf(at.x)), offset: 0 }
-  swamp.heron.is_held = grip.thing == :heron
-  swamp.grip = grip
+  grip = grip_at(swamp, at) else Grip { thing: :leaf(swamp.float_leaf(at.x)), offset: 0 }
+  if is_held(swamp, grip.thing) { return }
+  swamp.grips[finger] = grip
+  swamp.heron.is_held = is_held(swamp, :heron)
   drag(edit swamp, finger, at)
 }
+
+fn is_held(swamp: Swamp, thing: Thing) -> Bool { swamp.grips.any((_, grip) => grip.thing == thing) }
 
 fn fish_near(swamp: Swamp, at: Vec2) -> Int? {
   var nearest: Int? = none, least: F32 = picking_reach
@@ -66,8 +67,7 @@ fn fish_near(swamp: Swamp, at: Vec2) -> Int? {
 pub fn drag(edit swamp: Swamp, finger: Finger, to: Vec2) {
   claim leaves_others_alone(swamp, old swamp, finger)
 
-  grip = swamp.grip else return
-  if grip.finger != finger { return }
+  grip = swamp.grips.get(finger) else return
   match grip.thing {
     :heron => swamp.heron.lead_to(to.x + grip.offset)
     :leaf(id) => swamp.leaves.move(id, to.x + grip.offset)
@@ -76,6 +76,8 @@ pub fn drag(edit swamp: Swamp, finger: Finger, to: Vec2) {
 
 pub fn release(edit swamp: Swamp, finger: Finger) {
   claim leaves_others_alone(swamp, old swamp, finger) and held_by(swamp, finger) is none
+  claim swamp.heron.is_held == any _, grip in swamp.grips { grip.thing == :heron }
 
-  if swamp.grip?.finger == finger { (swamp.grip, swamp.heron.is_held) = (none, false) }
+  _ = swamp.grips.swap_remove(finger)
+  swamp.heron.is_held = is_held(swamp, :heron)
 }

@@ -1,10 +1,12 @@
 import shading { vec2 }
 import ../rules/warmth { Warmth }
 
+type Few = Finger where 1 <= it <= 3
+
 type Move =
-  | press(x: i8, y: i8)
-  | drag(x: i8)
-  | release
+  | press(Few, x: i8, y: i8)
+  | drag(Few, x: i8)
+  | release(Few)
   | warm(Warmth)
   | resize(extra: u8)
   | idle(ticks: u8)
@@ -16,9 +18,9 @@ test "whatever the viewer does, the heron and the leaves end up between the bank
   swamp.half_width = 38
   for move in moves {
     match move {
-      :press(x, y) => press(edit swamp, 1, vec2(F32(x), F32(y)))
-      :drag(x) => drag(edit swamp, 1, vec2(F32(x) * 9, 0))
-      :release => release(edit swamp, 1)
+      :press(finger, x, y) => press(edit swamp, finger, vec2(F32(x), F32(y)))
+      :drag(finger, x) => drag(edit swamp, finger, vec2(F32(x) * 9, 0))
+      :release(finger) => release(edit swamp, finger)
       :warm(warmth) => swamp.warmth = warmth
       :resize(extra) => swamp.half_width = 38 + F32(extra) / 2
       :idle(ticks) => for _ in 0..ticks { swamp.tick() }
@@ -46,7 +48,7 @@ test "a drag moves just the leaf that was taken, which doesn't jump to the point
   expect not swamp.heron.is_held
 }
 
-test "the heron is held from a press on it until a release or another press" {
+test "the heron is held from a press on it until that finger lifts or presses again" {
   is_released = each(true, false)
   var swamp = wide_swamp()
   press(edit swamp, 1, vec2(15, -16))
@@ -59,14 +61,34 @@ test "the heron is held from a press on it until a release or another press" {
   expect not swamp.heron.is_held
 }
 
+test "two fingers each drag their own thing, and a third can take neither" {
+  var swamp = wide_swamp()
+  press(edit swamp, 1, vec2(12, -16))
+  press(edit swamp, 2, vec2(50, -1))
+  for taken in [vec2(12, -16), vec2(50, -1)] {
+    press(edit swamp, 3, taken)
+    drag(edit swamp, 3, vec2(0, 0))
+    release(edit swamp, 3)
+  }
+
+  expect swamp.heron.is_held and swamp.heron.goal == 12
+  expect swamp.leaves.all[1..].map(leaf => leaf.x) == [50]
+
+  drag(edit swamp, 1, vec2(-20, -16))
+  drag(edit swamp, 2, vec2(30, -1))
+  release(edit swamp, 2)
+  expect swamp.heron.is_held and swamp.heron.goal == -20
+  expect swamp.leaves.all[1..].map(leaf => leaf.x) == [30]
+}
+
 test "a press under the water follows the very fish that's touched, or none in open water" {
   var swamp = wide_swamp()
   for index in 0..swamp.school.fish.size {
     press(edit swamp, 1, swamp.school.fish[index].seen_at())
-    expect swamp.followed == index and swamp.grip is none
+    expect swamp.followed == index and swamp.grips.size == 0
   }
 
   // The fish all begin more than ten units below this.
   press(edit swamp, 1, vec2(0, 7.5))
-  expect swamp.followed is none and swamp.grip is none and swamp.leaves.all.size == 1
+  expect swamp.followed is none and swamp.grips.size == 0 and swamp.leaves.all.size == 1
 }

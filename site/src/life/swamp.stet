@@ -6,7 +6,7 @@ import ../rules/lung { reserve }
 import ../rules/peril { Percent, Peril }
 import ../rules/warmth { Warmth, air_cost }
 import ./fish { Fish }
-import ./hand { Grip }
+import ./hand { Finger, Grip }
 import ./heron { Heron, Prey }
 import ./leaves { Leaves }
 import ./ripples { Ring }
@@ -31,8 +31,8 @@ pub type Swamp {
   pub warmth: Warmth = warmth.usual,
   // The index of the fish that the viewer is following.
   pub followed: Int? = none,
-  // What the viewer has hold of.
-  pub grip: Grip? = none,
+  // What each of the viewer's fingers has hold of.
+  pub grips: Map<Finger, Grip> = Map(),
   rng: Rng,
 }
 
