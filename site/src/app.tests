@@ -415,3 +415,27 @@ test "a finger lets go when it lifts behind the help, or its touch is interrupte
   if is_interrupted { tab.cancel_touch() } else { tab.finger_up() }
   expect tab.count(css(".gripping")) == 0
 }
+
+fn hold_key(tab: BrowserTab, key: Str, repeats: Int) {
+  tab.key_down(key)
+  for _ in 0..repeats { tab.key_repeat(key) }
+  tab.key_up(key)
+}
+
+test "a key that's held down pauses just once, but goes on warming the water" {
+  tab = open_tab("/")
+  hold_key(tab, "p", 3)
+  hold_key(tab, "w", 3)
+  expect tab.is_visible("Play") and tab.texts(css("output")) == ["31 °C"]
+}
+
+test "a key that's held down floats just one leaf" {
+  set_time_limit(240s)
+  tab = open_undrawn_swamp()
+  hold_key(tab, "l", 10)
+  wait(6s)
+
+  // With the leaf that was there at first, that makes two, each 15 to 18 units across.
+  surface = List.filled_by(40, k => vec2(F32(k) * 4 - 78, 2))
+  expect 6 <= surface.count(at => can_grip_at(tab, at)) <= 10
+}
