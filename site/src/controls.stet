@@ -5,7 +5,17 @@ import ./help { Help }
 import ./rules/warmth { coolest, warmest }
 import ./session
 
-pub type Order = heron_left | heron_right | leaf | warmer | cooler | pause | restock | help
+// A step is small and easily taken back, so holding its key down goes on taking it.
+pub table Order | is_step: Bool {
+  heron_left    | true
+  heron_right   | true
+  warmer        | true
+  cooler        | true
+  leaf          | false
+  pause         | false
+  restock       | false
+  help          | false
+}
 
 pub live commands = [
   Command { id: Order.heron_left, label: "Move the heron left", keys: "a" },
@@ -21,6 +31,9 @@ var listener = shortcuts.Listener()
 var shows_help = false
 
 pub fn hear_key(event: KeyEvent) {
+  // However long a key is held, anything but a step is done just once.
+  claim before carry_out(order) { order.is_step or not event.repeat }
+
   if @listener.press(event, @commands) is some(order) { carry_out(order) }
 }
 
