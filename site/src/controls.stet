@@ -34,7 +34,8 @@ pub fn hear_key(event: KeyEvent) {
   // However long a key is held, anything but a step is done just once.
   claim before carry_out(order) { order.is_step or not event.repeat }
 
-  if @listener.press(event, @commands) is some(order) { carry_out(order) }
+  order = @listener.press(event, @commands) else return
+  if order.is_step or not event.repeat { carry_out(order) }
 }
 
 fn carry_out(order: Order) {
