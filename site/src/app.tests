@@ -439,3 +439,14 @@ test "a key that's held down floats just one leaf" {
   surface = List.filled_by(40, k => vec2(F32(k) * 4 - 78, 2))
   expect 6 <= surface.count(at => can_grip_at(tab, at)) <= 10
 }
+
+test "a viewer with only a keyboard can follow a fish, and stop following it" {
+  set_time_limit(240s)
+  tab = open_undrawn_swamp()
+  tab.press("tab")
+  hold_key(tab, "down", 14)
+  tab.press("space")
+  expect tab.count(css(".fish-card")) == 1
+  tab.press_in("Stop following", "enter")
+  expect tab.count(css(".fish-card")) == 0
+}
