@@ -1,4 +1,4 @@
-import shading { vec2 }
+import shading { Vec2, vec2 }
 import test_tabs { BrowserTab, TestColor, css, open_tab, wait }
 import ./draw/fish_art { FishArt }
 import ./draw/heron_pose { Pose, beak_length }
@@ -449,4 +449,62 @@ test "a viewer with only a keyboard can follow a fish, and stop following it" {
   expect tab.count(css(".fish-card")) == 1
   tab.press_in("Stop following", "enter")
   expect tab.count(css(".fish-card")) == 0
+}
+
+type Device = mouse | keyboard
+
+// Presses at one place and drags to another, without letting go. Each is on a grid of two units.
+fn drag_with(tab: BrowserTab, device: Device, from: Vec2, to: Vec2) {
+  match device {
+    :mouse => {
+      press_at(tab, from)
+      point_at(tab, to)
+    }
+    :keyboard => {
+      tab.press("tab")
+      press_arrows(tab, from)
+      tab.key_down("space")
+      tab.key_repeat("space")
+      press_arrows(tab, to - from)
+    }
+  }
+}
+
+fn press_arrows(tab: BrowserTab, by: Vec2) {
+  for (distance, back, forth) in [(by.x, "left", "right"), (by.y, "up", "down")] {
+    for _ in 0..(distance.abs() / 2).to_int_clamped(0, 99) {
+      tab.press(if distance < 0 { back } else { forth })
+    }
+  }
+}
+
+fn let_go_with(tab: BrowserTab, device: Device) {
+  if device == :mouse { tab.pointer_up() } else { tab.key_up("space") }
+}
+
+test "the mouse and the keyboard can each hold and drag the heron, a leaf and a new leaf" {
+  set_time_limit(240s)
+  device = each(Device.all)
+  (from, to) = each(
+    (vec2(12, -16), vec2(-10, -16)),
+    (vec2(-50, 0), vec2(-30, 0)),
+    (vec2(-10, 0), vec2(-30, 0)),
+  )
+  tab = open_undrawn_swamp()
+  drag_with(tab, device, from, to)
+  wait(2s)
+  expect tab.count(css(".gripping")) == 1
+  let_go_with(tab, device)
+  expect tab.count(css(".gripping")) == 0
+  expect can_grip_at(tab, to - vec2(6, 0)) and can_grip_at(tab, to + vec2(6, 0))
+  expect not can_grip_at(tab, from)
+}
+
+test "the mouse and the keyboard can each pick out the very fish that's nearest" {
+  set_time_limit(240s)
+  (device, at) = (each(Device.all), vec2(-10, 30))
+  tab = open_undrawn_swamp()
+  nearest = twin().school.fish.min_by(fish => (fish.seen_at() - at).length())
+  drag_with(tab, device, at, at)
+  expect air_on_card(tab) == nearest?.diver.lung.air
 }
