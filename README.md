@@ -20,6 +20,9 @@ four minutes.
 - **Touch a fish** to follow it, and see its air and how far it can see.
 - Pause, or start again with new fish. Press `?` for the keys.
 
+Each finger holds a thing of its own. Without a mouse, Tab brings up a ring that does all that a
+finger can: the arrow keys move it, and Space touches and holds.
+
 ## Its rules
 
 These are **proved** of every fish in every tick of the swamp, whatever its steering and whatever

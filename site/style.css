@@ -5,6 +5,11 @@ html, body { margin: 0; height: 100%; overflow: hidden; background: #06140f; }
 canvas { position: fixed; inset: 0; width: 100%; height: 100%; touch-action: none; cursor: pointer; }
 canvas.can-grip { cursor: grab; }
 canvas.gripping { cursor: grabbing; }
+.marker {
+  position: fixed; width: 1.5rem; height: 1.5rem; translate: -50% -50%; border-radius: 50%;
+  outline: 2px solid #fff0c0; outline-offset: 0; box-shadow: 0 0 0 4px #07130f; pointer-events: none;
+}
+.marker:not(:focus) { opacity: 0; }
 .notice { position: fixed; inset: 45% 1rem auto; text-align: center; }
 
 /* The bar lies over the mud, and lets presses through to the swamp except at its controls. */

@@ -9,6 +9,7 @@ import ./fish_card { FishCard }
 import ./life/specks
 import ./life/swamp { Swamp }
 import ./life/units { ticks_a_second }
+import ./marker { Marker }
 import ./readings { Readings }
 import ./rules/diver { Diver }
 import ./session
@@ -69,15 +70,20 @@ view Page() {
       class.can-grip={session.can_grip}
       class.gripping={session.swamp.grips.size > 0}
       on.mount={@screen = element}
-      on.pointerdown={session.press(event)}
-      on.pointermove={session.point(event)}
-      on.pointerup={session.release(event)}
-      on.pointercancel={session.release(event)}
+      on.pointerdown={session.pointer_down(event)}
+      on.pointermove={session.pointer_move(event)}
+      on.pointerup={session.release(event.id)}
+      on.pointercancel={session.release(event.id)}
     ></canvas>
+    <Marker/>
     <div class="bar">
       <header>
         <h1>"All Up for Air"</h1>
-        <p>"Drag the heron. Touch the surface for a leaf, or a fish to follow it."</p>
+        if marker.has_focus {
+          <p>"The arrow keys move the ring. Space touches, and holds."</p>
+        } else {
+          <p>"Drag the heron. Touch the surface for a leaf, or a fish to follow it."</p>
+        }
       </header>
       <Controls/>
       <Readings/>

@@ -508,3 +508,28 @@ test "the mouse and the keyboard can each pick out the very fish that's nearest"
   drag_with(tab, device, at, at)
   expect air_on_card(tab) == nearest?.diver.lung.air
 }
+
+test "the keyboard's ring stays in the window, and lets go when the focus leaves it" {
+  set_time_limit(240s)
+  tab = open_undrawn_swamp()
+  tab.press("tab")
+  expect tab.is_visible("The arrow keys move the ring. Space touches, and holds.")
+  hold_key(tab, "right", 29)
+  expect middle_of_ring(tab) == (560, 168)
+
+  tab.resize(304, 416)
+  wait(250ms)
+  expect middle_of_ring(tab) == (296, 168)
+  tab.press("left")
+  expect middle_of_ring(tab) == (288, 168)
+
+  tab.key_down("space")
+  expect tab.count(css(".gripping")) == 1
+  tab.press("tab")
+  expect tab.count(css(".gripping")) == 0
+}
+
+fn middle_of_ring(tab: BrowserTab) -> (F64, F64) {
+  box = tab.bounding_box(css(".marker"))
+  ((box.x + box.width / 2).round(), (box.y + box.height / 2).round())
+}

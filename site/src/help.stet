@@ -16,6 +16,10 @@ pub view Help(children: view(), on.close) {
       <li class="reserve">"It's at its reserve, and goes up whatever the danger."</li>
     </ul>
     <p>"Chase a company with the heron, and its fish will wait until they can't."</p>
+    <p>
+      "Without a mouse, press Tab until a ring appears in the swamp. The arrow keys move it, and "
+      "Space touches what's under it. Hold Space down to drag."
+    </p>
     children()
     <button on.click={on.close()}>"Back to the swamp"</button>
   </Dialog>

@@ -1,7 +1,7 @@
 // The swamp that the page is showing, and all that the viewer can do to it.
 import shading { Vec2, vec2 }
 import ./draw/stage
-import ./life/hand
+import ./life/hand { Finger }
 import ./life/swamp { Swamp }
 import ./rules/warmth { coolest, warmest }
 
@@ -13,7 +13,7 @@ const head_start = 75
 
 pub var swamp = Swamp(first_seed, 0)
 pub var is_paused = false
-var camera = stage.camera_for(1)
+pub var camera = stage.camera_for(1)
 var pointer: Vec2? = none
 
 pub live can_grip = @pointer is some(at) and hand.grip_at(@swamp, at) is not none
@@ -53,18 +53,22 @@ pub fn float_leaf_anywhere() {
   _ = @swamp.float_leaf(F32(Random.below(181) - 90) / 100 * @swamp.half_width)
 }
 
+pub fn press(finger: Finger, at: Vec2) { hand.press(edit @swamp, finger, at) }
+
+pub fn drag(finger: Finger, to: Vec2) { hand.drag(edit @swamp, finger, to) }
+
+pub fn release(finger: Finger) { hand.release(edit @swamp, finger) }
+
 fn place_of(event: PointerEvent) -> Vec2 {
   uv = vec2(F32(event.x / max(event.width, 1.0)), F32(event.y / max(event.height, 1.0)))
   stage.from_uv(@camera, uv)
 }
 
-pub fn press(event: PointerEvent) {
-  if event.button == 0 { hand.press(edit @swamp, event.id, place_of(event)) }
+pub fn pointer_down(event: PointerEvent) {
+  if event.button == 0 { press(event.id, place_of(event)) }
 }
 
-pub fn point(event: PointerEvent) {
+pub fn pointer_move(event: PointerEvent) {
   @pointer = place_of(event)
-  hand.drag(edit @swamp, event.id, place_of(event))
+  drag(event.id, place_of(event))
 }
-
-pub fn release(event: PointerEvent) { hand.release(edit @swamp, event.id) }
