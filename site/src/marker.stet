@@ -1,5 +1,5 @@
 // A ring that stands in for the pointer, so that the keyboard can do all that a press can.
-import shading { Vec2, vec2 }
+import shading { Vec2, clamp, vec2 }
 import ./draw/stage
 import ./session
 
@@ -13,9 +13,8 @@ var left_at = Vec2.zero()
 
 // It keeps between the banks, even when the window narrows, and between the heron's head and the
 // bed.
-live at = @left_at
-  .max(vec2(step - session.swamp.half_width, -30))
-  .min(vec2(session.swamp.half_width - step, 50))
+live farthest = session.swamp.half_width - step
+live at = vec2(clamp(@left_at.x, -@farthest, @farthest), clamp(@left_at.y, -30, 50))
 
 fn move(across: F32, down: F32) {
   @left_at = @at + vec2(across, down) * step
