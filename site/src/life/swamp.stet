@@ -128,6 +128,17 @@ pub fn Swamp.tick(edit self) {
     Swamp.land_strike.calls.size == if is_due { 1 } else { 0 }
   }
 
+  // Each act runs its time with the same prey, so a strike never passes to another fish, and the
+  // heron always gets back to the hunt.
+  claim if was.heron.ticks_in_act + 1 < was.heron.act.ticks {
+    @heron.act == was.heron.act
+      and @heron.ticks_in_act == was.heron.ticks_in_act + 1
+      and @heron.prey.index == was.heron.prey.index
+  } else {
+    @heron.ticks_in_act == 0
+      and (@heron.act is :swallowing | :recovering) == (was.heron.act == :striking)
+  }
+
   // The heron never just watches while there's a fish that it could take.
   claim if @heron.act == :watching {
     every fish in @school.fish { not @exposes(fish.diver) }

@@ -11,8 +11,11 @@ pub type Depth = Int where 0 <= it <= deepest
 
 pub data Place { x: Across, depth: Depth }
 
+spec fn squared(length: Int) -> Int { length * length }
+
 // The water is murky, so a fish sees only what's within a circle around it.
 pub fn Place.can_see(self, other: Place) -> Bool {
+  claim result == (squared(@x - other.x) + squared(@depth - other.depth) <= squared(sight))
   claim if (@x - other.x).abs() + (@depth - other.depth).abs() <= sight { result }
   claim if (@x - other.x).abs() > sight or (@depth - other.depth).abs() > sight { not result }
 
