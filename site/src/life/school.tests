@@ -84,3 +84,22 @@ test "about two tempted fish in three notice a rise within a third of a second" 
   // Twenty glances of one in twenty would make it 192, with a standard deviation of 8.
   expect 168 <= noticed <= 216
 }
+
+// The proofs allow a fish that never looks up, and one that joins and then hangs where it is,
+// luring others up after it.
+test "every fish joins a rise sooner or later, and each rise gets to the surface in five seconds" {
+  set_time_limit(120s)
+  var school = School(each(1, 2), 167, 38)
+  var joins = school.fish.map(_ => 0), rising_ticks = school.fish.map(_ => 0)
+  for tick in 0..120 * 60 {
+    _ = school.tick(36, Surroundings { half_width: 38, seconds: F32(tick) / 60 })
+    for index, one in school.fish {
+      rising_ticks[index] = if one.diver.is_rising() { rising_ticks[index] + 1 } else { 0 }
+      if rising_ticks[index] == 1 and one.diver.course == :joining { joins[index] += 1 }
+    }
+
+    expect rising_ticks.all(ticks => ticks < 5 * 60)
+  }
+
+  expect joins.all(count => count > 0)
+}

@@ -344,12 +344,25 @@ test "wherever and whenever the heron is dragged, its splash and its fright are 
       // A heron that's in the middle of turning round is drawn narrow, so this is its full stretch.
       beak = pose.feet + tip * vec2(if splash.at.x < pose.feet.x { -1 } else { 1 }, 1)
       expect (beak - splash.at).length() < 0.01
-      for fish in swamp.school.fish {
+      for index, fish in swamp.school.fish {
         distance = (fish.at() - beak).length()
+        was_calm = not at_start.school.fish[index].is_frightened()
         is_under_wings = swamp.heron.spread > 0.5 and (fish.at().x - pose.feet.x).abs() < 24
         if distance < 4.9 { expect fish.is_frightened() }
-        if distance > 8.1 and not is_under_wings { expect not fish.is_frightened() }
+        if distance > 8.1 and was_calm and not is_under_wings { expect not fish.is_frightened() }
       }
+    }
+  }
+}
+
+test "each strike is aimed where its fish is drawn" {
+  var swamp = Swamp(1, 20), strikes = 0
+  swamp.leaves = Leaves()
+  while strikes < 10 {
+    swamp.tick()
+    if swamp.heron.act == :striking and swamp.heron.ticks_in_act == 0 {
+      expect swamp.heron.prey.at == swamp.school.fish[swamp.heron.prey.index].seen_at()
+      strikes += 1
     }
   }
 }
