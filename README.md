@@ -10,6 +10,18 @@ four minutes.
     stet prove
     stet test
 
+## Open questions for the owner
+
+- **Should a fish that's nearly due join every rise that it sees?** Today it holds out for a larger
+  crowd the more air it has left, up to 15 fish. So one or two gulps in a hundred are by a fish that
+  let three or more go by, and then had to bolt. Joining any rise is closer to the spec's words, and
+  makes the mean crowd about a tenth smaller.
+- **Should the banks be walls?** Today they only steer. A few fish stray up to 5 units (two lengths)
+  out of the window, and the heron can chase a whole company 10 units out for a while. Walls would
+  keep a followed fish in view, but pile a cornered company against the glass.
+- **Should the heron and new leaves move in a pause?** Today a dragged heron waits for play before
+  it goes, and a new leaf stays a bud until then. They could jump at once instead.
+
 ## What you can do
 
 - **Drag the heron.** Its open wings frighten the fish below, which flee, and stay down until they
@@ -21,7 +33,8 @@ four minutes.
 - Pause, or start again with new fish. Press `?` for the keys.
 
 Each finger holds a thing of its own. Without a mouse, Tab brings up a ring that does all that a
-finger can: the arrow keys move it, and Space touches and holds.
+finger can: the arrow keys move it, and Space touches and holds. A wider window is stocked with more
+fish, but resizing it adds or removes none until you start again.
 
 ## Its rules
 
@@ -32,10 +45,11 @@ the viewer does:
   Nothing else on the page ticks a fish, and one is only made to stock a swamp or replace a catch.
 - A fish at its emergency reserve is always heading up or gulping. It climbs a set distance or more
   in every tick until it reaches the surface.
-- Any other fish sets off only when a fish that's really rising is within sight, it's down to 45% of
-  the air that it holds above its reserve, and it isn't frightened. If it looks up then, it does go.
-- A fish that has joined never sinks, and carries on even if the others are gone. It turns back just
-  when it's frightened while it's still above its reserve.
+- Any other fish sets off only when another that has set off is within its circle of sight, it's
+  down to 45% of the air that it holds above its reserve, and it isn't frightened. If it looks up
+  then, it does go.
+- A fish that has joined never sinks, and doesn't give up when the others are gone. It turns back
+  just when it's frightened while it's still above its reserve.
 - A gulp ends just when the lung is full, or when the fish is frightened and back above that 45%. So
   no fish goes on gulping without gaining air, or stops while it's still nearly due.
 - A lung holds a whole number of units, and never more than its capacity. It gains air only by
@@ -51,6 +65,15 @@ These are **proved** of the heron:
 - A fish that's caught is counted once, and is no longer followed. No other tick changes which fish
   is followed. A resting newcomer with a full lung of the same size takes its place, so the swamp
   never empties.
+- Each strike, swallow and recovery runs its time and then ends, so it always gets back to the hunt.
+
+These are **proved** of the rest:
+
+- No spray is thrown up from under a leaf, by a gulp or by a strike.
+- One finger's press, drag or release never takes away what another is holding, and the heron is
+  held just when some finger has it.
+- Holding a key down repeats only the orders that are marked as steps, which today move the heron
+  and change the temperature.
 
 The proofs stop at these, which are **only tested**:
 
@@ -59,6 +82,9 @@ The proofs stop at these, which are **only tested**:
   they do a leaf's size and the rounding of the heron's and the leaves' places to whole numbers.
 - When a fish looks up. That's about three times a second, and it ignores a small rise while it has
   air in hand. The proofs would allow a fish that never did.
+- That a fish which has joined really climbs, and is at the surface within five seconds. The proofs
+  would allow it to hang where it is until its reserve, and others to follow it meanwhile.
+- That a strike is aimed at its fish, and splashes where the beak comes down.
 - Who's frightened. Open wings frighten the fish below them, and a strike those beside it, for a
   second or two.
 - Where things go. Frightened fish flee, rising ones make for a leaf, and one that's resting in deep
@@ -67,7 +93,8 @@ The proofs stop at these, which are **only tested**:
   widest and the coolest to the warmest. A gulp alone is several times as risky.
 - The count of gulps, and whether a gulp or a catch is counted as together or alone. A fish is alone
   if it comes up with fewer than three others.
-- What a press takes hold of, and that the slider sets the swamp's temperature.
+- What a press takes hold of and a drag moves, that the keyboard's ring does the same, that nothing
+  stays held in a new swamp, and that the slider sets the swamp's temperature.
 - The picture and the page. Tests on a software GPU look for the fish and their lungs, the heron and
   its catch, leaves, ripples, bubbles, the forest and the night. They also work the controls and
   read the text. Most find what to look at in a twin of the swamp, so they can't see a mistake in
@@ -75,7 +102,8 @@ The proofs stop at these, which are **only tested**:
 
 That a tick never panics is only tested too. No rule rests on a check at run time.
 
-Weeds, spray, motes, stars and fireflies have only been looked at. It hasn't been run on a real GPU.
+The drawing of weeds, spray, motes, stars and fireflies has only been looked at. It hasn't been run
+on a real GPU.
 
 ## The code
 
