@@ -70,10 +70,10 @@ These are **proved** of the heron:
 These are **proved** of the rest:
 
 - No spray is thrown up from under a leaf, by a gulp or by a strike.
-- One finger's press, drag or release never takes away what another is holding, and the heron is
-  held just when some finger has it.
-- Holding a key down repeats only the orders that are marked as steps, which today move the heron
-  and change the temperature.
+- One finger's press, drag or release never takes away what another is holding. After a press or a
+  release, the heron is held just when some finger has it.
+- Holding a shortcut's key down repeats only the orders that are marked as steps, which today move
+  the heron and change the temperature.
 
 The proofs stop at these, which are **only tested**:
 
