@@ -10,18 +10,6 @@ four minutes.
     stet prove
     stet test
 
-## Open questions for the owner
-
-- **Should a fish that's nearly due join every rise that it sees?** Today it holds out for a larger
-  crowd the more air it has left, up to 15 fish. So one or two gulps in a hundred are by a fish that
-  let three or more go by, and then had to bolt. Joining any rise is closer to the spec's words, and
-  makes the mean crowd about a tenth smaller.
-- **Should the banks be walls?** Today they only steer. A few fish stray up to 5 units (two lengths)
-  out of the window, and the heron can chase a whole company 10 units out for a while. Walls would
-  keep a followed fish in view, but pile a cornered company against the glass.
-- **Should the heron and new leaves move in a pause?** Today a dragged heron waits for play before
-  it goes, and a new leaf stays a bud until then. They could jump at once instead.
-
 ## What you can do
 
 - **Drag the heron.** Its open wings frighten the fish below, which flee, and stay down until they
@@ -30,13 +18,50 @@ four minutes.
   a half minutes, and a sixth makes the oldest wither.
 - **Warm the water.** At 36 °C, fish use air three times as fast as at 20 °C.
 - **Touch a fish** to follow it, and see its air and how far it can see.
+- **Open the roll,** by its button or C, to see each company, and choose a row to follow it.
 - Pause, or start again with new fish. Press `?` for the keys.
 
 Each finger holds a thing of its own. Without a mouse, Tab brings up a ring that does all that a
 finger can: the arrow keys move it, and Space touches and holds. A wider window is stocked with more
 fish, but resizing it adds or removes none until you start again.
 
+## The roll
+
+It starts closed. Each company, which is ten or more fish with one rhythm, has a row, quickest
+rhythm first. The last row, "Strays", is always there, for all other fish.
+
+- **Names.** A rhythm is named when it first has ten fish, and keeps its name even if the company
+  breaks up and forms again. Names never repeat or run out within a swamp.
+- **"Due in 5 s"** is the time until the first of a company's fish that aren't gulping would be down
+  to its reserve, at the present temperature, rounded up. It's "Due now" if one is there already, or
+  if all are gulping. Strays have no countdown.
+- **The last minute** is the swamp's present second and the 59 before it. It's kept while the roll
+  is closed, and stands still in a pause. A gulp is put down to the rhythm that the fish keeps once
+  it has met its companions, and a catch to the caught fish's rhythm. Each shows in whichever row
+  holds that rhythm now. A row's gulps include those made alone. All strips share a scale.
+- **Choosing a row** makes its present fish stand out and dims the rest, and a company's name floats
+  with it. Choosing it again lets go, and closing the roll doesn't. If the company falls below ten,
+  following ends, and the page says that it has broken up.
+- **A followed fish** is never dimmed, and its card names its company. The page says when it's
+  caught. Both notices last five seconds of swamp time, and reach a screen reader.
+- **Starting again** clears the names, the minute, the notices and what's followed, and leaves the
+  roll open or closed.
+
 ## Its rules
+
+Two things must always hold of the roll. Every fish is in exactly one row, and so is every gulp and
+catch of the last minute. And watching changes nothing: whatever is open or followed, every fish
+does just what it would have done.
+
+The owner has settled these:
+
+- A fish that's nearly due may hold out for a crowd. The more air it has left, the larger a one it
+  takes, up to 15 fish, so it may let a small rise go by and then have to bolt.
+- The banks only steer. A few fish stray up to 5 units (two lengths) out of the window, and the
+  heron can chase a whole company 10 units out for a while.
+- The heron and new leaves wait for play. In a pause, a dragged heron stays where it is, and a new
+  leaf stays a bud.
+- A strike on a leaf still makes a ring and a fright.
 
 These are **proved** of every fish in every tick of the swamp, whatever its steering and whatever
 the viewer does:
