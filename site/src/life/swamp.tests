@@ -366,3 +366,17 @@ test "each strike is aimed where its fish is drawn" {
     }
   }
 }
+
+// These figures are from before there was a roll. Only a change to how fish live should move them.
+test "the first swamp in a window of 1280 by 720 always lives the same first 100 seconds" {
+  set_time_limit(120s)
+  var swamp = Swamp(1, 92.44444)
+  run_for(edit swamp, 100)
+  all = swamp.school.fish
+  expect swamp.tally.together == tally.Record { gulps: 1983, taken: 6 }
+  expect swamp.tally.alone == tally.Record { gulps: 47, taken: 2 }
+  expect all.sum(fish => fish.diver.place.x) == -12_831_663
+  expect all.sum(fish => fish.diver.place.depth) == 11_223_027
+  expect all.sum(fish => fish.diver.lung.air) == 6_703_290
+  expect all.sum(fish => fish.rhythm) == 10_041_712
+}
