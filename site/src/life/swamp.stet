@@ -9,6 +9,7 @@ import ./fish { Fish }
 import ./hand { Finger, Grip }
 import ./heron { Heron, Prey }
 import ./leaves { Leaves }
+import ./minute { Minute }
 import ./ripples { Ring }
 import ./school { School }
 import ./specks { Speck }
@@ -25,6 +26,7 @@ pub type Swamp {
   pub readonly specks: List<Speck> = [],
   pub readonly ticks: Int = 0,
   pub readonly tally: Tally = Tally {},
+  pub readonly minute: Minute = Minute(),
   pub heron: Heron,
   pub leaves: Leaves = Leaves(),
   pub half_width: F32,
@@ -156,6 +158,7 @@ pub fn Swamp.tick(edit self) {
     == was.tally.taken() + if @has_just_caught(@heron.prey.index) { 1 } else { 0 }
 
   @ticks += 1
+  if @ticks % units.ticks_a_second == 0 { @minute.begin_next_second() }
   @leaves.tick(@half_width)
   around = Surroundings {
     half_width: @half_width,
@@ -195,6 +198,7 @@ fn Swamp.splash(edit self, at: Vec2, reach: F32, drops: Int) {
 fn Swamp.break_surface(edit self, index: Int) {
   fish = @school.fish[index]
   @tally.record(fish.was_alone).gulps += 1
+  @minute.note(fish.rhythm, :gulp(fish.was_alone))
   @heron.notice_ripple(fish.at().x)
   reach = if fish.was_alone { 11 } else { 4 + F32(@rng.float()).powi(5) * 24 }
   @splash(fish.seen_at(), reach, 2)
@@ -252,6 +256,7 @@ fn Swamp.land_strike(edit self, luck: Percent) {
   fish = @school.fish[index]
   if @peril().catches(fish.diver, @school.companions(index).size, luck) {
     @tally.record(fish.was_alone).taken += 1
+    @minute.note(fish.rhythm, :caught)
     @heron.begin(:swallowing)
     if @followed == index { @followed = none }
     @school.replace(index, @half_width)

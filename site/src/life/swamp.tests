@@ -69,6 +69,36 @@ test "the tally is what someone who watched every fish would have counted" {
   expect counted.alone.taken > 2 and counted.together.taken > 2
 }
 
+// The scenery's clock starts again after two hours, and the minute mustn't.
+test "the minute is what someone who watched every fish would have noted" {
+  set_time_limit(120s)
+  start = each(0, 7_170)
+  var swamp = Swamp(1, 40), noted = List<minute.Event>()
+  (swamp.warmth, swamp.ticks) = (36, start * 60)
+  for _ in 0..start { swamp.minute.begin_next_second() }
+  for tick in start * 60 + 1..=(start + 150) * 60 {
+    (before, second) = (copy swamp.school.fish, tick / 60)
+    swamp.tick()
+    for index, fish in swamp.school.fish {
+      if fish.diver.course == :gulping and before[index].diver.course != :gulping {
+        is_alone = seems_alone(swamp.school.fish, index)
+        noted.push(minute.Event { second, rhythm: fish.rhythm, what: :gulp(is_alone) })
+      }
+    }
+
+    for index, fish in swamp.school.fish {
+      if before[index].diver.course == :gulping and fish.at().y == 50 {
+        noted.push(minute.Event { second, rhythm: before[index].rhythm, what: :caught })
+      }
+    }
+
+    expect swamp.minute.events == noted.filter(event => event.second > second - 60)
+  }
+
+  expect noted.size > swamp.minute.events.size
+  expect noted.any(event => event.what == :caught) and noted.any(event => event.what == :gulp(true))
+}
+
 test "each gulp starts a ring where the fish is, and only rising fish let out bubbles" {
   var swamp = Swamp(1, 20), gulps = 0, bubbles = 0
   for _ in 0..1200 {
