@@ -13,6 +13,12 @@ pub fn suits(rhythm: Rhythm, capacity: Capacity) -> Bool {
   rhythm * 11 <= natural(capacity) * 13 and natural(capacity) * 11 <= rhythm * 13
 }
 
+// Each fish is in its rhythm's company if there is one, and is otherwise among the strays.
+pub type Group = company(Rhythm) | strays
+
+// A company is ten or more fish that keep the same rhythm.
+const least_members = 10
+
 // How many fish keep each rhythm.
 pub type Census { members: Map<Rhythm, Int> }
 
@@ -24,8 +30,16 @@ pub fn Census.new(rhythms: [Rhythm]) -> Census {
 
 pub fn Census.size_of(self, rhythm: Rhythm) -> Int { @members.get(rhythm) else 0 }
 
-// A company is ten or more fish that keep the same rhythm.
-pub fn Census.company_count(self) -> Size { @members.count((_, size) => size >= 10) }
+pub fn Census.company_count(self) -> Size { @members.count((_, size) => size >= least_members) }
+
+// The rhythm of each company, quickest first.
+pub fn Census.companies(self) -> List<Rhythm> {
+  @members.keys().filter(rhythm => @size_of(rhythm) >= least_members).sorted()
+}
+
+pub fn Census.group_of(self, rhythm: Rhythm) -> Group {
+  if @size_of(rhythm) >= least_members { :company(rhythm) } else { :strays }
+}
 
 // There's safety in numbers, so a fish goes over to the largest company that it has surfaced with
 // and can keep time with.
