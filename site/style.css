@@ -31,6 +31,7 @@ h1, h2 { margin: 0; font: italic 400 1.7rem/1.15 Georgia, serif; color: #f2cd8a;
 .controls input { width: 7rem; min-width: 0; margin-inline: 0.4rem; }
 .controls output { min-width: 2.9rem; white-space: nowrap; font-variant-numeric: tabular-nums; }
 .controls button { border-radius: 50%; color: inherit; }
+.controls button[aria-expanded=true] { background: #f2cd8a30; }
 
 .readings { display: block; justify-self: end; margin: 0; font-variant-numeric: tabular-nums; }
 .readings div { display: flex; justify-content: space-between; gap: 1rem; min-width: 15rem; }
@@ -48,6 +49,29 @@ h1, h2 { margin: 0; font: italic 400 1.7rem/1.15 Georgia, serif; color: #f2cd8a;
 .gauge div { position: absolute; height: 100%; }
 .gauge .air { background: var(--lung); }
 .gauge .mark { border-right: 2px solid #07130f; }
+
+/* The roll hangs among the trees, and ends above the water, so the heron's log is always in reach. */
+.roll {
+  position: fixed; top: 0.9rem; left: 0.9rem; width: 25rem; max-height: calc(39% - 0.9rem);
+  display: flex; flex-direction: column; overflow: hidden;
+  border: 1px solid #f2cd8a30; border-radius: 0.8rem; background: #07130fd8;
+  font-size: 0.75rem; line-height: 1.25; font-variant-numeric: tabular-nums; color: #b5c2b2;
+  user-select: none;
+}
+.roll header { display: flex; align-items: baseline; justify-content: space-between; padding: 0.4rem 0.8rem 0.3rem; }
+.roll h2 { font-size: 1.05rem; white-space: nowrap; }
+.roll ul {
+  margin: 0; padding: 0; list-style: none; outline: none;
+  overflow-y: auto; overscroll-behavior: contain; scrollbar-width: thin; scrollbar-color: #f2cd8a60 transparent;
+}
+.roll li {
+  position: relative; margin: 0; padding: 0.15rem 0.8rem; border-top: 1px solid #f2cd8a18; white-space: nowrap;
+  display: grid; grid-template-columns: auto 1fr auto 40%; align-items: baseline; column-gap: 0.45rem;
+}
+.roll .name { font: italic 400 0.95rem/1.15 Georgia, serif; color: #f2cd8a; }
+.roll .countdown { color: #e4e8d8; }
+.roll .countdown.now { color: #ff9a80; }
+.roll .sums { grid-area: 2 / 1 / 3 / 4; font-size: 0.6875rem; }
 
 .help { background: #0a1a16; font-size: 0.9rem; line-height: 1.5; pointer-events: auto; user-select: text; }
 .help h2 { font-size: 1.4rem; }

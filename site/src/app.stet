@@ -11,6 +11,8 @@ import ./life/swamp { Swamp }
 import ./life/units { ticks_a_second }
 import ./marker { Marker }
 import ./readings { Readings }
+import ./roll/panel { Roll }
+import ./roll/watch { Watch }
 import ./rules/diver { Diver }
 import ./session
 
@@ -18,6 +20,9 @@ import ./session
 // and it breathes and moves only in a tick of the whole swamp.
 claim never uses Diver.new except [Swamp.new, Swamp.land_strike]
 claim never uses Diver.tick except [Swamp.tick]
+
+// The roll misses no tick, whether it's open or closed.
+claim never uses Swamp.tick except [Watch.tick]
 
 // All spray comes from a splash, which knows about leaves.
 claim never uses specks.drop except [Swamp.splash]
@@ -88,6 +93,7 @@ view Page() {
       <Controls/>
       <Readings/>
     </div>
+    if controls.shows_roll { <Roll/> }
     if session.swamp.followed_fish() is some(fish) {
       <FishCard fish={fish} on.close={session.stop_following()}/>
     }

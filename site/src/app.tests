@@ -6,8 +6,8 @@ import ./life/fish { Fish }
 import ./life/ripples { Ring }
 import ./life/swamp { Swamp }
 import ./looking {
-  brightness, can_grip_at, color_at, is_bronze, is_leaf_green, open_swamp, open_undrawn_swamp,
-  pass_frames, point_at, press_at, run_until, twin,
+  brightness, can_grip_at, color_at, hold_key, is_bronze, is_leaf_green, open_swamp,
+  open_undrawn_swamp, pass_frames, point_at, press_at, run_until, twin,
 }
 import ./rules/lung { Lung }
 
@@ -414,12 +414,6 @@ test "a finger lets go when it lifts behind the help, or its touch is interrupte
   expect tab.count(css(".gripping")) == 1
   if is_interrupted { tab.cancel_touch() } else { tab.finger_up() }
   expect tab.count(css(".gripping")) == 0
-}
-
-fn hold_key(tab: BrowserTab, key: Str, repeats: Int) {
-  tab.key_down(key)
-  for _ in 0..repeats { tab.key_repeat(key) }
-  tab.key_up(key)
 }
 
 test "a key that's held down pauses just once, but goes on warming the water" {

@@ -14,6 +14,7 @@ pub table Order | is_step: Bool {
   leaf          | false
   pause         | false
   restock       | false
+  roll          | false
   help          | false
 }
 
@@ -24,11 +25,13 @@ pub live commands = [
   Command { id: Order.cooler, label: "Cool the water", keys: "s" },
   Command { id: Order.leaf, label: "Float a leaf", keys: "l" },
   Command { id: Order.pause, label: "Pause or play", keys: "p" },
+  Command { id: Order.roll, label: "Open or close the roll", keys: "c" },
   Command { id: Order.help, label: "Show this help", keys: "?" },
 ]
 
 var listener = shortcuts.Listener()
 var shows_help = false
+pub var shows_roll = false
 
 pub fn hear_key(event: KeyEvent) {
   // However long a key is held, anything but a step is done just once.
@@ -47,6 +50,7 @@ fn carry_out(order: Order) {
     :cooler => session.set_warmth(session.swamp.warmth - 1)
     :pause => session.toggle_pause()
     :restock => session.restock()
+    :roll => @shows_roll = not @shows_roll
     :help => @shows_help = true
   }
 }
@@ -72,6 +76,12 @@ pub view Controls() {
       icon={if session.is_paused { icons.play } else { icons.pause }}
     />
     <Button order={:restock} label="Start again with new fish" icon={icons.rotate_ccw}/>
+    <Button
+      order={:roll}
+      label="Roll of the companies"
+      icon={icons.scroll_text}
+      aria-expanded={@shows_roll}
+    />
     <Button order={:help} label="How it works" icon={icons.info}/>
   </div>
   if @shows_help {
@@ -79,8 +89,8 @@ pub view Controls() {
   }
 }
 
-view Button(order: Order, label: Str, icon: icons.Drawing) {
-  <button class="ghost icon" aria-label={label} data-tip={label} on.click={carry_out(order)}>
+view Button(order: Order, label: Str, icon: icons.Drawing, ...button) {
+  <button class="ghost icon" aria-label={label} data-tip={label} on.click={carry_out(order)} ...>
     <Icon name={icon}/>
   </button>
 }

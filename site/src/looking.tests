@@ -19,10 +19,12 @@ pub fn open_undrawn_swamp() -> BrowserTab {
 }
 
 // At this size a unit is four pixels, and the banks are at -80 and 80. A frame is 15 ticks.
-fn visit_swamp() -> BrowserTab {
+fn visit_swamp() -> BrowserTab { visit_sized(640, 416) }
+
+pub fn visit_sized(width: Int, height: Int) -> BrowserTab {
   tab = open_blank_tab()
   tab.add_gpu()
-  tab.resize(640, 416)
+  tab.resize(width, height)
   tab.set_frame_rate(4)
   tab.visit("/")
   tab
@@ -64,6 +66,12 @@ pub fn point_at(tab: BrowserTab, at: Vec2) {
 pub fn press_at(tab: BrowserTab, at: Vec2) {
   point_at(tab, at)
   tab.pointer_down()
+}
+
+pub fn hold_key(tab: BrowserTab, key: Str, repeats: Int) {
+  tab.key_down(key)
+  for _ in 0..repeats { tab.key_repeat(key) }
+  tab.key_up(key)
 }
 
 // Whether the mouse's cursor shows that the heron or a leaf is here.

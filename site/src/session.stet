@@ -3,6 +3,7 @@ import shading { Vec2, vec2 }
 import ./draw/stage
 import ./life/hand { Finger }
 import ./life/swamp { Swamp }
+import ./roll/watch { Watch }
 import ./rules/warmth { coolest, warmest }
 
 const first_seed = 1
@@ -12,6 +13,7 @@ const first_seed = 1
 const head_start = 75
 
 pub var swamp = Swamp(first_seed, 0)
+pub var watch = Watch()
 pub var is_paused = false
 pub var camera = stage.camera_for(1)
 var pointer: Vec2? = none
@@ -29,11 +31,12 @@ fn stock(seed: Int) {
   degrees = @swamp.warmth
   @swamp = Swamp(seed, @swamp.half_width)
   @swamp.warmth = degrees
+  @watch = Watch()
   advance(head_start)
 }
 
 pub fn advance(ticks: Int) {
-  for _ in 0..ticks { @swamp.tick() }
+  for _ in 0..ticks { @watch.tick(edit @swamp) }
 }
 
 // Until the first frame there's no swamp to stock.

@@ -1,0 +1,38 @@
+// The roll of the companies, as the page shows it.
+import ../session
+import ./rows { Counts, Row, rows_for }
+
+pub view Roll() {
+  live rows = rows_for(session.swamp.school.fish, session.swamp.minute, session.swamp.warmth)
+
+  <section class="roll" aria-label="The companies">
+    <header><h2>"The companies"</h2></header>
+    <ul>
+      for row in @rows { <Entry row={row}/> }
+    </ul>
+  </section>
+}
+
+view Entry(row: Row) {
+  <li>
+    <span class="name">{session.watch.names.of(row.group)}</span>
+    <span class="members">"{row.fish} fish"</span>
+    if row.due_in is some(seconds) {
+      <span class="countdown" class.now={seconds == 0}>{countdown(seconds)}</span>
+    }
+    <span class="sums">{in_words(row.sums)}</span>
+  </li>
+}
+
+fn countdown(seconds: Int) -> Text {
+  if seconds == 0 { "Due now" } else { "Due in {seconds} s" }
+}
+
+expect [0, 1, 5].map(countdown) == ["Due now", "Due in 1 s", "Due in 5 s"]
+
+fn in_words(sums: Counts) -> Text {
+  "{sums.gulps.with_noun("gulp", "gulps")}, {sums.alone} alone, {sums.caught} caught"
+}
+
+expect in_words(Counts { gulps: 212, alone: 4, caught: 1 }) == "212 gulps, 4 alone, 1 caught"
+expect in_words(Counts { gulps: 1 }) == "1 gulp, 0 alone, 0 caught"
