@@ -54,14 +54,14 @@ h1, h2 { margin: 0; font: italic 400 1.7rem/1.15 Georgia, serif; color: #f2cd8a;
 .roll {
   position: fixed; top: 0.9rem; left: 0.9rem; width: 25rem; max-height: calc(39% - 0.9rem);
   display: flex; flex-direction: column; overflow: hidden;
-  border: 1px solid #f2cd8a30; border-radius: 0.8rem; background: #07130fd8;
+  border: 1px solid #f2cd8a30; border-radius: 0.8rem; background: #07130fe8;
   font-size: 0.75rem; line-height: 1.25; font-variant-numeric: tabular-nums; color: #b5c2b2;
   user-select: none;
 }
 .roll header { display: flex; align-items: baseline; justify-content: space-between; padding: 0.4rem 0.8rem 0.3rem; }
 .roll h2 { font-size: 1.05rem; white-space: nowrap; }
 .roll ul {
-  margin: 0; padding: 0; list-style: none; outline: none;
+  margin: 0; padding: 0 0 0.3rem; list-style: none; outline: none;
   overflow-y: auto; overscroll-behavior: contain; scrollbar-width: thin; scrollbar-color: #f2cd8a60 transparent;
 }
 .roll li {
@@ -72,6 +72,17 @@ h1, h2 { margin: 0; font: italic 400 1.7rem/1.15 Georgia, serif; color: #f2cd8a;
 .roll .countdown { color: #e4e8d8; }
 .roll .countdown.now { color: #ff9a80; }
 .roll .sums { grid-area: 2 / 1 / 3 / 4; font-size: 0.6875rem; }
+
+.roll .gulps { --ink: hsl(calc(47 - var(--build, 0.3) * 28) 72% 59%); }
+.roll .strays .gulps { --ink: #a39f85; }
+.roll .alone { --ink: #8fe3ff; }
+.roll .caught { --ink: #ff5548; }
+.strip { grid-area: 1 / 4 / 3; align-self: center; width: 100%; height: 1.875rem; overflow: visible; box-shadow: 0 1px #f2cd8a30; }
+.strip path { stroke: var(--ink); stroke-width: 2.3; }
+.strip .caught { stroke: none; fill: var(--ink); }
+.key { display: flex; gap: 0.6rem; margin: 0; font-size: 0.6875rem; white-space: nowrap; }
+.key span::before { content: ""; display: inline-block; width: 3px; height: 0.55rem; margin-right: 0.3rem; background: var(--ink); }
+.key .caught::before { width: 0.45rem; clip-path: polygon(0 0, 100% 0, 50% 100%); }
 
 .help { background: #0a1a16; font-size: 0.9rem; line-height: 1.5; pointer-events: auto; user-select: text; }
 .help h2 { font-size: 1.4rem; }

@@ -41,9 +41,12 @@ pub fn capacity_for(build: F32) -> Capacity {
   )
 }
 
-pub fn Fish.build(self) -> F32 {
-  (F32(@diver.lung.capacity - reserve) / F32(smallest - reserve)).ln() / rhythm_range.ln()
+// The build of a fish whose natural rhythm this is.
+pub fn build_for(natural: Rhythm) -> F32 {
+  (F32(natural) / F32(smallest - reserve)).ln() / rhythm_range.ln()
 }
+
+pub fn Fish.build(self) -> F32 { build_for(rhythm.natural(@diver.lung.capacity)) }
 
 pub fn Fish.at(self) -> Vec2 { to_point(@diver.place) }
 

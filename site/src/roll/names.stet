@@ -2,7 +2,7 @@
 import ../life/rhythm { Group, Rhythm }
 
 const words: List<Text> = [
-  "Sedge", "Amber", "Rush", "Willow", "Fern", "Cinder", "Moss", "Lotus", "Teal", "Bramble",
+  "Sedge", "Amber", "Rush", "Willow", "Fern", "Cinder", "Moss", "Lotus", "Reed", "Bramble",
   "Iris", "Pebble", "Clove", "Juniper", "Dusk", "Hazel", "Quill", "Otter", "Newt", "Ginger",
   "Alder", "Thistle", "Wren", "Cypress", "Mallow", "Flint", "Sorrel", "Birch", "Poppy", "Tansy",
 ]

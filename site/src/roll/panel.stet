@@ -1,27 +1,45 @@
 // The roll of the companies, as the page shows it.
+import ../life/fish
+import ../life/rhythm { Group }
 import ../session
 import ./rows { Counts, Row, rows_for }
+import ./strip { Strip }
 
 pub view Roll() {
   live rows = rows_for(session.swamp.school.fish, session.swamp.minute, session.swamp.warmth)
+  live most = strip.peak(@rows)
 
   <section class="roll" aria-label="The companies">
-    <header><h2>"The companies"</h2></header>
+    <header>
+      <h2>"The companies"</h2>
+      <p class="key" aria-hidden="true">
+        <span class="gulps">"a minute's gulps"</span>
+        <span class="alone">"alone"</span>
+        <span class="caught">"caught"</span>
+      </p>
+    </header>
     <ul>
-      for row in @rows { <Entry row={row}/> }
+      for row in @rows { <Entry row={row} most={@most}/> }
     </ul>
   </section>
 }
 
-view Entry(row: Row) {
-  <li>
+view Entry(row: Row, most: Int) {
+  <li class.strays={row.group == :strays} style.--build={build_of(row.group)}>
     <span class="name">{session.watch.names.of(row.group)}</span>
     <span class="members">"{row.fish} fish"</span>
     if row.due_in is some(seconds) {
       <span class="countdown" class.now={seconds == 0}>{countdown(seconds)}</span>
     }
     <span class="sums">{in_words(row.sums)}</span>
+    <Strip bars={row.bars} most={most}/>
   </li>
+}
+
+// A company's bars are the same metal as its fish.
+fn build_of(group: Group) -> F32? {
+  :company(rhythm) = group else return none
+  fish.build_for(rhythm)
 }
 
 fn countdown(seconds: Int) -> Text {

@@ -1,4 +1,5 @@
-import test_tabs { css, open_tab, role, wait }
+import test_tabs { BrowserTab, css, open_tab, role, wait }
+import ../life/minute { Happening }
 import ../life/swamp { Swamp }
 import ../looking { hold_key, visit_sized }
 
@@ -50,6 +51,24 @@ fn countdowns(swamp: Swamp, air_a_second: Int) -> List<Text> {
 // The position of the row that holds this rhythm.
 fn row_of(all: [Int], rhythm: Int) -> Int { all.find(rhythm) else all.size }
 
+// How many such events a row has in each second from 42 to 101.
+fn by_second(swamp: Swamp, row: Int, is_wanted: fn(Happening) -> Bool) -> List<Int> {
+  all = companies(swamp)
+  own = swamp.minute.events.filter(one => row_of(all, one.rhythm) == row and is_wanted(one.what))
+  List.filled_by(60, k => Int(own.count(one => one.second == 42 + k)))
+}
+
+fn bars(counts: [Int], most: Int) -> Text {
+  heights = counts.map(count => (2.0 + 21.0 * F64(count) / F64(most)).to_fixed(1))
+  List
+    .filled_by(60, k => if counts[k] > 0 { "M{k * 3 + 1}.5 30v-{heights[k]}" } else { "" })
+    .join("")
+}
+
+fn path_in(tab: BrowserTab, row: Int, kind: Str) -> Text? {
+  tab.attribute(css(".roll li:nth-child({row + 1}) .{kind}"), "d")
+}
+
 test "after 100 seconds the roll has five companies and the strays, with all of the last minute" {
   set_time_limit(400s)
   tab = visit_sized(1280, 720)
@@ -73,6 +92,24 @@ test "after 100 seconds the roll has five companies and the strays, with all of 
     expect words
       == "{(own.size - caught).with_noun("gulp", "gulps")}, {alone} alone, {caught} caught"
   }
+
+  // The strips line up, and each has its own row's gulps and catches, to the same scale.
+  strips = tab.bounding_boxes(css(".strip"))
+  expect strips.size == 6
+    and strips.all(box => box.x == strips[0].x and box.width == strips[0].width)
+  gulps = List.filled_by(6, row => by_second(swamp, row, what => what != :caught))
+  most = gulps.flat_map(counts => counts).max() else panic("there are no bars")
+  for row in 0..6 {
+    expect path_in(tab, row, "gulps") == bars(gulps[row], most)
+    expect path_in(tab, row, "alone")
+      == bars(by_second(swamp, row, what => what == :gulp(true)), most)
+    catches = by_second(swamp, row, what => what == :caught)
+    beaks = List.filled_by(60, k => "M{k * 3 + 1}.5 7l-3 -7h6z".repeat(catches[k]))
+    expect path_in(tab, row, "caught") == beaks.join("")
+  }
+
+  expect swamp.minute.events.any(one => one.what == :caught)
+  expect swamp.minute.events.any(one => one.what == :gulp(true))
 
   // In a pause the countdowns follow the slider, and nothing else moves.
   tab.click("Pause")
