@@ -8,6 +8,7 @@ canvas.gripping { cursor: grabbing; }
 .marker {
   position: fixed; width: 1.5rem; height: 1.5rem; translate: -50% -50%; border-radius: 50%;
   outline: 2px solid #fff0c0; outline-offset: 0; box-shadow: 0 0 0 4px #07130f; pointer-events: none;
+  z-index: 1;
 }
 .marker:not(:focus) { opacity: 0; }
 .notice { position: fixed; inset: 45% 1rem auto; text-align: center; }
@@ -68,7 +69,11 @@ h1, h2 { margin: 0; font: italic 400 1.7rem/1.15 Georgia, serif; color: #f2cd8a;
   position: relative; margin: 0; padding: 0.15rem 0.8rem; border-top: 1px solid #f2cd8a18; white-space: nowrap;
   display: grid; grid-template-columns: auto 1fr auto 40%; align-items: baseline; column-gap: 0.45rem;
 }
-.roll .name { font: italic 400 0.95rem/1.15 Georgia, serif; color: #f2cd8a; }
+.roll .name { position: static; font: italic 400 0.95rem/1.15 Georgia, serif; color: #f2cd8a; background: none; outline: none; }
+.roll .name::after { content: ""; position: absolute; inset: 0; cursor: pointer; }
+.roll .name:focus-visible::after { outline: 2px solid #fff0c0; outline-offset: -2px; border-radius: 0.4rem; }
+@media (hover: hover) { .roll li:hover { background: #f2cd8a12; } }
+.roll li:has([aria-pressed=true]) { background: #f2cd8a28; box-shadow: inset 3px 0 #f2cd8a; color: #e4e8d8; }
 .roll .countdown { color: #e4e8d8; }
 .roll .countdown.now { color: #ff9a80; }
 .roll .sums { grid-area: 2 / 1 / 3 / 4; font-size: 0.6875rem; }
@@ -83,6 +88,15 @@ h1, h2 { margin: 0; font: italic 400 1.7rem/1.15 Georgia, serif; color: #f2cd8a;
 .key { display: flex; gap: 0.6rem; margin: 0; font-size: 0.6875rem; white-space: nowrap; }
 .key span::before { content: ""; display: inline-block; width: 3px; height: 0.55rem; margin-right: 0.3rem; background: var(--ink); }
 .key .caught::before { width: 0.45rem; clip-path: polygon(0 0, 100% 0, 50% 100%); }
+
+/* It's centered on its company, except that it stays inside the window and below the roll. */
+.name-tag {
+  position: fixed; width: 7rem; translate: -50% -50%;
+  left: clamp(3.5rem, var(--x), 100% - 3.5rem); top: clamp(39% + 0.9rem, var(--y), 100% - 1rem);
+  font: italic 400 1.25rem/1.3 Georgia, serif; text-align: center; white-space: nowrap; color: #fff0c0;
+  text-shadow: 0 0 0.15rem #020807, 0 0 0.35rem #020807, 0 0 0.7rem #020807;
+  pointer-events: none; user-select: none;
+}
 
 .help { background: #0a1a16; font-size: 0.9rem; line-height: 1.5; pointer-events: auto; user-select: text; }
 .help h2 { font-size: 1.4rem; }

@@ -11,6 +11,7 @@ import ./life/swamp { Swamp }
 import ./life/units { ticks_a_second }
 import ./marker { Marker }
 import ./readings { Readings }
+import ./roll/name_tag { NameTag }
 import ./roll/panel { Roll }
 import ./roll/watch { Watch }
 import ./rules/diver { Diver }
@@ -63,7 +64,7 @@ task play {
     }
 
     ticks_owed -= ticks_owed.floor()
-    scene.draw(session.swamp, canvas)
+    scene.draw(session.swamp, session.watch, canvas)
   }
 }
 
@@ -80,6 +81,7 @@ view Page() {
       on.pointerup={session.release(event.id)}
       on.pointercancel={session.release(event.id)}
     ></canvas>
+    if session.watch.followed is some(:company(rhythm)) { <NameTag company={rhythm}/> }
     <Marker/>
     <div class="bar">
       <header>

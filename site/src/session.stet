@@ -2,6 +2,7 @@
 import shading { Vec2, vec2 }
 import ./draw/stage
 import ./life/hand { Finger }
+import ./life/rhythm { Group }
 import ./life/swamp { Swamp }
 import ./roll/watch { Watch }
 import ./rules/warmth { coolest, warmest }
@@ -45,6 +46,8 @@ pub fn restock() {
 }
 
 pub fn stop_following() { @swamp.followed = none }
+
+pub fn choose_row(group: Group) { @watch.choose(group) }
 
 pub fn toggle_pause() { @is_paused = not @is_paused }
 

@@ -6,6 +6,7 @@ import shading {
   vec2,
 }
 import ../life/fish { Fish }
+import ../roll/watch { Prominence }
 import ../rules/lung { Lung }
 import ./light { Light }
 import ./shapes { ellipse }
@@ -30,6 +31,14 @@ pub data FishArt {
   // These two run from 0 to 1. A fish flashes when it hurries, and fades when it's farther off.
   haste: F32 = 0,
   distance: F32 = 0,
+  // This is 1 for a fish that stands out, and -1 for one that's dimmed.
+  emphasis: F32 = 0,
+}
+
+table emphasis_for(prominence: Prominence) -> F32 {
+  :dim    => -1
+  :plain  => 0
+  :bright => 1
 }
 
 pub fn metal_for(build: F32) -> Rgb {
@@ -43,7 +52,7 @@ fn lung_color(lung: Lung) -> Rgb {
   if lung.is_nearly_due() { rgb(2, 1.5, 0.7) } else { rgb(0.12, 0.6, 0.5) }
 }
 
-pub fn FishArt.new(fish: Fish) -> FishArt {
+pub fn FishArt.new(fish: Fish, prominence: Prominence = :plain) -> FishArt {
   (lung, distance) = (fish.diver.lung, fish.distance())
   FishArt {
     at: fish.seen_at(),
@@ -56,6 +65,7 @@ pub fn FishArt.new(fish: Fish) -> FishArt {
     lung_color: lung_color(lung),
     haste: smoothstep(4, 22, -fish.velocity.y),
     distance,
+    emphasis: emphasis_for(prominence),
   }
 }
 
@@ -71,9 +81,10 @@ pub fn FishArt.dangling(at: Vec2, build: F32, scale: F32, seconds: F32) -> FishA
   }
 }
 
+// Fish that stand out are drawn over the rest, and otherwise near ones over far ones.
 pub fn draw(edit pass: RenderPass, school: [FishArt], light: Light) {
   pass.draw_quads(
-    gpu.Buffer.of(school.sorted_by(fish => -fish.distance)),
+    gpu.Buffer.of(school.sorted_by(fish => fish.emphasis - fish.distance)),
     :alpha,
     fish => fish.quad(),
     (pixel, fish) => fish.color_at(pixel.uv, light),
@@ -100,8 +111,11 @@ fn FishArt.color_at(self, uv: Vec2, light: Light) -> Rgba {
 
   // Bronze gleams a little even by moonlight, so that the fish can always be followed.
   lit = light.submerge(skin, @at, @distance * 0.45) + skin * (0.14 + light.sky.night * 0.24)
-  lit.mix(@lung_color, @lung_cover(spot) * (0.9 - @distance * 0.4))
-    .with_alpha(max(body, fins * 0.62))
+  luster = skin * (saturate(@emphasis) * (0.3 + light.sky.night * 0.2))
+  color = (lit + luster).mix(@lung_color, @lung_cover(spot) * (0.9 - @distance * 0.4))
+
+  // A dimmed fish fades most of the way into the water around it.
+  color.mix(light.murk(@at) * 0.6, saturate(-@emphasis) * 0.8).with_alpha(max(body, fins * 0.62))
 }
 
 fn girth(x: F32) -> F32 {

@@ -3,6 +3,7 @@ import browser
 import graphics { Frame, RenderPass }
 import shading { transparent }
 import ../life/swamp { Swamp }
+import ../roll/watch { Watch }
 import ../rules/warmth { coolest, warmest }
 import ./depths
 import ./film
@@ -17,7 +18,7 @@ import ./stage
 import ./surface
 import ./weeds
 
-pub fn draw(swamp: Swamp, canvas: HTMLCanvasElement) {
+pub fn draw(swamp: Swamp, watch: Watch, canvas: HTMLCanvasElement) {
   var frame = Frame(canvas)
   camera = stage.camera_for(F32(frame.width) / F32(frame.height))
   heat = F32(swamp.warmth - coolest) / F32(warmest - coolest)
@@ -35,7 +36,7 @@ pub fn draw(swamp: Swamp, canvas: HTMLCanvasElement) {
 
   picture = frame.render_to_texture(frame.width, frame.height, transparent, (edit pass) => {
     pass.camera = camera
-    draw_under_water(edit pass, swamp, light)
+    draw_under_water(edit pass, swamp, watch, light)
     pass.fill_with_alpha(
       :premultiplied,
       pixel => surface.color_at(pixel.position_2d(), trees, waves, light),
@@ -49,16 +50,18 @@ pub fn draw(swamp: Swamp, canvas: HTMLCanvasElement) {
   film.develop(frame, picture)
 }
 
-fn draw_under_water(edit pass: RenderPass, swamp: Swamp, light: Light) {
+fn draw_under_water(edit pass: RenderPass, swamp: Swamp, watch: Watch, light: Light) {
+  prominences = watch.prominences(swamp)
+  school = List.filled_by(prominences.size, k => FishArt(swamp.school.fish[k], prominences[k]))
   pass.fill(pixel => depths.color_at(pixel.position_2d(), light))
   weeds.draw(edit pass, :far, light)
   weeds.draw(edit pass, :middle, light)
   speck_art.draw_motes(edit pass, light)
   leaf_art.draw_shade(edit pass, swamp.leaves.all)
-  fish_art.draw(edit pass, swamp.school.fish.map(fish => FishArt(fish)), light)
+  fish_art.draw(edit pass, school, light)
   weeds.draw(edit pass, :near, light)
-  if swamp.followed_fish() is some(fish) {
-    spotlight.draw(edit pass, fish.seen_at(), light)
-    fish_art.draw(edit pass, [FishArt(fish)], light)
+  if swamp.followed is some(index) {
+    spotlight.draw(edit pass, school[index].at, light)
+    fish_art.draw(edit pass, [school[index]], light)
   }
 }

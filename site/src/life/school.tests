@@ -1,3 +1,5 @@
+pub fn school_of(all: List<Fish>) -> School { School { fish: all, rng: random.new(1) } }
+
 // Returns the size of the crowd around each fish that surfaces.
 fn run_for(edit school: School, seconds: Int, warmth: Warmth = 27) -> List<Int> {
   var crowds = List<Int>()

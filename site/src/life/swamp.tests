@@ -1,5 +1,14 @@
 import ../draw/heron_pose { Pose, beak_length }
 
+// A swamp of just these fish, which have already made these gulps, with no leaf to hide under.
+// With this seed, the heron's first strike is a lucky one.
+pub fn swamp_of(all: List<Fish>, gulps: [Int]) -> Swamp {
+  var swamp = Swamp(2, 60)
+  (swamp.school, swamp.leaves) = (school.school_of(all), Leaves())
+  for rhythm in gulps { swamp.minute.note(rhythm, :gulp(false)) }
+  swamp
+}
+
 fn run_for(edit swamp: Swamp, seconds: Int) {
   for _ in 0..seconds * 60 { swamp.tick() }
 }

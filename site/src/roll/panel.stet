@@ -18,7 +18,8 @@ pub view Roll() {
         <span class="caught">"caught"</span>
       </p>
     </header>
-    <ul>
+    // If the row that has the focus goes, the list takes it.
+    <ul tabindex="-1">
       for row in @rows { <Entry row={row} most={@most}/> }
     </ul>
   </section>
@@ -26,7 +27,16 @@ pub view Roll() {
 
 view Entry(row: Row, most: Int) {
   <li class.strays={row.group == :strays} style.--build={build_of(row.group)}>
-    <span class="name">{session.watch.names.of(row.group)}</span>
+    // The button is stretched over the whole row. Only the name is in it, so that a screen reader
+    // doesn't read it out again each time that a figure changes.
+    <button
+      class="name plain"
+      aria-pressed={session.watch.followed == row.group}
+      on.click={session.choose_row(row.group)}
+      on.keydown.enter={if event.repeat { event.prevent_default() }}
+    >
+      {session.watch.names.of(row.group)}
+    </button>
     <span class="members">"{row.fish} fish"</span>
     if row.due_in is some(seconds) {
       <span class="countdown" class.now={seconds == 0}>{countdown(seconds)}</span>

@@ -1,0 +1,97 @@
+import shading { vec2 }
+import ../life/fish { Fish }
+import ../life/swamp { swamp_of }
+import ../life/units { to_place }
+import ../rules/diver { Diver }
+import ../rules/lung { Air }
+import ./rows { Row, rows_for }
+
+// Its own rhythm is 21,000, and it can keep time with 20,000.
+fn fish_at(x: F32, depth: F32, air: Air, rhythm: Int) -> Fish {
+  Fish { diver: Diver(26_000, air, to_place(vec2(x, depth))), quirk: 0.5, rhythm }
+}
+
+fn roll_of(swamp: Swamp) -> List<Row> { rows_for(swamp.school.fish, swamp.minute, swamp.warmth) }
+
+// Each row's name, fish, gulps and catches.
+fn figures(watch: Watch, swamp: Swamp) -> List<(Text, Int, Int, Int)> {
+  roll_of(swamp)
+    .map(row => (watch.names.of(row.group), Int(row.fish), row.sums.gulps, row.sums.caught))
+}
+
+test "a tenth stray makes a company, which takes its rhythm's gulps but not the tenth's old ones" {
+  // They all bolt at once, and the tenth is nearest to the surface.
+  nine = List.filled_by(9, k => fish_at(F32(k) - 44, 9, 5_001, 20_000))
+  others = [fish_at(-40, 1, 5_001, 21_000), fish_at(40, 40, 26_000, 21_500)]
+  var swamp = swamp_of(nine + others, List.filled(20, 20_000) + [21_000, 21_000, 21_000])
+  var watch = Watch()
+  while swamp.school.fish[9].diver.course != :gulping {
+    expect figures(watch, swamp) == [("Strays", 11, 23, 0)]
+    watch.tick(edit swamp)
+  }
+
+  expect figures(watch, swamp) == [("Sedge", 10, 21, 0), ("Strays", 1, 3, 0)]
+}
+
+test "choosing a row follows it, choosing another switches, and choosing it again lets go" {
+  company = List.filled(10, fish_at(0, 30, 26_000, 20_000))
+  var swamp = swamp_of(company + List.filled(2, fish_at(0, 30, 26_000, 21_000)), [])
+  var watch = Watch()
+  watch.tick(edit swamp)
+  swamp.followed = 11
+  expect watch.prominences(swamp) == List.filled(12, Prominence.plain)
+
+  watch.choose(:company(20_000))
+  expect watch.prominences(swamp) == List.filled(10, Prominence.bright) + [:dim, :bright]
+  watch.choose(:strays)
+  watch.tick(edit swamp)
+  expect watch.prominences(swamp) == List.filled(10, Prominence.dim) + [:bright, :bright]
+  watch.choose(:strays)
+  expect watch.prominences(swamp) == List.filled(12, Prominence.plain)
+}
+
+// Of a company of ten, the first fish bolts alone beside the heron, and the rest stay far away.
+fn about_to_lose_one() -> Swamp {
+  rest = List.filled_by(9, k => fish_at(F32(k) - 44, 35, 26_000, 20_000))
+  strays = [fish_at(40, 40, 26_000, 21_500)]
+  swamp_of([fish_at(9, 2, 5_001, 20_000)] + rest + strays, List.filled(7, 20_000) + [21_500])
+}
+
+test "a followed company of ten that loses a fish breaks up, and comes back under its old name" {
+  set_time_limit(120s)
+  var swamp = about_to_lose_one(), watch = Watch()
+  while swamp.heron.act != :striking { watch.tick(edit swamp) }
+  watch.choose(:company(20_000))
+  swamp.followed = 0
+  expect figures(watch, swamp) == [("Sedge", 10, 8, 0), ("Strays", 1, 1, 0)]
+
+  while swamp.heron.act == :striking { watch.tick(edit swamp) }
+  expect swamp.heron.act == :swallowing and swamp.school.fish[0].rhythm == 21_000
+  expect figures(watch, swamp) == [("Strays", 11, 9, 1)]
+  expect watch.prominences(swamp) == List.filled(11, Prominence.plain)
+
+  while roll_of(swamp).size == 1 { watch.tick(edit swamp) }
+  expect roll_of(swamp)[0].group == :company(20_000) and figures(watch, swamp)[0].0 == "Sedge"
+  expect watch.followed is none
+}
+
+test "whatever is followed, every fish does just what it does when nobody is watching" {
+  set_time_limit(120s)
+  var watched = Swamp(each(1, 2), 30), watch = Watch()
+  watched.warmth = 36
+  var alone = copy watched
+  for tick in 0..90 * 60 {
+    if tick % 97 == 0 {
+      all = roll_of(watched)
+      watch.choose(all[tick % all.size].group)
+      watched.followed = tick % watched.school.fish.size
+    }
+
+    if watched.heron.act == :striking { watched.followed = watched.heron.prey.index }
+    watch.tick(edit watched)
+    alone.tick()
+    expect watched.school.fish == alone.school.fish
+  }
+
+  expect watched.tally == alone.tally and alone.tally.together.taken + alone.tally.alone.taken > 0
+}
