@@ -46,6 +46,8 @@ h1, h2 { margin: 0; font: italic 400 1.7rem/1.15 Georgia, serif; color: #f2cd8a;
   font-size: 0.8125rem; font-variant-numeric: tabular-nums; color: #f2cd8a; background: #07130fd8;
 }
 .fish-card p { margin: 0; }
+.fish-card footer { grid-column: span 2; display: flex; flex-wrap: wrap; align-items: baseline; justify-content: space-between; column-gap: 0.5rem; }
+.fish-card .company { font: italic 400 0.95rem/1.15 Georgia, serif; }
 .gauge { grid-column: span 2; position: relative; height: 0.5rem; overflow: hidden; border-radius: 1rem; background: #ffffff20; }
 .gauge div { position: absolute; height: 100%; }
 .gauge .air { background: var(--lung); }
@@ -98,6 +100,12 @@ h1, h2 { margin: 0; font: italic 400 1.7rem/1.15 Georgia, serif; color: #f2cd8a;
   pointer-events: none; user-select: none;
 }
 
+.news { position: fixed; inset: auto 0.9rem 5rem; display: grid; justify-items: center; gap: 0.3rem; pointer-events: none; }
+.news p {
+  margin: 0; padding: 0.3rem 1rem; border: 1px solid #f2cd8a30; border-radius: 2rem;
+  font: italic 400 1.05rem/1.25 Georgia, serif; color: #fff0c0; background: #07130fe8;
+}
+
 .help { background: #0a1a16; font-size: 0.9rem; line-height: 1.5; pointer-events: auto; user-select: text; }
 .help h2 { font-size: 1.4rem; }
 .help p, .help dl { margin: 0.8rem 0; }
@@ -120,6 +128,7 @@ h1, h2 { margin: 0; font: italic 400 1.7rem/1.15 Georgia, serif; color: #f2cd8a;
 @media (width < 40rem) {
   .bar { grid-template-columns: minmax(0, 1fr); }
   .fish-card { top: 4rem; }
+  .news { bottom: 7.75rem; }
   .controls { order: 1; max-width: 100%; }
   .controls, .readings { justify-self: center; }
 }

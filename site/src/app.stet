@@ -12,6 +12,7 @@ import ./life/units { ticks_a_second }
 import ./marker { Marker }
 import ./readings { Readings }
 import ./roll/name_tag { NameTag }
+import ./roll/notices { Notices }
 import ./roll/panel { Roll }
 import ./roll/watch { Watch }
 import ./rules/diver { Diver }
@@ -97,8 +98,9 @@ view Page() {
     </div>
     if controls.shows_roll { <Roll/> }
     if session.swamp.followed_fish() is some(fish) {
-      <FishCard fish={fish} on.close={session.stop_following()}/>
+      <FishCard fish={fish} company={session.watch.company_name(session.swamp, fish)} on.close={session.stop_following()}/>
     }
+    <Notices class="news"/>
     <Tooltips/>
     if @has_gpu == false {
       <p class="notice" role="alert">"This page needs a browser with WebGPU."</p>

@@ -299,7 +299,7 @@ fn air_on_card(tab: BrowserTab) -> Int {
   words[1].replace(",", "").to_int() else panic("that isn't a number")
 }
 
-test "the card goes when its fish is eaten" {
+test "the card goes when its fish is eaten, and the page says so" {
   set_time_limit(400s)
   tab = open_swamp()
   var swamp = twin()
@@ -309,8 +309,10 @@ test "the card goes when its fish is eaten" {
 
   run_until(tab, edit swamp, now => now.school.fish[prey].diver.course == :gulping)
   expect tab.texts(css(".fish-card p")) == ["Gulping"]
+  expect tab.texts(css(".news p")).is_empty()
   run_until(tab, edit swamp, now => now.heron.act == :swallowing and now.heron.prey.index == prey)
   expect tab.count(css(".fish-card")) == 0
+  expect tab.texts(css(".news[role=status] p")) == ["Your fish was caught"]
 }
 
 // The index of the next fish to be caught, of those that are now well below the surface.

@@ -13,7 +13,7 @@ table plight(course: Course, is_due: Bool, is_frightened: Bool) -> Str {
   :waiting | false | _     => "Resting, with air to spare"
 }
 
-pub view FishCard(fish: Fish, on.close) {
+pub view FishCard(fish: Fish, company: Text?, on.close) {
   live lung = fish.diver.lung
 
   <aside class="fish-card" aria-label="The fish that you're following">
@@ -26,7 +26,10 @@ pub view FishCard(fish: Fish, on.close) {
       <div class="mark" style.width="{percent(reserve, @lung.capacity)}%"></div>
       <div class="mark" style.width="{percent(@lung.joining_level(), @lung.capacity)}%"></div>
     </div>
-    <small>"Air: {@lung.air.with_commas()} of {@lung.capacity.with_commas()}"</small>
+    <footer>
+      <small>"Air: {@lung.air.with_commas()} of {@lung.capacity.with_commas()}"</small>
+      <span class="company">if company is some(name) { "With {name}" } else { "A stray" }</span>
+    </footer>
   </aside>
 }
 

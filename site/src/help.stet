@@ -1,5 +1,6 @@
 // A short guide to what's on the screen.
 import widgets/dialog { Dialog }
+import ./roll/notices { Notices }
 
 // `children` is the list of keys.
 pub view Help(children: view(), on.close) {
@@ -22,5 +23,7 @@ pub view Help(children: view(), on.close) {
     </p>
     children()
     <button on.click={on.close()}>"Back to the swamp"</button>
+    // The swamp goes on behind the help, where a screen reader can't hear it.
+    <Notices class="sr-only"/>
   </Dialog>
 }

@@ -1,9 +1,11 @@
 // Following a company, as it looks on the page. In this swamp, Fern breaks up at tick 894.
+import shading { vec2 }
 import test_tabs { BrowserTab, css, role, wait }
 import ../life/fish { Fish }
 import ../life/swamp { Swamp }
 import ../looking {
-  brightness, color_at, hold_key, open_undrawn_swamp, pass_frames, run_until, twin,
+  brightness, color_at, hold_key, is_bronze, open_undrawn_swamp, pass_frames, press_at, run_until,
+  twin,
 }
 
 with test_tabs
@@ -123,4 +125,100 @@ test "the focus stays on its row as others come and go, and in the roll when its
   }
 
   expect pressed(tab).is_empty() and tab.count(css(".name-tag")) == 0
+}
+
+test "the page says for five seconds of swamp time that a followed company has broken up" {
+  set_time_limit(240s)
+  tab = open_undrawn_swamp()
+  tab.press("c")
+  tab.click(role(:button, "Fern"))
+  tab.press("c")
+  tab.press("?")
+  wait(9750ms)
+  expect tab.texts(css(".name-tag")) == ["Fern"] and tab.count(css("[role=status] p")) == 0
+
+  // This frame ends at tick 900. The help has a region of its own, since it silences the page's.
+  wait(250ms)
+  expect tab.count(css(".help [role=status] p", text: "Fern has broken up")) == 1
+  tab.click("Back to the swamp")
+  tab.click("Pause")
+  wait(20s)
+  tab.click("Play")
+  wait(4750ms)
+  expect tab.texts(css(".news[role=status] p")) == ["Fern has broken up"]
+  expect tab.count(css(".name-tag")) == 0
+  wait(250ms)
+  expect tab.count(css(".news p")) == 0
+}
+
+test "starting again clears the names, the minute, the notices and what's followed" {
+  set_time_limit(240s)
+  tab = open_undrawn_swamp()
+  tab.press("c")
+  tab.click(role(:button, "Fern"))
+  wait(10s)
+  tab.click(role(:button, "Lotus"))
+  expect tab.count(css(".news p, .name-tag")) == 2
+
+  tab.click("Start again with new fish")
+  expect tab.count(css(".news p, .name-tag")) == 0 and pressed(tab).is_empty()
+  expect tab.texts(css(".roll .name")) == ["Strays"]
+  expect first_numbers(tab, ".roll .members") == [352]
+  gulps = tab.texts(css(".readings dd"))[1..].sum(words => number_in(words, 3))
+  expect first_numbers(tab, ".roll .sums") == [gulps]
+  wait(5s)
+  expect tab.texts(css(".roll .name")).has("Sedge")
+}
+
+fn number_in(words: Str, position: Int) -> Int {
+  words.words().list()[position].to_int() else panic("that isn't a number")
+}
+
+fn first_numbers(tab: BrowserTab, selector: Str) -> List<Int> {
+  tab.texts(css(selector)).map(words => number_in(words, 0))
+}
+
+fn touch(tab: BrowserTab, fish: Fish) {
+  press_at(tab, fish.seen_at())
+  tab.pointer_up()
+}
+
+test "a company and a fish of another both stay bright with the roll closed, until a new swamp" {
+  set_time_limit(400s)
+  tab = open_undrawn_swamp()
+  var swamp = twin()
+  run_until(tab, edit swamp, now => now.seconds() > 45)
+  tab.click("Pause")
+  tab.press("c")
+  [(name, chosen), (other, rest)] = two_in_view(tab, swamp) else panic("there aren't two")
+  (own, others) = (rest[..1], rest.filter(fish => (fish.at() - rest[0].at()).length() > 5))
+  touch(tab, own[0])
+  pass_frames(tab, 1)
+  before = [chosen[..], own, others[..]].map(sample => light_on(tab, sample))
+
+  tab.click(role(:button, name))
+  tab.press("c")
+  pass_frames(tab, 1)
+  expect tab.count(css(".roll")) == 0 and tab.texts(css(".name-tag")) == [name]
+  expect tab.texts(css(".fish-card .company")) == ["With {other}"]
+  expect light_on(tab, chosen) > before[0] and light_on(tab, own) > before[1]
+  expect light_on(tab, others) * 10 < before[2] * 6
+
+  // The new fish are scattered all through this band.
+  tab.click("Start again with new fish")
+  pass_frames(tab, 1)
+  expect tab.count(css(".roll, .fish-card, .name-tag")) == 0
+  band = List.filled_by(40, k => vec2(F32(k) * 3 - 60, 32))
+  expect band.count(at => is_bronze(color_at(tab, at))) >= 3
+}
+
+test "a stray's card says so" {
+  set_time_limit(240s)
+  tab = open_undrawn_swamp()
+  all = twin().school.fish
+  stray = all.first_where(
+    fish => 15 < fish.at().y < 40 and all.count(other => other.rhythm == fish.rhythm) < 10
+  )
+  touch(tab, stray else panic("there's no stray"))
+  expect tab.texts(css(".fish-card .company")) == ["A stray"]
 }

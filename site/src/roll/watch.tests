@@ -69,10 +69,26 @@ test "a followed company of ten that loses a fish breaks up, and comes back unde
   expect swamp.heron.act == :swallowing and swamp.school.fish[0].rhythm == 21_000
   expect figures(watch, swamp) == [("Strays", 11, 9, 1)]
   expect watch.prominences(swamp) == List.filled(11, Prominence.plain)
+  expect watch.company_name(swamp, swamp.school.fish[1]) is none
 
+  for _ in 0..5 * 60 {
+    expect watch.notices.map(notice => notice.news) == [News.fish_caught, :broken_up(20_000)]
+    watch.tick(edit swamp)
+  }
+
+  expect watch.notices.is_empty()
   while roll_of(swamp).size == 1 { watch.tick(edit swamp) }
   expect roll_of(swamp)[0].group == :company(20_000) and figures(watch, swamp)[0].0 == "Sedge"
-  expect watch.followed is none
+  expect watch.followed is none and watch.notices.is_empty()
+  expect watch.company_name(swamp, swamp.school.fish[1]) == "Sedge"
+}
+
+test "nothing is said of a catch or a break-up that the viewer isn't following" {
+  var swamp = about_to_lose_one(), watch = Watch()
+  swamp.followed = each(none, some(1))
+  watch.choose(:strays)
+  while swamp.heron.act != :swallowing { watch.tick(edit swamp) }
+  expect roll_of(swamp).size == 1 and watch.notices.is_empty() and watch.followed == Group.strays
 }
 
 test "whatever is followed, every fish does just what it does when nobody is watching" {
