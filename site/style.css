@@ -53,14 +53,16 @@ h1, h2 { margin: 0; font: italic 400 1.7rem/1.15 Georgia, serif; color: #f2cd8a;
 .gauge .air { background: var(--lung); }
 .gauge .mark { border-right: 2px solid #07130f; }
 
-/* The roll hangs among the trees, and ends above the water, so the heron's log is always in reach. */
+/* The roll hangs among the trees, and ends just above where the fish break the surface. */
 .roll {
-  position: fixed; top: 0.9rem; left: 0.9rem; width: 25rem; max-height: calc(39% - 0.9rem);
+  position: fixed; top: 0.9rem; left: 0.9rem;
+  width: clamp(21rem, 100% - 22.2rem, 25rem); max-height: calc(39% - 0.9rem);
   display: flex; flex-direction: column; overflow: hidden;
   border: 1px solid #f2cd8a30; border-radius: 0.8rem; background: #07130fe8;
   font-size: 0.75rem; line-height: 1.25; font-variant-numeric: tabular-nums; color: #b5c2b2;
   user-select: none;
 }
+main:has(.roll) .fish-card { max-width: calc(100% - 23.7rem); }
 .roll header { display: flex; align-items: baseline; justify-content: space-between; padding: 0.4rem 0.8rem 0.3rem; }
 .roll h2 { font-size: 1.05rem; white-space: nowrap; }
 .roll ul {
@@ -69,11 +71,12 @@ h1, h2 { margin: 0; font: italic 400 1.7rem/1.15 Georgia, serif; color: #f2cd8a;
 }
 .roll li {
   position: relative; margin: 0; padding: 0.15rem 0.8rem; border-top: 1px solid #f2cd8a18; white-space: nowrap;
-  display: grid; grid-template-columns: auto 1fr auto 40%; align-items: baseline; column-gap: 0.45rem;
+  display: grid; grid-template-columns: auto minmax(0, 1fr) auto 40%; align-items: baseline; column-gap: 0.45rem;
 }
 .roll .name { position: static; font: italic 400 0.95rem/1.15 Georgia, serif; color: #f2cd8a; background: none; outline: none; }
 .roll .name::after { content: ""; position: absolute; inset: 0; cursor: pointer; }
 .roll .name:focus-visible::after { outline: 2px solid #fff0c0; outline-offset: -2px; border-radius: 0.4rem; }
+@media (pointer: coarse) { .roll li { padding-block: 0.35rem; } }
 @media (hover: hover) { .roll li:hover { background: #f2cd8a12; } }
 .roll li:has([aria-pressed=true]) { background: #f2cd8a28; box-shadow: inset 3px 0 #f2cd8a; color: #e4e8d8; }
 .roll .countdown { color: #e4e8d8; }
@@ -119,16 +122,33 @@ h1, h2 { margin: 0; font: italic 400 1.7rem/1.15 Georgia, serif; color: #f2cd8a;
 .reserve { --lung: #ff5548; }
 
 @media (width < 62rem) {
-  .bar { grid-template-columns: 1fr auto; padding: 1rem 0.75rem 0.6rem; font-size: 0.75rem; }
+  .bar { grid-template-columns: minmax(0, 1fr) auto; padding: 1rem 0.75rem 0.6rem; font-size: 0.75rem; }
   .bar header { position: fixed; inset: 0 0 auto; padding: 0.6rem 0.9rem 1.6rem; background: linear-gradient(#020807c0 55%, transparent); }
-  .controls { justify-self: start; }
+  .controls { justify-self: start; max-width: 100%; gap: 0; }
+  .controls button { width: 2rem; min-width: 0; padding-inline: 0; border-radius: 1rem; }
   h1 { font-size: 1.3rem; }
+  main:has(.roll) .bar header { opacity: 0; }
 }
 
 @media (width < 40rem) {
   .bar { grid-template-columns: minmax(0, 1fr); }
   .fish-card { top: 4rem; }
   .news { bottom: 7.75rem; }
-  .controls { order: 1; max-width: 100%; }
+  .controls { order: 1; }
   .controls, .readings { justify-self: center; }
+}
+
+/* This leaves the heron's legs to drag it by. */
+@media (height < 30rem) {
+  .roll { max-height: 29%; }
+  .roll header { display: none; }
+}
+
+/* There's no room for the roll and the card side by side, so the card takes the readings' place. */
+@media (width < 35rem) {
+  .roll { inset: 0.5rem 0.5rem auto; width: auto; max-height: 26%; }
+  .roll header, .roll li { padding-inline: 0.6rem; }
+  main:has(.roll) .fish-card { inset: auto 0.5rem 4.4rem; width: auto; max-width: none; gap: 0.1rem; padding-block: 0.2rem 0.35rem; }
+  main:has(.roll):has(.fish-card) .readings { opacity: 0; }
+  main:has(.roll):has(.fish-card) .news { bottom: 9.75rem; }
 }

@@ -98,7 +98,11 @@ view Page() {
     </div>
     if controls.shows_roll { <Roll/> }
     if session.swamp.followed_fish() is some(fish) {
-      <FishCard fish={fish} company={session.watch.company_name(session.swamp, fish)} on.close={session.stop_following()}/>
+      <FishCard
+        fish={fish}
+        company={session.watch.company_name(session.swamp, fish)}
+        on.close={session.stop_following()}
+      />
     }
     <Notices class="news"/>
     <Tooltips/>

@@ -193,11 +193,12 @@ test "keys move the heron and float a leaf, and both are still there after the G
   expect surface.count(at => is_leaf_green(color_at(tab, at))) >= covered + 2
 }
 
-test "the help explains the lungs and lists the keys" {
+test "the help explains the lungs and the roll, and lists the keys" {
   tab = open_tab("/")
   tab.click("How it works")
   expect tab.is_visible("It's at its reserve, and goes up whatever the danger.")
-  expect tab.is_visible("Move the heron left")
+  expect tab.is_visible("Choose a row to follow its fish, and choose it again to let go.")
+  expect tab.is_visible("Move the heron left") and tab.is_visible("Open or close the roll")
   tab.click("Back to the swamp")
   expect not tab.is_visible("Move the heron left")
 }

@@ -28,7 +28,9 @@ pub view FishCard(fish: Fish, company: Text?, on.close) {
     </div>
     <footer>
       <small>"Air: {@lung.air.with_commas()} of {@lung.capacity.with_commas()}"</small>
-      <span class="company">if company is some(name) { "With {name}" } else { "A stray" }</span>
+      <span class="company">
+        if company is some(name) { "With {name}" } else { "A stray" }
+      </span>
     </footer>
   </aside>
 }

@@ -21,9 +21,10 @@ pub fn open_undrawn_swamp() -> BrowserTab {
 // At this size a unit is four pixels, and the banks are at -80 and 80. A frame is 15 ticks.
 fn visit_swamp() -> BrowserTab { visit_sized(640, 416) }
 
-pub fn visit_sized(width: Int, height: Int) -> BrowserTab {
+pub fn visit_sized(width: Int, height: Int, is_touch: Bool = false) -> BrowserTab {
   tab = open_blank_tab()
   tab.add_gpu()
+  if is_touch { tab.add_touch_screen() }
   tab.resize(width, height)
   tab.set_frame_rate(4)
   tab.visit("/")

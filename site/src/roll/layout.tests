@@ -1,0 +1,104 @@
+// How the roll shares a small window with the rest of the page.
+import test_tabs { BrowserTab, css, role, wait }
+import ../looking { visit_sized }
+
+with test_tabs
+
+// The roll is open and a fish is followed. A unit is 4.74 pixels, and the surface is at 347.
+fn open_on_phone() -> BrowserTab {
+  tab = visit_sized(360, 740, is_touch: true)
+  tab.set_gpu_drawing(false)
+  wait(30s)
+  tab.click("Pause")
+  tab.tap(role(:button, "Roll of the companies"))
+  tab.finger_down(css("canvas"), 180, 490)
+  tab.finger_up()
+  expect tab.count(css(".fish-card")) == 1
+  tab
+}
+
+// The middle of a row, in pixels below the top of the list.
+fn depth_of(tab: BrowserTab, row: Int) -> F64 {
+  box = tab.bounding_box(css(".roll li:nth-child({row + 1})"))
+  box.y + box.height / 2 - tab.bounding_box(css(".roll ul")).y
+}
+
+test "on a phone, every row can be chosen by touch and by keyboard, and the swamp feels none of it" {
+  set_time_limit(240s)
+  tab = open_on_phone()
+  (list, chosen) = (css(".roll ul"), css(".roll [aria-pressed=true]"))
+  (names, card) = (tab.texts(css(".roll .name")), tab.texts(css(".fish-card")))
+  height = tab.bounding_box(list).height
+  expect depth_of(tab, names.size - 1) > height
+
+  // A finger scrolls the list, and then touches the row's strip.
+  for row, name in names {
+    if depth_of(tab, row) > height - 10 {
+      tab.finger_down(list, 150, 130)
+      tab.finger_move(list, 150, 30)
+      tab.finger_up()
+    }
+
+    tab.finger_down(list, 280, depth_of(tab, row))
+    expect tab.count(css(".gripping")) == 0
+    tab.finger_up()
+    expect tab.texts(chosen) == [name]
+  }
+
+  tab.finger_down(css(".roll header"), 130, 10)
+  expect tab.count(css(".gripping")) == 0
+  tab.finger_up()
+
+  tab.focus("How it works")
+  for row, name in names {
+    tab.press("tab")
+    tab.press("space")
+    expect tab.texts(chosen) == [name] and 0 < depth_of(tab, row) < height
+  }
+
+  expect tab.texts(css(".fish-card")) == card
+}
+
+test "on a phone, the heron can be dragged while the roll is open" {
+  set_time_limit(240s)
+  tab = open_on_phone()
+  tab.click("Play")
+  var heron: F64? = none
+  for x in 10..350 by 10 {
+    if is_grippable(tab, F64(x)) { heron = F64(x) - 40 }
+  }
+
+  from = heron else panic("the heron is out of reach")
+  to = if from < 180 { 290.0 } else { 70.0 }
+  tab.finger_down(css("canvas"), from, 210)
+  tab.finger_move(css("canvas"), to, 150)
+  wait(2s)
+  tab.finger_up()
+  expect is_grippable(tab, to) and not is_grippable(tab, from)
+}
+
+// This is as high as the heron's head.
+fn is_grippable(tab: BrowserTab, x: F64) -> Bool {
+  tab.point_at(css("canvas"), x, 210)
+  tab.count(css(".can-grip")) == 1
+}
+
+test "in any window, the roll leaves the controls, the card and the water uncovered" {
+  set_time_limit(240s)
+  tab = open_on_phone()
+  for (width, height) in [(360, 740), (360, 560), (559, 800), (560, 320), (640, 360), (1280, 720)] {
+    tab.resize(width, height)
+    [roll, card, controls, readings] = [".roll", ".fish-card", ".controls", ".readings"].map(
+      part => tab.bounding_box(css(part))
+    ) else panic("a part is missing")
+    expect not roll.overlaps(card) and not roll.overlaps(controls) and not card.overlaps(controls)
+    expect [roll, card, controls, readings].all(
+      box => 0 <= box.x and box.x + box.width <= F64(width)
+    )
+
+    // The surface is never above two fifths of the way down.
+    expect roll.y + roll.height < F64(height) * 0.4
+    expect not tab.overflows_horizontally(css(".roll, .roll li, .fish-card, .controls"))
+    expect tab.bounding_box("Water temperature").width > 60
+  }
+}
