@@ -23,6 +23,10 @@ const least_members = 10
 pub type Census { members: Map<Rhythm, Int> }
 
 pub fn Census.new(rhythms: [Rhythm]) -> Census {
+  claim every rhythm: Rhythm {
+    result.size_of(rhythm) == rhythms.count(one => one == rhythm)
+  }
+
   var members = Map<Rhythm, Int>()
   for rhythm in rhythms { members.get_or_insert(rhythm, 0) += 1 }
   Census { members }
@@ -34,6 +38,11 @@ pub fn Census.company_count(self) -> Size { @members.count((_, size) => size >= 
 
 // The rhythm of each company, quickest first.
 pub fn Census.companies(self) -> List<Rhythm> {
+  claim every rhythm: Rhythm { result.has(rhythm) == (@size_of(rhythm) >= 10) }
+  claim every later in 0..result.size {
+    every earlier in 0..later { result[earlier] < result[later] }
+  }
+
   @members.keys().filter(rhythm => @size_of(rhythm) >= least_members).sorted()
 }
 

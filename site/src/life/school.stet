@@ -9,7 +9,7 @@ import ./fish { Fish, capacity_for }
 import ./steering { Neighbor, Surroundings }
 import ./tally
 import ./units { to_place }
-import ./rhythm { Census }
+import ./rhythm { Census, Group, Rhythm }
 
 // Each fish changes its mind only once in this many ticks, which shares out the work of steering.
 const steering_turns = 8
@@ -130,7 +130,18 @@ fn School.meet_companions(edit self, index: Int) {
   learner.rhythm = census.best_for(learner.rhythm, learner.diver.lung.capacity, heard)
 }
 
-pub fn School.census(self) -> Census { Census(@fish.map(fish => fish.rhythm)) }
+// Where a rhythm belongs, in the owner's words.
+pub spec fn group_in(school: [Fish], rhythm: Rhythm) -> Group {
+  if school.count(fish => fish.rhythm == rhythm) >= 10 { :company(rhythm) } else { :strays }
+}
+
+pub fn census_of(school: [Fish]) -> Census {
+  claim every rhythm: Rhythm { result.group_of(rhythm) == group_in(school, rhythm) }
+
+  Census(school.map(fish => fish.rhythm))
+}
+
+pub fn School.census(self) -> Census { census_of(@fish) }
 
 // Frightens every fish that's inside an ellipse, for a second or two.
 pub fn School.frighten(edit self, center: Vec2, radii: Vec2) {

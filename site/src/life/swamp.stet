@@ -9,7 +9,7 @@ import ./fish { Fish }
 import ./hand { Finger, Grip }
 import ./heron { Heron, Prey }
 import ./leaves { Leaves }
-import ./minute { Minute }
+import ./minute { Event, Minute }
 import ./ripples { Ring }
 import ./school { School }
 import ./specks { Speck }
@@ -61,7 +61,7 @@ pub fn Swamp.float_leaf(edit self, x: F32) -> Int {
 }
 
 // Whether the heron has just this moment caught the fish at this index.
-spec fn Swamp.has_just_caught(self, index: Int) -> Bool {
+pub spec fn Swamp.has_just_caught(self, index: Int) -> Bool {
   @heron.act == :swallowing and @heron.ticks_in_act == 0 and @heron.prey.index == index
 }
 
@@ -71,6 +71,16 @@ spec fn Swamp.exposes(self, diver: Diver) -> Bool {
   diver.course == :gulping
     and (diver.place.x - to_across(@heron.x)).abs() <= peril.reach
     and every leaf in @leaves.all { not leaf.is_over(diver.place.x) }
+}
+
+// Whether the minute has these events, and after them one for each that the tally has gained.
+spec fn Swamp.has_noted_since(self, events: [Event], before: Tally) -> Bool {
+  added = @minute.events[min(events.size, @minute.events.size)..]
+  @minute.events == events + added
+    and added.count(one => one.what == :gulp(false))
+      == @tally.together.gulps - before.together.gulps
+    and added.count(one => one.what == :gulp(true)) == @tally.alone.gulps - before.alone.gulps
+    and added.count(one => one.what == :caught) == @tally.taken() - before.taken()
 }
 
 pub fn Swamp.tick(edit self) {
@@ -157,6 +167,12 @@ pub fn Swamp.tick(edit self) {
   claim @tally.taken()
     == was.tally.taken() + if @has_just_caught(@heron.prey.index) { 1 } else { 0 }
 
+  // The minute gains just the gulps and catches that the tally does, and loses just what's too old.
+  spec now = was.minute.second + if (was.ticks + 1) % 60 == 0 { 1 } else { 0 }
+  spec kept = was.minute.events.filter(event => event.second >= now - 59)
+  claim @ticks == was.ticks + 1 and @minute.second == now
+  claim @has_noted_since(kept, was.tally)
+
   @ticks += 1
   if @ticks % units.ticks_a_second == 0 { @minute.begin_next_second() }
   @leaves.tick(@half_width)
@@ -167,7 +183,12 @@ pub fn Swamp.tick(edit self) {
     shelters: @leaves.all.map(leaf => leaf.x),
   }
 
-  for index in @school.tick(@warmth, around) { @break_surface(index) }
+  for index in @school.tick(@warmth, around) {
+    invariant @has_noted_since(kept, was.tally)
+
+    @break_surface(index)
+  }
+
   @hunt()
   @exhale()
   ripples.spread(edit @rings)

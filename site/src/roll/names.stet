@@ -18,14 +18,34 @@ pub type Names { named: List<Rhythm> }
 
 pub fn Names.new() -> Names { Names { named: [] } }
 
-// A rhythm that already has a name keeps it.
-pub fn Names.give(edit self, rhythm: Rhythm) {
-  if not @named.has(rhythm) { @named.push(rhythm) }
+pub spec fn Names.has(self, rhythm: Rhythm) -> Bool { @named.has(rhythm) }
+
+// Whether each rhythm that had a name still has the same one.
+pub spec fn Names.keeps(self, was: Names) -> Bool {
+  every rhythm in was.named {
+    @has(rhythm) and @of(:company(rhythm)) == was.of(:company(rhythm))
+  }
+}
+
+// Names each of these rhythms that has no name yet.
+pub fn Names.give(edit self, rhythms: [Rhythm]) {
+  claim @keeps(old self)
+  claim every rhythm: Rhythm {
+    @has(rhythm) == ((old self).has(rhythm) or rhythms.has(rhythm))
+  }
+
+  @named.append(rhythms.filter(rhythm => not @named.has(rhythm)))
 }
 
 pub fn Names.of(self, group: Group) -> Text {
   match group {
     :company(rhythm) => name_at(@named.find(rhythm) else panic("a company has no name"))
     :strays => "Strays"
+  }
+}
+
+pub proof fn names_never_repeat(names: Names, one: Rhythm, other: Rhythm) {
+  claim if names.has(one) and names.has(other) and one != other {
+    names.of(:company(one)) != names.of(:company(other))
   }
 }

@@ -9,7 +9,7 @@ test "there's a short name of its own for every rhythm that a fish could have" {
 
 test "a rhythm keeps its first name, whatever else is named" {
   var names = Names()
-  for rhythm in [30_000, 14_000, 30_000, 22_000, 14_000] { names.give(rhythm) }
+  for rhythm in [30_000, 14_000, 30_000, 22_000, 14_000] { names.give([rhythm]) }
   expect [30_000, 14_000, 22_000].map(rhythm => names.of(:company(rhythm)))
     == ["Sedge", "Amber", "Rush"]
 }

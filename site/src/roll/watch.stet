@@ -1,6 +1,7 @@
 // What the viewer makes of one swamp. The swamp knows nothing of it, so it can't affect a fish.
 import ../life/fish { Fish }
 import ../life/rhythm { Group, Rhythm }
+import ../life/school { group_in }
 import ../life/swamp { Swamp }
 import ../life/units { ticks_a_second }
 import ./names { Names }
@@ -25,8 +26,48 @@ pub fn Watch.choose(edit self, group: Group) {
   @followed = if @followed == group { none } else { some(group) }
 }
 
+spec fn ticked(swamp: Swamp) -> Swamp {
+  var later = swamp
+  later.tick()
+  later
+}
+
 // A company can form and break up within one frame, so this looks after every tick.
 pub fn Watch.tick(edit self, edit swamp: Swamp) {
+  spec was = old self
+
+  // Watching changes nothing. Whichever row is followed, the swamp gets just its usual tick.
+  claim identical(swamp, ticked(old swamp))
+
+  // A rhythm is named just when it first has a company, and keeps that name.
+  claim @names.keeps(was.names)
+  claim every rhythm: Rhythm {
+    @names.has(rhythm) == (was.names.has(rhythm) or group_in(swamp.school.fish, rhythm) != :strays)
+  }
+
+  // Following ends just when its company falls below ten, and the viewer is told.
+  claim if was.followed is some(:company(rhythm))
+      and group_in(swamp.school.fish, rhythm) == :strays {
+    @followed is none and @notices.has(Notice { at: swamp.ticks, news: :broken_up(rhythm) })
+  } else {
+    @followed == was.followed
+  }
+
+  // The viewer is told when their fish is caught. A notice stays for 300 ticks, and none is made
+  // up.
+  claim @notices.has(Notice { at: swamp.ticks, news: :fish_caught })
+    or not ((old swamp).followed is some(index) and swamp.has_just_caught(index))
+  claim every notice in was.notices {
+    @notices.has(notice) == (swamp.ticks - notice.at < 300) or notice.at == swamp.ticks
+  }
+
+  claim every notice in @notices {
+    was.notices.has(notice) or match notice.news {
+      :fish_caught => (old swamp).followed is some(index) and swamp.has_just_caught(index)
+      :broken_up(rhythm) => was.followed == Group.company(rhythm) and @followed is none
+    }
+  }
+
   had_fish = swamp.followed is not none
   swamp.tick()
   now = swamp.ticks
@@ -36,7 +77,7 @@ pub fn Watch.tick(edit self, edit swamp: Swamp) {
   if had_fish and swamp.followed is none { @notices.push(Notice { at: now, news: :fish_caught }) }
 
   companies = swamp.school.census().companies()
-  for rhythm in companies { @names.give(rhythm) }
+  @names.give(companies)
   if @followed is some(:company(rhythm)) and not companies.has(rhythm) {
     @followed = none
     @notices.push(Notice { at: now, news: :broken_up(rhythm) })
@@ -53,6 +94,15 @@ pub type Prominence = dim | plain | bright
 
 // How each fish is to be drawn.
 pub fn Watch.prominences(self, swamp: Swamp) -> List<Prominence> {
+  // A fish is dimmed just when another row is followed, and it isn't the viewer's own fish.
+  claim result.size == swamp.school.fish.size
+  claim every index, fish in swamp.school.fish {
+    (result[index] == :dim)
+      == (@followed is not none
+        and @followed != group_in(swamp.school.fish, fish.rhythm)
+        and swamp.followed != index)
+  }
+
   group = @followed else return List.filled(swamp.school.fish.size, Prominence.plain)
   census = swamp.school.census()
   var all = List<Prominence>()
