@@ -127,6 +127,29 @@ test "the focus stays on its row as others come and go, and in the roll when its
   expect pressed(tab).is_empty() and tab.count(css(".name-tag")) == 0
 }
 
+test "with the roll open and a row followed, the swamp fares just as its unwatched twin does" {
+  set_time_limit(240s)
+  tab = open_undrawn_swamp()
+  var swamp = twin()
+  tab.press("c")
+  for name in ["Fern", "Willow", "Strays"] {
+    tab.click(role(:button, name))
+    wait(10s)
+    for _ in 0..600 { swamp.tick() }
+  }
+
+  (together, alone) = (swamp.tally.together, swamp.tally.alone)
+  expect tab.texts(css(".readings dd"))[1..] == [
+    "{together.taken} caught in {together.gulps} gulps",
+    "{alone.taken} caught in {alone.gulps} gulps",
+  ]
+
+  // That's under a minute, so the roll has all that the readings have.
+  sums = tab.texts(css(".roll .sums"))
+  expect [0, 2, 4].map(position => sums.sum(words => number_in(words, position)))
+    == [together.gulps + alone.gulps, alone.gulps, together.taken + alone.taken]
+}
+
 test "the page says for five seconds of swamp time that a followed company has broken up" {
   set_time_limit(240s)
   tab = open_undrawn_swamp()
