@@ -31,21 +31,28 @@ It starts closed. Each company, which is ten or more fish with one rhythm, has a
 rhythm first. The last row, "Strays", is always there, for all other fish.
 
 - **Names.** A rhythm is named when it first has ten fish, and keeps its name even if the company
-  breaks up and forms again. Names never repeat or run out within a swamp.
+  breaks up and forms again. Names never repeat or run out within a swamp: after thirty words, they
+  come round again as "Sedge 2" and so on.
 - **"Due in 5 s"** is the time until the first of a company's fish that aren't gulping would be down
   to its reserve, at the present temperature, rounded up. It's "Due now" if one is there already, or
   if all are gulping. Strays have no countdown.
 - **The last minute** is the swamp's present second and the 59 before it. It's kept while the roll
   is closed, and stands still in a pause. A gulp is put down to the rhythm that the fish keeps once
   it has met its companions, and a catch to the caught fish's rhythm. Each shows in whichever row
-  holds that rhythm now. A row's gulps include those made alone. All strips share a scale.
+  holds that rhythm now. A row's gulps include those made alone, which are blue in its strip, and a
+  red mark is a catch. All strips share a scale, set by the tallest bar, and each bar has a short
+  foot so that a single gulp shows.
 - **Choosing a row** makes its present fish stand out and dims the rest, and a company's name floats
   with it. Choosing it again lets go, and closing the roll doesn't. If the company falls below ten,
   following ends, and the page says that it has broken up.
-- **A followed fish** is never dimmed, and its card names its company. The page says when it's
-  caught. Both notices last five seconds of swamp time, and reach a screen reader.
+- **A followed fish** is never dimmed, though its ring still shades whatever else is inside it. Its
+  card names its company, or says "A stray", and the page says when it's caught. Both notices last
+  five seconds of swamp time, and reach a screen reader, even while the help is open.
 - **Starting again** clears the names, the minute, the notices and what's followed, and leaves the
   roll open or closed.
+- **It stays above the water,** and scrolls if it must. In a window under 992 pixels wide it takes
+  the title's place. Under 560, the fish's card moves down to the readings' place while the roll is
+  open.
 
 ## Its rules
 
@@ -92,6 +99,21 @@ These are **proved** of the heron:
   never empties.
 - Each strike, swallow and recovery runs its time and then ends, so it always gets back to the hunt.
 
+These are **proved** of the roll's figures:
+
+- Every fish, and every gulp and catch of the last minute, is counted in exactly one row: its
+  rhythm's if ten or more fish keep that now, and otherwise the strays'. Each of a row's 60 bars has
+  just its own second's. Companies come quickest first, and the strays last.
+- In each tick, the minute gains as many gulps together, gulps alone and catches as the readings do.
+  Each stays for its own second and the next 59, and then goes.
+- A company's countdown is as given above, for the fish and the temperature that it's worked from.
+- After every tick each company has a name. A rhythm gets none until then, and keeps it. No two
+  rhythms have the same one.
+- Whichever row is followed, the swamp's tick is just what it would have been.
+- A tick ends the following of a company just when it's below ten. That raises a notice, as does the
+  catch of the followed fish, and nothing else does. A notice stays for 300 ticks.
+- A fish is marked to be dimmed just when another row is followed and it isn't the followed fish.
+
 These are **proved** of the rest:
 
 - No spray is thrown up from under a leaf, by a gulp or by a strike.
@@ -120,6 +142,13 @@ The proofs stop at these, which are **only tested**:
   if it comes up with fewer than three others.
 - What a press takes hold of and a drag moves, that the keyboard's ring does the same, that nothing
   stays held in a new swamp, and that the slider sets the swamp's temperature.
+- Which rhythm a gulp or a catch is put down to, what choosing a row does, which company the card
+  names, and that starting again clears the roll.
+- That following a single fish, or having the roll open, changes nothing that a fish does. One test
+  also pins the first 100 seconds to what they were before there was a roll.
+- The roll on the page: its words and strips, the dimming by day and night, the floating name, the
+  focus, and its fit in windows down to 360 pixels wide. Tests find the notices in a live region,
+  but no real screen reader has been tried.
 - The picture and the page. Tests on a software GPU look for the fish and their lungs, the heron and
   its catch, leaves, ripples, bubbles, the forest and the night. They also work the controls and
   read the text. Most find what to look at in a twin of the swamp, so they can't see a mistake in
@@ -135,7 +164,15 @@ on a real GPU.
 In site/src, rules/ has the proved rules, in whole numbers. life/ has the swimming, the heron and
 the leaves, and starts at swamp.stet. It can only propose where a fish goes, and the claims on
 `Swamp.tick` say what it feeds to the rules. draw/ has the shaders, and starts at scene.stet. There
-are no images. The rest is the page, which starts at app.stet.
+are no images. roll/ has the roll's figures in rows.stet, the names, notices and following in
+watch.stet, and its views. The rest is the page, which starts at app.stet.
 
-The page uses Stet's look, icons, dialog, tooltips and shortcuts. It leaves out extra/data_table,
-since the readings are three labeled figures with no columns to sort.
+The page uses Stet's look, icons, dialog, tooltips and shortcuts. It leaves out these:
+
+- extra/data_table. The readings are three labeled figures. The roll is a list of two-line toggles
+  in a fixed order, with no columns to head, sort or filter, and a phone has no room for it as cards.
+- widgets/toasts, since a toast goes by the wall's clock, and the page can't take a plain one back.
+  A notice has to wait out a pause, and go when the swamp starts again.
+- widgets/floating, since its panel is above the whole page, and a company's name belongs in the
+  water, behind the card and the controls.
+- widgets/list_keys, since each row is an ordinary button that Tab reaches.
