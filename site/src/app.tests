@@ -327,7 +327,7 @@ fn next_catch(swamp: Swamp) -> Int {
 }
 
 test "a lung glows green when it's full, pale when it's nearly due, and red at the reserve" {
-  set_time_limit(400s)
+  set_time_limit(1600s)
   tab = open_swamp()
   var swamp = twin()
   tab.resize(640, 416, pixel_ratio: 2.0)

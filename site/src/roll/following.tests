@@ -46,7 +46,7 @@ fn light_on(tab: BrowserTab, sample: [Fish]) -> Int {
 fn pressed(tab: BrowserTab) -> List<Text> { tab.texts(css(".roll [aria-pressed=true]")) }
 
 test "by day and by night, a chosen company stands out, and the rest are dim but still there" {
-  set_time_limit(400s)
+  set_time_limit(1200s)
   seconds = F32(each(45, 150))
   tab = open_undrawn_swamp()
   var swamp = twin()

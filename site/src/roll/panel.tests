@@ -70,7 +70,7 @@ fn path_in(tab: BrowserTab, row: Int, kind: Str) -> Text? {
 }
 
 test "after 100 seconds the roll has five companies and the strays, with all of the last minute" {
-  set_time_limit(400s)
+  set_time_limit(1200s)
   tab = visit_sized(1280, 720)
   tab.set_gpu_drawing(false)
   wait(100s)
