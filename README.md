@@ -17,13 +17,32 @@ four minutes.
 - **Touch the surface** to float a leaf, or drag one. Rising fish make for it. A leaf lasts two and
   a half minutes, and a sixth makes the oldest wither.
 - **Warm the water.** At 36 °C, fish use air three times as fast as at 20 °C.
-- **Touch a fish** to follow it, and see its air and how far it can see.
+- **Touch a fish** to follow it, and see its air and how far it can see. **Drag it** to lead it.
 - **Open the roll,** by its button or C, to see each company, and choose a row to follow it.
 - Pause, or start again with new fish. Press `?` for the keys.
 
 Each finger holds a thing of its own. Without a mouse, Tab brings up a ring that does all that a
 finger can: the arrow keys move it, and Space touches and holds. A wider window is stocked with more
 fish, but resizing it adds or removes none until you start again.
+
+## Leading a fish
+
+Once the pointer that pressed a fish has moved 3 units from where it pressed, the fish is led. It
+swims to the pointer about as fast as a fish rises, and waits there. Its card says "Following your
+lead", and a faint thread joins it to the pointer. In a pause it waits for play.
+
+- **It heeds neither its company nor the heron's wings.** It lets any rise go by, and gives up one
+  that it had joined. A strike beside it still frightens it, and a fright that it already had runs
+  its course, but all that either can do is cut a gulp short.
+- **It still has to breathe.** At its reserve it goes up and gulps, as every fish must, and the heron
+  may catch it. Meanwhile its card says what it's doing, and the pointer steers it only from side to
+  side. Then it comes back to the pointer.
+- **It stays in the water.** If the pointer is above the waterline, in the mud, or beyond a bank or
+  the window's edge, it waits at the nearest place that's not. It gets no air by waiting there.
+- **Letting go ends it,** and the fish is still followed. Closing its card, starting again and being
+  caught end it too, and then that pointer leads nothing until it presses again.
+- **Other fingers** can move the heron and the leaves, and float new ones, but their presses under
+  the water do nothing. Until a fish is led, only the latest press under the water can lead one.
 
 ## The roll
 
@@ -53,12 +72,17 @@ rhythm first. The last row, "Strays", is always there, for all other fish.
 - **It stays above the water,** and scrolls if it must. In a window under 992 pixels wide it takes
   the title's place. Under 560, the fish's card moves down to the readings' place while the roll is
   open.
+- **When it hides the heron's body,** a handle on the water below shows where the heron is, and drags
+  it. The handle is in front of any leaf.
 
 ## Its rules
 
 Two things must always hold of the roll. Every fish is in exactly one row, and so is every gulp and
 catch of the last minute. And watching changes nothing: whatever is open or followed, every fish
 does just what it would have done.
+
+Two must always hold of leading. One fish at most is led, and it's the one that's followed. And until
+a fish is led, every fish does just what it would have done untouched.
 
 The owner has settled these:
 
