@@ -39,22 +39,34 @@ pub fn Diver.new(capacity: Capacity, air: Air, place: Place) -> Diver {
 pub fn Diver.is_rising(self) -> Bool { @course is :joining | :bolting }
 
 // `wish` is where the fish would like to be next, and `rises` has the places of rising fish.
-pub fn Diver.tick(edit self, warmth: Warmth, wish: Place, rises: [Place], is_frightened: Bool) {
+// A fish that the viewer is leading takes no part in a rise, but has to breathe like any other.
+pub fn Diver.tick(
+  edit self,
+  warmth: Warmth,
+  wish: Place,
+  rises: [Place],
+  is_frightened: Bool,
+  is_led: Bool = false,
+) {
   spec was = old self
 
-  // At its reserve it heads up, however frightened it is and wherever it would rather go.
+  // At its reserve it heads up, even if it's frightened or led, and wherever it would rather go.
   claim if was.lung.air <= reserve { @place.depth <= max(was.place.depth - least_climb, 0) }
 
-  // Otherwise it sets off just when it sees a rise, is nearly due, and isn't frightened.
+  // Otherwise it sets off just when it sees a rise, is nearly due, and isn't frightened or led.
   claim if was.course == :waiting and @lung.air > reserve {
     (@course != :waiting)
       == (not is_frightened
+        and not is_led
         and @lung.is_nearly_due()
         and any rise in rises { @place.can_see(rise) })
   }
 
-  // Once it has joined, it carries on whatever it sees, and turns back just when it's frightened.
-  claim if was.course == :joining and @lung.air > reserve { (@course == :waiting) == is_frightened }
+  // Once it has joined, it carries on whatever it sees, and turns back just when it's frightened or
+  // led.
+  claim if was.course == :joining and @lung.air > reserve {
+    (@course == :waiting) == (is_frightened or is_led)
+  }
 
   // A gulp ends just when the lung is full, or when the fish is frightened and no longer due.
   claim if was.course == :gulping {
@@ -85,7 +97,7 @@ pub fn Diver.tick(edit self, warmth: Warmth, wish: Place, rises: [Place], is_fri
   var lung = @lung
   if @course == :gulping { lung.gulp(mouthful) } else { lung.spend(air_cost(warmth)) }
   place = Place { x: wish.x, depth: min(wish.depth, @deepest_allowed()) }
-  chosen = choose(@course, lung, place, rises, is_frightened)
+  chosen = choose(@course, lung, place, rises, is_frightened, is_led)
   has_arrived = chosen != :waiting and place.depth == 0
   self = Diver { lung, place, course: if has_arrived { :gulping } else { chosen } }
 }
@@ -116,13 +128,20 @@ fn Diver.deepest_allowed(self) -> Depth {
   }
 }
 
-fn choose(course: Course, lung: Lung, place: Place, rises: [Place], is_frightened: Bool) -> Course {
+fn choose(
+  course: Course,
+  lung: Lung,
+  place: Place,
+  rises: [Place],
+  is_frightened: Bool,
+  is_led: Bool,
+) -> Course {
   if course == :gulping {
     has_enough = lung.is_full() or (is_frightened and not lung.is_nearly_due())
     return if has_enough { :waiting } else { :gulping }
   }
 
   if lung.is_at_reserve() { return :bolting }
-  if is_frightened or not lung.is_nearly_due() { return :waiting }
+  if is_frightened or is_led or not lung.is_nearly_due() { return :waiting }
   if course == :joining or rises.any(rise => place.can_see(rise)) { :joining } else { :waiting }
 }

@@ -58,3 +58,23 @@ test "a calm fish fills its lung, and a frightened one leaves once it's no longe
   while diver.course == :gulping { diver.tick(warmth.usual, surface, [], is_frightened) }
   expect diver.lung.air == air_on_leaving
 }
+
+test "a led fish lets a rise go by, and gives up one that it had joined" {
+  var diver = Diver(20_000, 9_000, here)
+  for (is_led, course) in [
+    (true, Course.waiting),
+    (false, Course.joining),
+    (true, Course.waiting),
+  ] {
+    diver.tick(warmth.usual, here, [nearby], false, is_led: is_led)
+    expect diver.course == course
+  }
+}
+
+test "a fish that's led to the bottom still goes up at its reserve, and fills its lung" {
+  var diver = Diver(20_000, 5_001, bottom)
+  for _ in 0..=200 { diver.tick(warmest, bottom, [], false, is_led: true) }
+  expect diver.course == :gulping and diver.lung.air == 177
+  while diver.course == :gulping { diver.tick(warmest, bottom, [], false, is_led: true) }
+  expect diver.lung.air == 20_000
+}
