@@ -45,7 +45,7 @@ pub fn restock() {
   if @swamp.ticks > 0 { stock(Random.below(1_000_000)) }
 }
 
-pub fn stop_following() { @swamp.followed = none }
+pub fn stop_following() { @swamp.stop_following() }
 
 pub fn choose_row(group: Group) { @watch.choose(group) }
 

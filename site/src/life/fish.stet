@@ -68,16 +68,16 @@ pub fn Fish.is_tempted_by(self, rises: [Place]) -> Bool {
 }
 
 // Returns true if the fish has just broken the surface.
-pub fn Fish.tick(edit self, warmth: Warmth, rises: [Place]) -> Bool {
+pub fn Fish.tick(edit self, warmth: Warmth, rises: [Place], is_led: Bool) -> Bool {
   spec was = old self
-  claim @diver.is_tick_after(was.diver, warmth, rises, was.fright_ticks > 0)
+  claim @diver.is_tick_after(was.diver, warmth, rises, was.fright_ticks > 0, is_led)
   claim result == (was.diver.course != :gulping and @diver.course == :gulping)
   claim @fright_ticks == max(was.fright_ticks - 1, 0)
 
   (was_at, was_gulping) = (@at(), @diver.course == :gulping)
-  eagerness: F32 = if @diver.is_rising() { 4.5 } else { 2.6 }
+  eagerness: F32 = if @diver.is_rising() or is_led { 4.5 } else { 2.6 }
   velocity = @velocity.mix(@urge, eagerness * tick_seconds)
-  @diver.tick(warmth, to_place(was_at + velocity * tick_seconds), rises, @is_frightened())
+  @diver.tick(warmth, to_place(was_at + velocity * tick_seconds), rises, @is_frightened(), is_led)
   @fright_ticks = max(@fright_ticks - 1, 0)
 
   // The rules may have made a bolting fish climb faster than it wished.

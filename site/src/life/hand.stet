@@ -2,8 +2,13 @@
 import shading { Vec2, abs }
 import ./swamp { Swamp }
 
-const under_water = 7
+// This is just below the near edge of the surface.
+pub const under_water = 7
+
 const picking_reach = 8
+
+// A finger that has pressed a fish leads it once it has moved this far.
+const slack = 3
 
 // The browser's id for a pointer, which may also be a mouse or a pen.
 pub type Finger = Int
@@ -12,6 +17,14 @@ pub type Thing = heron | leaf(id: Int)
 
 // `offset` is how far the thing's middle is from the pointer, so that it doesn't jump when taken.
 pub data Grip { thing: Thing, offset: F32 }
+
+// A finger that pressed the fish at this index, and is still down. `pointer` is none until it has
+// moved far enough from `start` to lead the fish.
+pub data Touch { finger: Finger, fish: Int, start: Vec2, pointer: Vec2? = none }
+
+pub fn Touch.move(edit self, to: Vec2) {
+  if @pointer is not none or (to - @start).length() >= slack { @pointer = to }
+}
 
 spec fn held_by(swamp: Swamp, finger: Finger) -> Thing? { swamp.grips.get(finger)?.thing }
 
@@ -33,15 +46,16 @@ pub fn grip_at(swamp: Swamp, at: Vec2) -> Grip? {
   if abs(offset) < 9 and -32 < at.y < 0 { Grip { thing: :heron, offset } } else { none }
 }
 
-// A press under the water picks a fish to follow. Anywhere else it takes hold of something, and if
-// there's nothing there, that's a new leaf. It can't take what another finger is holding.
+// A press under the water picks a fish to follow, unless another finger is leading one. Anywhere
+// else it takes hold of something, and if there's nothing there, that's a new leaf. It can't take
+// what another finger is holding.
 pub fn press(edit swamp: Swamp, finger: Finger, at: Vec2) {
   claim leaves_others_alone(swamp, old swamp, finger)
   claim swamp.heron.is_held == any _, grip in swamp.grips { grip.thing == :heron }
 
   release(edit swamp, finger)
   if at.y > under_water {
-    swamp.followed = fish_near(swamp, at)
+    if swamp.lead() is none { pick_fish(edit swamp, finger, at) }
     return
   }
 
@@ -53,6 +67,11 @@ pub fn press(edit swamp: Swamp, finger: Finger, at: Vec2) {
 }
 
 fn is_held(swamp: Swamp, thing: Thing) -> Bool { swamp.grips.any((_, grip) => grip.thing == thing) }
+
+fn pick_fish(edit swamp: Swamp, finger: Finger, at: Vec2) {
+  fish = fish_near(swamp, at) else return swamp.stop_following()
+  swamp.follow(Touch { finger, fish, start: at })
+}
 
 fn fish_near(swamp: Swamp, at: Vec2) -> Int? {
   var nearest: Int? = none, least: F32 = picking_reach
@@ -67,6 +86,7 @@ fn fish_near(swamp: Swamp, at: Vec2) -> Int? {
 pub fn drag(edit swamp: Swamp, finger: Finger, to: Vec2) {
   claim leaves_others_alone(swamp, old swamp, finger)
 
+  swamp.move_touch(finger, to)
   grip = swamp.grips.get(finger) else return
   match grip.thing {
     :heron => swamp.heron.lead_to(to.x + grip.offset)
@@ -78,6 +98,7 @@ pub fn release(edit swamp: Swamp, finger: Finger) {
   claim leaves_others_alone(swamp, old swamp, finger) and held_by(swamp, finger) is none
   claim swamp.heron.is_held == any _, grip in swamp.grips { grip.thing == :heron }
 
+  swamp.end_touch(finger)
   _ = swamp.grips.swap_remove(finger)
   swamp.heron.is_held = is_held(swamp, :heron)
 }

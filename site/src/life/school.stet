@@ -40,11 +40,11 @@ spec fn School.real_rises(self) -> [Place] {
 }
 
 // Whether `now` is what a single `Diver.tick` makes of one of these fish, when it's given its own
-// fright, and is told of the real rises or of none.
-pub spec fn School.ticks_to(self, index: Int, warmth: Warmth, now: Diver) -> Bool {
+// fright, and is told of the real rises or of none. `led` is the index of the fish that's led.
+pub spec fn School.ticks_to(self, index: Int, warmth: Warmth, led: Int?, now: Diver) -> Bool {
   was = @fish.get(index) else return false
-  now.is_tick_after(was.diver, warmth, @real_rises(), was.fright_ticks > 0)
-    or now.is_tick_after(was.diver, warmth, [], was.fright_ticks > 0)
+  now.is_tick_after(was.diver, warmth, @real_rises(), was.fright_ticks > 0, led == index)
+    or now.is_tick_after(was.diver, warmth, [], was.fright_ticks > 0, led == index)
 }
 
 // Whether each fish is in the same place, on the same course and with the same air as it was.
@@ -65,21 +65,24 @@ pub spec fn School.company_of(self, index: Int) -> Int {
 // Returns the indexes of the fish that have just broken the surface.
 pub fn School.tick(edit self, warmth: Warmth, around: Surroundings) -> List<Int> {
   claim @fish.size == old @fish.size
-  claim every index, fish in @fish { (old self).ticks_to(index, warmth, fish.diver) }
+  claim every index, fish in @fish {
+    (old self).ticks_to(index, warmth, around.lead?.fish, fish.diver)
+  }
 
   rises =
     @fish.filter_map(fish => if fish.diver.is_rising() { some(fish.diver.place) } else { none })
   @steer(around)
+  led = around.lead?.fish
   var surfaced = List<Int>()
   spec steered = self
   prove rises == (old self).real_rises()
   for index in 0..@fish.size {
     invariant @fish.size == steered.fish.size
-    invariant every done in 0..index { (old self).ticks_to(done, warmth, @fish[done].diver) }
+    invariant every done in 0..index { (old self).ticks_to(done, warmth, led, @fish[done].diver) }
     invariant every left in index..@fish.size { identical(@fish[left], steered.fish[left]) }
 
     is_tempted = @rng.below(glance_ticks) == 0 and @fish[index].is_tempted_by(rises)
-    if @fish[index].tick(warmth, if is_tempted { rises[..] } else { rises[..0] }) {
+    if @fish[index].tick(warmth, if is_tempted { rises[..] } else { rises[..0] }, led == index) {
       surfaced.push(index)
     }
   }
@@ -102,6 +105,11 @@ fn School.steer(edit self, around: Surroundings) {
   neighbors = @fish.map(fish => Neighbor(fish))
   for index in @turn..@fish.size by steering_turns {
     @fish[index].urge = steering.urge(@fish[index], neighbors, around)
+  }
+
+  // A led fish doesn't wait for its turn, or it would overshoot the pointer.
+  if around.lead is some(lead) {
+    @fish[lead.fish].urge = steering.led_urge(@fish[lead.fish], lead.pointer, around.half_width)
   }
 }
 
@@ -143,12 +151,14 @@ pub fn census_of(school: [Fish]) -> Census {
 
 pub fn School.census(self) -> Census { census_of(@fish) }
 
-// Frightens every fish that's inside an ellipse, for a second or two.
-pub fn School.frighten(edit self, center: Vec2, radii: Vec2) {
+// Frightens every fish that's inside an ellipse, for a second or two, unless its index is `spared`.
+pub fn School.frighten(edit self, center: Vec2, radii: Vec2, spared: Int? = none) {
   claim @has_divers_of(old self)
 
-  for edit fish in @fish {
-    if ((fish.at() - center) / radii).length() < 1 { fish.fright_ticks = @rng.between(60, 120) }
+  for index, edit fish in @fish {
+    if spared != index and ((fish.at() - center) / radii).length() < 1 {
+      fish.fright_ticks = @rng.between(60, 120)
+    }
   }
 }
 

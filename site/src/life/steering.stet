@@ -1,7 +1,9 @@
 // Where a fish would like to swim. None of this can break a rule, since it only makes wishes.
 import shading { Vec2, abs, clamp, mix, noise, sign, sin, smoothstep, vec2 }
 import ./fish { Fish }
+import ./hand { under_water }
 import ./rhythm { Rhythm }
+import ./units { to_place, to_point }
 
 const cruising_speed = 3.2
 const rising_speed = 24
@@ -19,8 +21,11 @@ pub fn Neighbor.new(fish: Fish) -> Neighbor {
   Neighbor { at: fish.at(), velocity: fish.velocity, rhythm: fish.rhythm, is_waiting }
 }
 
+// The viewer is leading the fish at this index. The pointer may be anywhere, even off the window.
+pub data Lead { fish: Int, pointer: Vec2 }
+
 // The banks are at -half_width and half_width, and `shelters` has the middle of each leaf.
-pub data Surroundings { half_width: F32, seconds: F32, heron_x: F32 = 0, shelters: List<F32> = [] }
+pub data Surroundings { half_width: F32, seconds: F32, heron_x: F32 = 0, shelters: List<F32> = [], lead: Lead? = none }
 
 // A weighted mean, which fades to zero when there's next to nothing in it.
 type Mean { sum: Vec2 = Vec2.zero(), weight: F32 = 0.001 }
@@ -81,9 +86,28 @@ pub fn urge(fish: Fish, neighbors: [Neighbor], around: Surroundings) -> Vec2 {
   match fish.diver.course {
     :waiting => shoal(fish, seen, around).mix(fall_back(fish, seen), exposure(fish)) + off_bank
     :joining | :bolting => surge(fish, seen) + (to_shelter(fish, around) else off_bank)
-    :gulping => vec2(clamp(seen.jostle.x * 3, -5, 5), -9)
+    :gulping => paddle(seen.jostle.x * 3)
   }
 }
+
+// The velocity that a led fish wants. While it has to breathe, it only keeps abreast of the pointer.
+pub fn led_urge(fish: Fish, pointer: Vec2, half_width: F32) -> Vec2 {
+  pull = (waiting_place(fish, pointer, half_width) - fish.at()) * 2
+  match fish.diver.course {
+    :waiting | :joining => at_most(pull, rising_speed)
+    :bolting => at_most(vec2(pull.x, -rising_speed), rising_speed)
+    :gulping => paddle(pull.x)
+  }
+}
+
+// Where a fish has to be to be seen as near to the pointer as the water and the banks allow.
+fn waiting_place(fish: Fish, pointer: Vec2, half_width: F32) -> Vec2 {
+  seen = vec2(clamp(pointer.x, 2 - half_width, half_width - 2), max(pointer.y, under_water))
+  to_point(to_place(seen - (fish.seen_at() - fish.at())))
+}
+
+// A gulping fish can only edge along the surface.
+fn paddle(across: F32) -> Vec2 { vec2(clamp(across, -5, 5), -9) }
 
 // This is 1 near the surface, where no fish cares to stay, and 0 in the safety of deep water.
 fn exposure(fish: Fish) -> F32 { smoothstep(home_depth(fish) - 5, 10, fish.at().y) }

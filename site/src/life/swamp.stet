@@ -6,14 +6,14 @@ import ../rules/lung { reserve }
 import ../rules/peril { Percent, Peril }
 import ../rules/warmth { Warmth, air_cost }
 import ./fish { Fish }
-import ./hand { Finger, Grip }
+import ./hand { Finger, Grip, Touch }
 import ./heron { Heron, Prey }
 import ./leaves { Leaves }
 import ./minute { Event, Minute }
 import ./ripples { Ring }
 import ./school { School }
 import ./specks { Speck }
-import ./steering { Surroundings }
+import ./steering { Lead, Surroundings }
 import ./tally { Tally }
 import ./units { tick_seconds, to_across }
 
@@ -32,11 +32,14 @@ pub type Swamp {
   pub half_width: F32,
   pub warmth: Warmth = warmth.usual,
   // The index of the fish that the viewer is following.
-  pub followed: Int? = none,
+  pub readonly followed: Int? = none,
+  pub readonly touch: Touch? = none,
   // What each of the viewer's fingers has hold of.
   pub grips: Map<Finger, Grip> = Map(),
   rng: Rng,
 }
+  // Only the fish that's followed can be led.
+  claim if @touch is some(touch) { @followed == touch.fish }
 
 pub fn Swamp.new(seed: Int, half_width: F32) -> Swamp {
   count = (half_width * 2 * fish_per_unit).to_int_clamped(0, 500)
@@ -51,6 +54,24 @@ pub fn Swamp.new(seed: Int, half_width: F32) -> Swamp {
 pub fn Swamp.seconds(self) -> F32 { F32(@ticks % (7200 * units.ticks_a_second)) * tick_seconds }
 
 pub fn Swamp.followed_fish(self) -> Fish? { @school.fish[try @followed] }
+
+pub fn Swamp.follow(edit self, touch: Touch) { (@followed, @touch) = (touch.fish, touch) }
+
+pub fn Swamp.stop_following(edit self) { (@followed, @touch) = (none, none) }
+
+pub fn Swamp.move_touch(edit self, finger: Finger, to: Vec2) {
+  if edit @touch is some(touch) and touch.finger == finger { touch.move(to) }
+}
+
+pub fn Swamp.end_touch(edit self, finger: Finger) {
+  if @touch?.finger == finger { @touch = none }
+}
+
+// This is none unless a fish is being led.
+pub fn Swamp.lead(self) -> Lead? {
+  touch = try @touch
+  Lead { fish: touch.fish, pointer: try touch.pointer }
+}
 
 // Returns the leaf's id.
 pub fn Swamp.float_leaf(edit self, x: F32) -> Int {
@@ -93,7 +114,7 @@ pub fn Swamp.tick(edit self) {
     if @has_just_caught(index) {
       fish.diver.is_newcomer_for(was.school.fish[index].diver)
     } else {
-      was.school.ticks_to(index, was.warmth, fish.diver)
+      was.school.ticks_to(index, was.warmth, was.lead()?.fish, fish.diver)
     }
   }
 
@@ -181,6 +202,7 @@ pub fn Swamp.tick(edit self) {
     seconds: @seconds(),
     heron_x: @heron.x,
     shelters: @leaves.all.map(leaf => leaf.x),
+    lead: @lead(),
   }
 
   for index in @school.tick(@warmth, around) {
@@ -243,8 +265,10 @@ fn Swamp.hunt(edit self) {
   if @heron.tick(@half_width) { @land_strike(@rng.below(100)) }
   if @heron.act == :watching { @choose_prey() }
 
-  // The shadow of open wings reaches all the way to the bed.
-  if @heron.spread > 0.5 { @school.frighten(vec2(@heron.x, 20), vec2(20, 50)) }
+  // The shadow of open wings reaches all the way to the bed, but a led fish pays it no heed.
+  if @heron.spread > 0.5 {
+    @school.frighten(vec2(@heron.x, 20), vec2(20, 50), spared: @lead()?.fish)
+  }
 }
 
 fn Swamp.choose_prey(edit self) {
@@ -279,7 +303,7 @@ fn Swamp.land_strike(edit self, luck: Percent) {
     @tally.record(fish.was_alone).taken += 1
     @minute.note(fish.rhythm, :caught)
     @heron.begin(:swallowing)
-    if @followed == index { @followed = none }
+    if @followed == index { @stop_following() }
     @school.replace(index, @half_width)
   }
 

@@ -9,6 +9,12 @@ pub fn swamp_of(all: List<Fish>, gulps: [Int]) -> Swamp {
   swamp
 }
 
+pub fn restock(edit swamp: Swamp, all: List<Fish>) { swamp.school = school.school_of(all) }
+
+pub fn set_followed(edit swamp: Swamp, index: Int?) {
+  (swamp.touch, swamp.followed) = (none, index)
+}
+
 fn run_for(edit swamp: Swamp, seconds: Int) {
   for _ in 0..seconds * 60 { swamp.tick() }
 }

@@ -1,6 +1,6 @@
 import shading { vec2 }
 import ../life/fish { Fish }
-import ../life/swamp { swamp_of }
+import ../life/swamp { set_followed, swamp_of }
 import ../life/units { to_place }
 import ../rules/diver { Diver }
 import ../rules/lung { Air }
@@ -38,7 +38,7 @@ test "choosing a row follows it, choosing another switches, and choosing it agai
   var swamp = swamp_of(company + List.filled(2, fish_at(0, 30, 26_000, 21_000)), [])
   var watch = Watch()
   watch.tick(edit swamp)
-  swamp.followed = 11
+  set_followed(edit swamp, 11)
   expect watch.prominences(swamp) == List.filled(12, Prominence.plain)
 
   watch.choose(:company(20_000))
@@ -62,7 +62,7 @@ test "a followed company of ten that loses a fish breaks up, and comes back unde
   var swamp = about_to_lose_one(), watch = Watch()
   while swamp.heron.act != :striking { watch.tick(edit swamp) }
   watch.choose(:company(20_000))
-  swamp.followed = 0
+  set_followed(edit swamp, 0)
   expect figures(watch, swamp) == [("Sedge", 10, 8, 0), ("Strays", 1, 1, 0)]
 
   while swamp.heron.act == :striking { watch.tick(edit swamp) }
@@ -85,7 +85,7 @@ test "a followed company of ten that loses a fish breaks up, and comes back unde
 
 test "nothing is said of a catch or a break-up that the viewer isn't following" {
   var swamp = about_to_lose_one(), watch = Watch()
-  swamp.followed = each(none, some(1))
+  set_followed(edit swamp, each(none, some(1)))
   watch.choose(:strays)
   while swamp.heron.act != :swallowing { watch.tick(edit swamp) }
   expect roll_of(swamp).size == 1 and watch.notices.is_empty() and watch.followed == Group.strays
@@ -100,10 +100,10 @@ test "whatever is followed, every fish does just what it does when nobody is wat
     if tick % 97 == 0 {
       all = roll_of(watched)
       watch.choose(all[tick % all.size].group)
-      watched.followed = tick % watched.school.fish.size
+      set_followed(edit watched, tick % watched.school.fish.size)
     }
 
-    if watched.heron.act == :striking { watched.followed = watched.heron.prey.index }
+    if watched.heron.act == :striking { set_followed(edit watched, watched.heron.prey.index) }
     watch.tick(edit watched)
     alone.tick()
     expect watched.school.fish == alone.school.fish

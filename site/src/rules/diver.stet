@@ -109,9 +109,10 @@ pub spec fn Diver.is_tick_after(
   warmth: Warmth,
   rises: [Place],
   is_frightened: Bool,
+  is_led: Bool,
 ) -> Bool {
   var diver = was
-  diver.tick(warmth, @place, rises, is_frightened)
+  diver.tick(warmth, @place, rises, is_frightened, is_led)
   diver == self
 }
 
