@@ -75,7 +75,7 @@ view Page() {
       role="img"
       aria-label="A swamp, where companies of bronze fish rush to the surface for air."
       class.can-grip={session.can_grip}
-      class.gripping={session.swamp.grips.size > 0}
+      class.gripping={session.swamp.grips.size > 0 or session.is_leading}
       on.mount={@screen = element}
       on.pointerdown={session.pointer_down(event)}
       on.pointermove={session.pointer_move(event)}
@@ -100,6 +100,7 @@ view Page() {
     if session.swamp.followed_fish() is some(fish) {
       <FishCard
         fish={fish}
+        is_led={session.is_leading}
         company={session.watch.company_name(session.swamp, fish)}
         on.close={session.stop_following()}
       />

@@ -6,8 +6,8 @@ import ./life/fish { Fish }
 import ./life/ripples { Ring }
 import ./life/swamp { Swamp }
 import ./looking {
-  brightness, can_grip_at, color_at, hold_key, is_bronze, is_leaf_green, open_swamp,
-  open_undrawn_swamp, pass_frames, point_at, press_at, run_until, twin,
+  air_on_card, brightness, can_grip_at, color_at, hold_key, is_bronze, is_leaf_green, open_swamp,
+  open_undrawn_swamp, pass_frames, point_at, press_arrows, press_at, run_until, twin,
 }
 import ./rules/lung { Lung }
 
@@ -294,12 +294,6 @@ fn follow(tab: BrowserTab, is_wanted: fn(Fish) -> Bool) {
   tab.pointer_up()
 }
 
-// The card says "Air: 12,345 of 20,000".
-fn air_on_card(tab: BrowserTab) -> Int {
-  words = tab.texts(css(".fish-card small")).join(" ").words().list()
-  words[1].replace(",", "").to_int() else panic("that isn't a number")
-}
-
 test "the card goes when its fish is eaten, and the page says so" {
   set_time_limit(400s)
   tab = open_swamp()
@@ -463,14 +457,6 @@ fn drag_with(tab: BrowserTab, device: Device, from: Vec2, to: Vec2) {
       tab.key_down("space")
       tab.key_repeat("space")
       press_arrows(tab, to - from)
-    }
-  }
-}
-
-fn press_arrows(tab: BrowserTab, by: Vec2) {
-  for (distance, back, forth) in [(by.x, "left", "right"), (by.y, "up", "down")] {
-    for _ in 0..(distance.abs() / 2).to_int_clamped(0, 99) {
-      tab.press(if distance < 0 { back } else { forth })
     }
   }
 }

@@ -4,20 +4,22 @@ import ./life/fish { Fish }
 import ./rules/diver { Course }
 import ./rules/lung { reserve }
 
-table plight(course: Course, is_due: Bool, is_frightened: Bool) -> Str {
-  :bolting | _     | _     => "At its reserve, and going up regardless"
-  :joining | _     | _     => "Going up early, with the crowd"
-  :gulping | _     | _     => "Gulping"
-  :waiting | true  | true  => "Nearly due, but too frightened to join"
-  :waiting | true  | false => "Nearly due, and watching for a rise"
-  :waiting | false | _     => "Resting, with air to spare"
+// A led fish that has to breathe isn't following anyone's lead.
+table plight(course: Course, is_led: Bool, is_due: Bool, is_frightened: Bool) -> Str {
+  :bolting | _ | _     | _     => "At its reserve, and going up regardless"
+  :gulping | _ | _     | _     => "Gulping"
+  _ | true | _ | _ => "Following your lead"
+  :joining | _ | _     | _     => "Going up early, with the crowd"
+  :waiting | _ | true  | true  => "Nearly due, but too frightened to join"
+  :waiting | _ | true  | false => "Nearly due, and watching for a rise"
+  :waiting | _ | false | _     => "Resting, with air to spare"
 }
 
-pub view FishCard(fish: Fish, company: Text?, on.close) {
+pub view FishCard(fish: Fish, is_led: Bool, company: Text?, on.close) {
   live lung = fish.diver.lung
 
   <aside class="fish-card" aria-label="The fish that you're following">
-    <p>{plight(fish.diver.course, @lung.is_nearly_due(), fish.is_frightened())}</p>
+    <p>{plight(fish.diver.course, is_led, @lung.is_nearly_due(), fish.is_frightened())}</p>
     <button class="ghost icon small" aria-label="Stop following" on.click={on.close()}>
       <Icon name={icons.x}/>
     </button>

@@ -75,10 +75,25 @@ pub fn hold_key(tab: BrowserTab, key: Str, repeats: Int) {
   tab.key_up(key)
 }
 
+// Moves the keyboard's ring, which takes steps of two units.
+pub fn press_arrows(tab: BrowserTab, by: Vec2) {
+  for (distance, back, forth) in [(by.x, "left", "right"), (by.y, "up", "down")] {
+    for _ in 0..(distance.abs() / 2).to_int_clamped(0, 99) {
+      tab.press(if distance < 0 { back } else { forth })
+    }
+  }
+}
+
 // Whether the mouse's cursor shows that the heron or a leaf is here.
 pub fn can_grip_at(tab: BrowserTab, at: Vec2) -> Bool {
   point_at(tab, at)
   tab.count(css(".can-grip")) == 1
+}
+
+// The card says "Air: 12,345 of 20,000".
+pub fn air_on_card(tab: BrowserTab) -> Int {
+  words = tab.texts(css(".fish-card small")).join(" ").words().list()
+  words[1].replace(",", "").to_int() else panic("that isn't a number")
 }
 
 pub fn is_bronze(color: TestColor) -> Bool { color.r > 90 and color.r > color.b + 25 }

@@ -20,6 +20,7 @@ pub var camera = stage.camera_for(1)
 var pointer: Vec2? = none
 
 pub live can_grip = @pointer is some(at) and hand.grip_at(@swamp, at) is not none
+pub live is_leading = @swamp.lead() is not none
 
 // The swamp is stocked when the window's shape is first known, since a wider one holds more fish.
 pub fn fit(aspect: F32) {

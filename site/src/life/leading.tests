@@ -145,6 +145,28 @@ test "a fish is led from when its finger has moved three units, even if that mov
   }
 }
 
+test "until a fish is led, every fish does just what it does untouched" {
+  var touched = Swamp(1, 40), untouched = Swamp(1, 40)
+  at = first(touched).seen_at()
+  press(edit touched, 1, at)
+  drag(edit touched, 1, at + vec2(2, 0))
+  for tick in 1..=600 {
+    if tick == 300 { release(edit touched, 1) }
+    touched.tick()
+    untouched.tick()
+    expect touched.school.fish == untouched.school.fish and touched.followed == 0
+  }
+}
+
+test "a drag up into the trees takes no heron, floats no leaf, and moves no fish by itself" {
+  var swamp = Swamp(1, 80)
+  before = copy swamp
+  lead_to(edit swamp, vec2(12, -1))
+  for to in [vec2(12, -16), vec2(30, -20)] { drag(edit swamp, 1, to) }
+  expect swamp.lead()?.fish == 0 and swamp.school.fish == before.school.fish
+  expect swamp.heron == before.heron and swamp.leaves == before.leaves
+}
+
 test "until a fish is led, only the latest press under the water can lead one" {
   var swamp = swamp_of([fish_at(vec2(0, 30), 47_000), fish_at(vec2(30, 30), 47_000)], [])
   press(edit swamp, 1, vec2(0, 30))
