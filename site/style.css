@@ -127,12 +127,13 @@ main:has(.roll) .fish-card { max-width: calc(100% - 23.7rem); }
   .controls { justify-self: start; max-width: 100%; gap: 0; }
   .controls button { width: 2rem; min-width: 0; padding-inline: 0; border-radius: 1rem; }
   h1 { font-size: 1.3rem; }
+  .bar p { max-width: 23rem; }
   main:has(.roll) .bar header { opacity: 0; }
 }
 
 @media (width < 40rem) {
   .bar { grid-template-columns: minmax(0, 1fr); }
-  .fish-card { top: 4rem; }
+  .fish-card { top: 4.5rem; }
   .news { bottom: 7.75rem; }
   .controls { order: 1; }
   .controls, .readings { justify-self: center; }

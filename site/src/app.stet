@@ -88,9 +88,12 @@ view Page() {
       <header>
         <h1>"All Up for Air"</h1>
         if marker.has_focus {
-          <p>"The arrow keys move the ring. Space touches, and holds."</p>
+          <p>"The arrow keys move the ring. Space touches, holds and leads."</p>
         } else {
-          <p>"Drag the heron. Touch the surface for a leaf, or a fish to follow it."</p>
+          <p>
+            "Drag the heron. Touch the surface for a leaf, or a fish to follow it. "
+            "Drag a fish to lead it."
+          </p>
         }
       </header>
       <Controls/>

@@ -496,7 +496,7 @@ test "the keyboard's ring stays in the window, and lets go when the focus leaves
   set_time_limit(240s)
   tab = open_undrawn_swamp()
   tab.press("tab")
-  expect tab.is_visible("The arrow keys move the ring. Space touches, and holds.")
+  expect tab.is_visible("The arrow keys move the ring. Space touches, holds and leads.")
   hold_key(tab, "right", 29)
   expect middle_of_ring(tab) == (560, 168)
 

@@ -18,6 +18,10 @@ pub view Help(children: view(), on.close) {
     </ul>
     <p>"Chase a company with the heron, and its fish will wait until they can't."</p>
     <p>
+      "Touch a fish to follow it, and drag it to lead it. A led fish lets any rise go by, but still "
+      "goes up at its reserve."
+    </p>
+    <p>
       "The roll lists each company of ten or more fish, quickest rhythm first, and then the strays. "
       "A company is due when the first of its fish will be down to its reserve. Its strip has a bar "
       "of gulps for each second of the last minute, with the newest on the right. Gulps made alone "
@@ -26,7 +30,7 @@ pub view Help(children: view(), on.close) {
     <p>"Choose a row to follow its fish, and choose it again to let go."</p>
     <p>
       "Without a mouse, press Tab until a ring appears in the swamp. The arrow keys move it, and "
-      "Space touches what's under it. Hold Space down to drag."
+      "Space touches what's under it. Hold Space down to drag, or to lead a fish."
     </p>
     children()
     <button on.click={on.close()}>"Back to the swamp"</button>

@@ -1,6 +1,6 @@
 // Leading a fish, on the page.
 import shading { Vec2, vec2 }
-import test_tabs { BrowserTab, css, wait }
+import test_tabs { BrowserTab, css, open_tab, wait }
 import ./life/fish { Fish }
 import ./looking {
   air_on_card, brightness, can_grip_at, color_at, hold_key, open_undrawn_swamp, pass_frames,
@@ -168,4 +168,34 @@ test "a led fish's card says when it has to go up for air, and when it's followi
     "Gulping",
     "Following your lead",
   ]
+}
+
+test "a faint thread joins a led fish to the pointer, in the water and above it, until it's let go" {
+  set_time_limit(240s)
+  tab = open_undrawn_swamp()
+  tab.click("Pause")
+  start = find_fish(is_fresh).seen_at()
+  pointer = vec2(start.x, -16)
+  samples =
+    [12, 9, -14].map(y => vec2(start.x, F32(y))) + [pointer - vec2(0, 2), start + vec2(3, -9)]
+  press_at(tab, start)
+  pass_frames(tab, 1)
+  before = samples.map(at => brightness(color_at(tab, at)))
+
+  point_at(tab, pointer)
+  pass_frames(tab, 1)
+  gains = List.filled_by(5, k => brightness(color_at(tab, samples[k])) - before[k])
+  expect gains[..3].all(gain => 20 < gain < 300) and gains[3..].all(gain => gain < 10)
+
+  tab.pointer_up()
+  pass_frames(tab, 1)
+  expect samples.map(at => brightness(color_at(tab, at))) == before
+  expect tab.count(css(".fish-card")) == 1
+}
+
+test "the hint and the help mention leading" {
+  tab = open_tab("/")
+  expect tab.has_text(css(".bar header"), "Drag a fish to lead it.")
+  tab.click("How it works")
+  expect tab.has_text(css(".help"), "drag it to lead it")
 }

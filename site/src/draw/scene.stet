@@ -16,6 +16,7 @@ import ./speck_art
 import ./spotlight
 import ./stage
 import ./surface
+import ./thread
 import ./weeds
 
 pub fn draw(swamp: Swamp, watch: Watch, canvas: HTMLCanvasElement) {
@@ -45,6 +46,9 @@ pub fn draw(swamp: Swamp, watch: Watch, canvas: HTMLCanvasElement) {
     heron_art.draw(edit pass, swamp.heron, light)
     speck_art.draw(edit pass, swamp.specks, light)
     speck_art.draw_fireflies(edit pass, light)
+    if swamp.lead() is some(lead) {
+      thread.draw(edit pass, swamp.school.fish[lead.fish].seen_at(), lead.pointer, light)
+    }
   })
 
   film.develop(frame, picture)
