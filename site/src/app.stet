@@ -11,6 +11,7 @@ import ./life/swamp { Swamp }
 import ./life/units { ticks_a_second }
 import ./marker { Marker }
 import ./readings { Readings }
+import ./roll/heron_handle { HeronHandle }
 import ./roll/name_tag { NameTag }
 import ./roll/notices { Notices }
 import ./roll/panel { Roll }
@@ -65,6 +66,7 @@ task play {
     }
 
     ticks_owed -= ticks_owed.floor()
+    session.look_for_heron()
     scene.draw(session.swamp, session.watch, canvas)
   }
 }
@@ -83,6 +85,7 @@ view Page() {
       on.pointercancel={session.release(event.id)}
     ></canvas>
     if session.watch.followed is some(:company(rhythm)) { <NameTag company={rhythm}/> }
+    if session.is_heron_hidden { <HeronHandle/> }
     <Marker/>
     <div class="bar">
       <header>

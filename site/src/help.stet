@@ -28,6 +28,7 @@ pub view Help(children: view(), on.close) {
       "are blue, and a red mark is a catch."
     </p>
     <p>"Choose a row to follow its fish, and choose it again to let go."</p>
+    <p>"If the roll hides the heron, drag it by the pin that appears below."</p>
     <p>
       "Without a mouse, press Tab until a ring appears in the swamp. The arrow keys move it, and "
       "Space touches what's under it. Hold Space down to drag, or to lead a fish."

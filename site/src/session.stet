@@ -1,4 +1,5 @@
 // The swamp that the page is showing, and all that the viewer can do to it.
+import page
 import shading { Vec2, vec2 }
 import ./draw/stage
 import ./life/hand { Finger }
@@ -9,6 +10,9 @@ import ./rules/warmth { coolest, warmest }
 
 const first_seed = 1
 
+// The middle of the heron's body is this high.
+const heron_y = -17
+
 // The swamp has been going for this many ticks when it's first seen, so that fish are already
 // rising.
 const head_start = 75
@@ -17,9 +21,10 @@ pub var swamp = Swamp(first_seed, 0)
 pub var watch = Watch()
 pub var is_paused = false
 pub var camera = stage.camera_for(1)
+pub var is_heron_hidden = false
 var pointer: Vec2? = none
 
-pub live can_grip = @pointer is some(at) and hand.grip_at(@swamp, at) is not none
+pub live can_grip = @pointer is some(at) and hand.grip_at(@swamp, at, @is_heron_hidden) is not none
 pub live is_leading = @swamp.lead() is not none
 
 // The swamp is stocked when the window's shape is first known, since a wider one holds more fish.
@@ -41,6 +46,16 @@ pub fn advance(ticks: Int) {
   for _ in 0..ticks { @watch.tick(edit @swamp) }
 }
 
+// The roll's size depends on its rows and on the style sheet, so it has to be measured.
+pub fn look_for_heron() {
+  @is_heron_hidden = false
+  roll = page.rect(".roll") else return
+  window = page.rect("canvas") else return
+  uv = stage.to_uv(@camera, vec2(@swamp.heron.x, heron_y))
+  (x, y) = (F64(uv.x) * window.width, F64(uv.y) * window.height)
+  @is_heron_hidden = roll.x <= x <= roll.x + roll.width and y <= roll.y + roll.height
+}
+
 // Until the first frame there's no swamp to stock.
 pub fn restock() {
   if @swamp.ticks > 0 { stock(Random.below(1_000_000)) }
@@ -60,7 +75,7 @@ pub fn float_leaf_anywhere() {
   _ = @swamp.float_leaf(F32(Random.below(181) - 90) / 100 * @swamp.half_width)
 }
 
-pub fn press(finger: Finger, at: Vec2) { hand.press(edit @swamp, finger, at) }
+pub fn press(finger: Finger, at: Vec2) { hand.press(edit @swamp, finger, at, has_handle: @is_heron_hidden) }
 
 pub fn drag(finger: Finger, to: Vec2) { hand.drag(edit @swamp, finger, to) }
 

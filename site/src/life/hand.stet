@@ -1,11 +1,12 @@
 // What the viewer's pointers do in the swamp.
-import shading { Vec2, abs }
+import shading { Vec2, abs, vec2 }
 import ./swamp { Swamp }
 
 // This is just below the near edge of the surface.
 pub const under_water = 7
 
 const picking_reach = 8
+pub const handle_reach = 4.5
 
 // A finger that has pressed a fish leads it once it has moved this far.
 const slack = 3
@@ -35,21 +36,29 @@ spec fn leaves_others_alone(now: Swamp, was: Swamp, finger: Finger) -> Bool {
   }
 }
 
-// What a press here would take hold of. Leaves float in front of the heron.
-pub fn grip_at(swamp: Swamp, at: Vec2) -> Grip? {
+// Where the heron's handle is, when it has one. That's below the roll, and above any press on a
+// fish.
+pub fn handle_at(swamp: Swamp) -> Vec2 { vec2(swamp.heron.x, under_water - handle_reach) }
+
+// What a press here would take hold of. Leaves float in front of the heron, but behind its handle.
+pub fn grip_at(swamp: Swamp, at: Vec2, has_handle: Bool) -> Grip? {
+  offset = swamp.heron.x - at.x
+  if has_handle and (at - handle_at(swamp)).length() < handle_reach {
+    return Grip { thing: :heron, offset }
+  }
+
   leaf = swamp.leaves.all.last_where(one => abs(one.x - at.x) < one.radius() and abs(at.y) < 4)
   if leaf is some(found) {
     return Grip { thing: :leaf(found.id), offset: found.x - at.x }
   }
 
-  offset = swamp.heron.x - at.x
   if abs(offset) < 9 and -32 < at.y < 0 { Grip { thing: :heron, offset } } else { none }
 }
 
 // A press under the water picks a fish to follow, unless another finger is leading one. Anywhere
 // else it takes hold of something, and if there's nothing there, that's a new leaf. It can't take
 // what another finger is holding.
-pub fn press(edit swamp: Swamp, finger: Finger, at: Vec2) {
+pub fn press(edit swamp: Swamp, finger: Finger, at: Vec2, has_handle: Bool = false) {
   claim leaves_others_alone(swamp, old swamp, finger)
   claim swamp.heron.is_held == any _, grip in swamp.grips { grip.thing == :heron }
 
@@ -59,7 +68,8 @@ pub fn press(edit swamp: Swamp, finger: Finger, at: Vec2) {
     return
   }
 
-  grip = grip_at(swamp, at) else Grip { thing: :leaf(swamp.float_leaf(at.x)), offset: 0 }
+  grip = grip_at(swamp, at, has_handle)
+    else Grip { thing: :leaf(swamp.float_leaf(at.x)), offset: 0 }
   if is_held(swamp, grip.thing) { return }
   swamp.grips[finger] = grip
   swamp.heron.is_held = is_held(swamp, :heron)

@@ -92,3 +92,14 @@ test "a press under the water follows the very fish that's touched, or none in o
   press(edit swamp, 1, vec2(0, 7.5))
   expect swamp.followed is none and swamp.grips.size == 0 and swamp.leaves.all.size == 1
 }
+
+test "the heron's handle is in front of a leaf, and takes a press only while it's there" {
+  (has_handle, x, thing) =
+    each((true, 15, Thing.heron), (true, 18, Thing.leaf(2)), (false, 15, Thing.leaf(2)))
+  var swamp = wide_swamp()
+  _ = swamp.float_leaf(12)
+  for _ in 0..30 { swamp.leaves.tick(80) }
+  press(edit swamp, 1, vec2(F32(x), 2), has_handle: has_handle)
+  expect swamp.grips.get(1)?.thing == thing and swamp.leaves.all.size == 2
+  expect swamp.heron.goal == 12
+}

@@ -1,6 +1,7 @@
 // How the roll shares a small window with the rest of the page.
+import shading { vec2 }
 import test_tabs { BrowserTab, css, role, wait }
-import ../looking { visit_sized }
+import ../looking { press_arrows, visit_sized }
 
 with test_tabs
 
@@ -101,4 +102,76 @@ test "in any window, the roll leaves the controls, the card and the water uncove
     expect not tab.overflows_horizontally(css(".roll, .roll li, .fish-card, .controls"))
     expect tab.bounding_box("Water temperature").width > 60
   }
+}
+
+// The heron ends up 72 units to the left of where it began, over the first leaf or next to it.
+fn hide_heron(width: Int, height: Int) -> BrowserTab {
+  tab = visit_sized(width, height)
+  tab.set_gpu_drawing(false)
+  wait(4s)
+  tab.press("c")
+  wait(250ms)
+  expect tab.count(css(".heron-handle")) == 0
+  for _ in 0..6 {
+    tab.press("a")
+    wait(500ms)
+  }
+
+  wait(1s)
+  tab
+}
+
+fn middle_of_handle(tab: BrowserTab) -> (F64, F64) {
+  box = tab.bounding_box(css(".heron-handle"))
+  (box.x + box.width / 2, box.y + box.height / 2)
+}
+
+fn can_grip(tab: BrowserTab, x: F64, y: F64) -> Bool {
+  tab.point_at(css("canvas"), x, y)
+  tab.count(css(".can-grip")) == 1
+}
+
+test "a heron that's behind the roll has a handle below it, which drags it out and nothing else" {
+  set_time_limit(240s)
+  (width, height) = each((1280, 720), (740, 360))
+  tab = hide_heron(width, height)
+  (unit, roll) = (F64(height) / 104, tab.bounding_box(css(".roll")))
+  (x, y) = middle_of_handle(tab)
+  expect roll.x < x < roll.x + roll.width and y > roll.y + roll.height + 12
+  expect tab.bounding_box(css(".heron-handle")).width >= 24
+
+  // The handle is under the heron's body, which is 25 units from the top.
+  tab.press("c")
+  wait(250ms)
+  expect tab.count(css(".heron-handle")) == 0
+  expect [-8, 8, -10, 10].map(by => can_grip(tab, x + F64(by) * unit, 25 * unit))
+    == [true, true, false, false]
+  tab.press("c")
+  wait(250ms)
+
+  // The drag passes over the roll's rows.
+  to = roll.x + roll.width + 30 * unit
+  expect can_grip(tab, x, y)
+  tab.pointer_down()
+  tab.point_at(css("canvas"), x + 20, roll.y + roll.height - 20)
+  tab.point_at(css("canvas"), to, y)
+  wait(3s)
+  tab.pointer_up()
+  expect can_grip(tab, to, 25 * unit) and not can_grip(tab, to, y)
+  expect tab.count(css(".heron-handle, .gripping, .roll [aria-pressed=true]")) == 0
+
+  // The first leaf is where it was.
+  expect can_grip(tab, F64(width) * 0.19, y)
+}
+
+test "the keyboard's ring can drag the heron by its handle too" {
+  set_time_limit(240s)
+  tab = hide_heron(640, 416)
+  (x, _) = middle_of_handle(tab)
+  tab.focus(css(".marker"))
+  press_arrows(tab, vec2(F32(x - 320) / 4, 2))
+  tab.key_down("space")
+  press_arrows(tab, vec2(10, 0))
+  wait(2s)
+  expect (middle_of_handle(tab).0 - x - 40).abs() < 1
 }
