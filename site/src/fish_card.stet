@@ -6,13 +6,13 @@ import ./rules/lung { reserve }
 
 // A led fish that has to breathe isn't following anyone's lead.
 table plight(course: Course, is_led: Bool, is_due: Bool, is_frightened: Bool) -> Str {
-  :bolting | _ | _     | _     => "At its reserve, and going up regardless"
-  :gulping | _ | _     | _     => "Gulping"
-  _ | true | _ | _ => "Following your lead"
-  :joining | _ | _     | _     => "Going up early, with the crowd"
-  :waiting | _ | true  | true  => "Nearly due, but too frightened to join"
-  :waiting | _ | true  | false => "Nearly due, and watching for a rise"
-  :waiting | _ | false | _     => "Resting, with air to spare"
+  :bolting | _    | _     | _     => "At its reserve, and going up regardless"
+  :gulping | _    | _     | _     => "Gulping"
+  _        | true | _     | _     => "Following your lead"
+  :joining | _    | _     | _     => "Going up early, with the crowd"
+  :waiting | _    | true  | true  => "Nearly due, but too frightened to join"
+  :waiting | _    | true  | false => "Nearly due, and watching for a rise"
+  :waiting | _    | false | _     => "Resting, with air to spare"
 }
 
 pub view FishCard(fish: Fish, is_led: Bool, company: Text?, on.close) {

@@ -75,7 +75,9 @@ pub fn float_leaf_anywhere() {
   _ = @swamp.float_leaf(F32(Random.below(181) - 90) / 100 * @swamp.half_width)
 }
 
-pub fn press(finger: Finger, at: Vec2) { hand.press(edit @swamp, finger, at, has_handle: @is_heron_hidden) }
+pub fn press(finger: Finger, at: Vec2) {
+  hand.press(edit @swamp, finger, at, has_handle: @is_heron_hidden)
+}
 
 pub fn drag(finger: Finger, to: Vec2) { hand.drag(edit @swamp, finger, to) }
 

@@ -29,9 +29,15 @@ pub fn Touch.move(edit self, to: Vec2) {
 
 spec fn held_by(swamp: Swamp, finger: Finger) -> Thing? { swamp.grips.get(finger)?.thing }
 
-// Whether every finger but this one still holds just what it held.
+// The finger that's leading a fish.
+spec fn leader(swamp: Swamp) -> Finger? {
+  if swamp.lead() is none { none } else { swamp.touch?.finger }
+}
+
+// Whether every finger but this one still holds just what it held, and leads what it led.
 spec fn leaves_others_alone(now: Swamp, was: Swamp, finger: Finger) -> Bool {
-  every other: Finger {
+  keeps_lead = leader(was) is none or leader(was) == finger or identical(now.touch, was.touch)
+  keeps_lead and every other: Finger {
     other == finger or held_by(now, other) == held_by(was, other)
   }
 }
@@ -61,6 +67,10 @@ pub fn grip_at(swamp: Swamp, at: Vec2, has_handle: Bool) -> Grip? {
 pub fn press(edit swamp: Swamp, finger: Finger, at: Vec2, has_handle: Bool = false) {
   claim leaves_others_alone(swamp, old swamp, finger)
   claim swamp.heron.is_held == any _, grip in swamp.grips { grip.thing == :heron }
+  claim swamp.school.has_divers_of((old swamp).school)
+
+  // A press alone leads nothing.
+  claim leader(swamp) == if leader(old swamp) == finger { none } else { leader(old swamp) }
 
   release(edit swamp, finger)
   if at.y > under_water {
@@ -95,6 +105,13 @@ fn fish_near(swamp: Swamp, at: Vec2) -> Int? {
 
 pub fn drag(edit swamp: Swamp, finger: Finger, to: Vec2) {
   claim leaves_others_alone(swamp, old swamp, finger)
+  claim identical(swamp.school, (old swamp).school) and swamp.followed == (old swamp).followed
+
+  // Leading begins just when the finger that pressed the fish is three units from where it pressed.
+  spec has_tugged =
+    (old swamp).touch is some(touch) and touch.finger == finger and (to - touch.start).length() >= 3
+  claim leader(swamp) == if has_tugged { some(finger) } else { leader(old swamp) }
+  claim if leader(swamp) == finger { identical(swamp.lead()?.pointer, some(to)) }
 
   swamp.move_touch(finger, to)
   grip = swamp.grips.get(finger) else return
@@ -107,6 +124,10 @@ pub fn drag(edit swamp: Swamp, finger: Finger, to: Vec2) {
 pub fn release(edit swamp: Swamp, finger: Finger) {
   claim leaves_others_alone(swamp, old swamp, finger) and held_by(swamp, finger) is none
   claim swamp.heron.is_held == any _, grip in swamp.grips { grip.thing == :heron }
+
+  // Letting go ends the leading, and the fish is still followed.
+  claim swamp.touch?.finger != finger
+  claim identical(swamp.school, (old swamp).school) and swamp.followed == (old swamp).followed
 
   swamp.end_touch(finger)
   _ = swamp.grips.swap_remove(finger)

@@ -25,7 +25,13 @@ pub fn Neighbor.new(fish: Fish) -> Neighbor {
 pub data Lead { fish: Int, pointer: Vec2 }
 
 // The banks are at -half_width and half_width, and `shelters` has the middle of each leaf.
-pub data Surroundings { half_width: F32, seconds: F32, heron_x: F32 = 0, shelters: List<F32> = [], lead: Lead? = none }
+pub data Surroundings {
+  half_width: F32,
+  seconds: F32,
+  heron_x: F32 = 0,
+  shelters: List<F32> = [],
+  lead: Lead? = none,
+}
 
 // A weighted mean, which fades to zero when there's next to nothing in it.
 type Mean { sum: Vec2 = Vec2.zero(), weight: F32 = 0.001 }
@@ -90,7 +96,8 @@ pub fn urge(fish: Fish, neighbors: [Neighbor], around: Surroundings) -> Vec2 {
   }
 }
 
-// The velocity that a led fish wants. While it has to breathe, it only keeps abreast of the pointer.
+// The velocity that a led fish wants. While it has to breathe, it only keeps abreast of the
+// pointer.
 pub fn led_urge(fish: Fish, pointer: Vec2, half_width: F32) -> Vec2 {
   pull = (waiting_place(fish, pointer, half_width) - fish.at()) * 2
   match fish.diver.course {

@@ -38,7 +38,7 @@ pub type Swamp {
   pub grips: Map<Finger, Grip> = Map(),
   rng: Rng,
 }
-  // Only the fish that's followed can be led.
+  // There's one touch at most, so one fish at most is led, and it's the one that's followed.
   claim if @touch is some(touch) { @followed == touch.fish }
 
 pub fn Swamp.new(seed: Int, half_width: F32) -> Swamp {
@@ -104,6 +104,16 @@ spec fn Swamp.has_noted_since(self, events: [Event], before: Tally) -> Bool {
     and added.count(one => one.what == :caught) == @tally.taken() - before.taken()
 }
 
+proof fn notes_add_up(events: [Event], before: Tally, earlier: Swamp, later: Swamp) {
+  require earlier.has_noted_since(events, before)
+  require later.has_noted_since(earlier.minute.events, earlier.tally)
+  claim later.has_noted_since(events, before)
+
+  first = earlier.minute.events[events.size..]
+  second = later.minute.events[earlier.minute.events.size..]
+  prove later.minute.events[events.size..] == first + second
+}
+
 pub fn Swamp.tick(edit self) {
   spec was = old self
 
@@ -136,6 +146,20 @@ pub fn Swamp.tick(edit self) {
         and fish.diver.lung.air > reserve {
       before.fright_ticks <= 0 and any other in was.school.fish {
         other.diver.course is :joining | :bolting and fish.diver.place.can_see(other.diver.place)
+      }
+    }
+  }
+
+  // A fish that's led takes no part in a rise unless it must, and can't be kept from its air.
+  claim every index, fish in @school.fish {
+    before = was.school.fish[index].diver
+    if was.lead()?.fish == index and not @has_just_caught(index) {
+      if before.course == :gulping {
+        fish.diver.place.depth == 0
+      } else if fish.diver.lung.air > reserve {
+        fish.diver.course == :waiting
+      } else {
+        fish.diver.course is :bolting | :gulping
       }
     }
   }
@@ -178,10 +202,11 @@ pub fn Swamp.tick(edit self) {
   }
 
   // The viewer goes on following the same fish until it's caught, and never follows its newcomer.
+  // The same goes for leading.
   claim if was.followed is some(index) and @has_just_caught(index) {
-    @followed is none
+    @followed is none and @touch is none
   } else {
-    @followed == was.followed
+    @followed == was.followed and identical(@touch, was.touch)
   }
 
   // Each catch is counted once, and nothing else is.
@@ -208,10 +233,14 @@ pub fn Swamp.tick(edit self) {
   for index in @school.tick(@warmth, around) {
     invariant @has_noted_since(kept, was.tally)
 
+    spec earlier = self
     @break_surface(index)
+    proof notes_add_up(kept, was.tally, earlier, self)
   }
 
+  spec surfaced = self
   @hunt()
+  proof notes_add_up(kept, was.tally, surfaced, self)
   @exhale()
   ripples.spread(edit @rings)
   specks.move(edit @specks)
@@ -239,6 +268,8 @@ fn Swamp.splash(edit self, at: Vec2, reach: F32, drops: Int) {
 
 // A crowd's rings are mostly small, so that the few wide ones stand out.
 fn Swamp.break_surface(edit self, index: Int) {
+  claim @has_noted_since(old @minute.events, old @tally)
+
   fish = @school.fish[index]
   @tally.record(fish.was_alone).gulps += 1
   @minute.note(fish.rhythm, :gulp(fish.was_alone))
@@ -261,6 +292,14 @@ fn Swamp.hunt(edit self) {
   claim if @heron.act == :watching {
     every fish in @school.fish { not @exposes(fish.diver) }
   }
+
+  claim if old @followed is some(index) and @has_just_caught(index) {
+    @followed is none and @touch is none
+  } else {
+    @followed == old @followed and identical(@touch, old @touch)
+  }
+
+  claim @has_noted_since(old @minute.events, old @tally)
 
   if @heron.tick(@half_width) { @land_strike(@rng.below(100)) }
   if @heron.act == :watching { @choose_prey() }

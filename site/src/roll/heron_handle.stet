@@ -4,7 +4,8 @@ import ../draw/stage
 import ../life/hand { handle_at, handle_reach }
 import ../session
 
-// It's only a picture. A press goes through it to the swamp, just as one by the keyboard's ring does.
+// It's only a picture. A press goes through it to the swamp, just as one by the keyboard's ring
+// does.
 pub view HeronHandle() {
   live uv = stage.to_uv(session.camera, handle_at(session.swamp))
 
