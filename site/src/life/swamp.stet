@@ -108,10 +108,6 @@ proof fn notes_add_up(events: [Event], before: Tally, earlier: Swamp, later: Swa
   require earlier.has_noted_since(events, before)
   require later.has_noted_since(earlier.minute.events, earlier.tally)
   claim later.has_noted_since(events, before)
-
-  first = earlier.minute.events[events.size..]
-  second = later.minute.events[earlier.minute.events.size..]
-  prove later.minute.events[events.size..] == first + second
 }
 
 pub fn Swamp.tick(edit self) {
