@@ -10,6 +10,13 @@ four minutes.
     stet prove
     stet test
 
+## Questions for the owner
+
+- **Should a led fish come back after it has breathed?** The ticket has it wait at the pointer, but
+  SPEC.md sends every fish up at its reserve, and that wins. For now it stays led, and comes back.
+- **May a fish be led out of a rise that it has joined?** For now it may, so that it can be kept
+  back while its company goes up. Before, only a fright could turn it back.
+
 ## What you can do
 
 - **Drag the heron.** Its open wings frighten the fish below, which flee, and stay down until they
@@ -34,9 +41,9 @@ lead", and a faint thread joins it to the pointer. In a pause it waits for play.
 - **It heeds neither its company nor the heron's wings.** It lets any rise go by, and gives up one
   that it had joined. A strike beside it still frightens it, and a fright that it already had runs
   its course, but all that either can do is cut a gulp short.
-- **It still has to breathe.** At its reserve it goes up and gulps, as every fish must, and the heron
-  may catch it. Meanwhile its card says what it's doing, and the pointer steers it only from side to
-  side. Then it comes back to the pointer.
+- **It still has to breathe.** At its reserve it goes up and gulps, as every fish must, and the
+  heron may catch it. Meanwhile its card says what it's doing, and the pointer steers it only from
+  side to side. Then it comes back to the pointer.
 - **It stays in the water.** If the pointer is above the waterline, in the mud, or beyond a bank or
   the window's edge, it waits at the nearest place that's not. It gets no air by waiting there.
 - **Letting go ends it,** and the fish is still followed. Closing its card, starting again and being
@@ -72,8 +79,8 @@ rhythm first. The last row, "Strays", is always there, for all other fish.
 - **It stays above the water,** and scrolls if it must. In a window under 992 pixels wide it takes
   the title's place. Under 560, the fish's card moves down to the readings' place while the roll is
   open.
-- **When it hides the heron's body,** a handle on the water below shows where the heron is, and drags
-  it. The handle is in front of any leaf.
+- **When it hides the heron's body,** a handle on the water below shows where the heron is, and
+  drags it. The handle is in front of any leaf.
 
 ## Its rules
 
@@ -81,8 +88,8 @@ Two things must always hold of the roll. Every fish is in exactly one row, and s
 catch of the last minute. And watching changes nothing: whatever is open or followed, every fish
 does just what it would have done.
 
-Two must always hold of leading. One fish at most is led, and it's the one that's followed. And until
-a fish is led, every fish does just what it would have done untouched.
+Two must always hold of leading. One fish at most is led, and it's the one that's followed. And
+until a fish is led, every fish does just what it would have done untouched.
 
 The owner has settled these:
 
@@ -99,13 +106,13 @@ the viewer does:
 
 - Each fish gets just one tick of the rules below, at the swamp's temperature, unless it's caught.
   Nothing else on the page ticks a fish, and one is only made to stock a swamp or replace a catch.
-- A fish at its emergency reserve is always heading up or gulping. It climbs a set distance or more
-  in every tick until it reaches the surface.
+- A fish at its emergency reserve is always heading up or gulping, even if it's led. It climbs a set
+  distance or more in every tick until it reaches the surface.
 - Any other fish sets off only when another that has set off is within its circle of sight, it's
-  down to 45% of the air that it holds above its reserve, and it isn't frightened. If it looks up
-  then, it does go.
+  down to 45% of the air that it holds above its reserve, and it isn't frightened or led. If it
+  looks up then, it does go.
 - A fish that has joined never sinks, and doesn't give up when the others are gone. It turns back
-  just when it's frightened while it's still above its reserve.
+  just when it's frightened or led while it's still above its reserve.
 - A gulp ends just when the lung is full, or when the fish is frightened and back above that 45%. So
   no fish goes on gulping without gaining air, or stops while it's still nearly due.
 - A lung holds a whole number of units, and never more than its capacity. It gains air only by
@@ -138,6 +145,16 @@ These are **proved** of the roll's figures:
   catch of the followed fish, and nothing else does. A notice stays for 300 ticks.
 - A fish is marked to be dimmed just when another row is followed and it isn't the followed fish.
 
+These are **proved** of leading:
+
+- One fish at most is led, and it's the one that's followed. No other is ticked as a led fish.
+- A press leads nothing by itself. A drag starts the leading just when it takes the finger that
+  pressed the fish 3 units or more from where it pressed, and each later drag moves the pointer.
+- Letting go ends the leading and keeps the following. No other finger's press, drag or release
+  changes either while a fish is led, and a tick ends them just when the fish is caught.
+- No press, drag or release moves a fish, or changes its course or its air.
+- A led fish is on its way up only if it's at its reserve.
+
 These are **proved** of the rest:
 
 - No spray is thrown up from under a leaf, by a gulp or by a strike.
@@ -166,6 +183,11 @@ The proofs stop at these, which are **only tested**:
   if it comes up with fewer than three others.
 - What a press takes hold of and a drag moves, that the keyboard's ring does the same, that nothing
   stays held in a new swamp, and that the slider sets the swamp's temperature.
+- Where a led fish swims and how fast, that the wings don't frighten it, and that it comes back
+  after a gulp. Also which fish a press picks, that closing the card or starting again ends the
+  leading, and that a fish which is pressed but not yet led leaves every tick as it was.
+- The thread, the card's words, and when the heron's handle shows and what it drags. A test's
+  pointer can't leave the window, so that's tested on the swamp and not on the page.
 - Which rhythm a gulp or a catch is put down to, what choosing a row does, which company the card
   names, and that starting again clears the roll.
 - That following a single fish, or having the roll open, changes nothing that a fish does. One test
@@ -194,9 +216,11 @@ watch.stet, and its views. The rest is the page, which starts at app.stet.
 The page uses Stet's look, icons, dialog, tooltips and shortcuts. It leaves out these:
 
 - extra/data_table. The readings are three labeled figures. The roll is a list of two-line toggles
-  in a fixed order, with no columns to head, sort or filter, and a phone has no room for it as cards.
+  in a fixed order, with no columns to head, sort or filter, and a phone has no room for it as
+  cards.
 - widgets/toasts, since a toast goes by the wall's clock, and the page can't take a plain one back.
   A notice has to wait out a pause, and go when the swamp starts again.
 - widgets/floating, since its panel is above the whole page, and a company's name belongs in the
-  water, behind the card and the controls.
+  water, behind the card and the controls. So does the heron's handle.
+- extra/gestures, since it merges all fingers into one motion, and here each holds its own thing.
 - widgets/list_keys, since each row is an ordinary button that Tab reaches.
