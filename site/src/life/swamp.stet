@@ -69,6 +69,8 @@ pub fn Swamp.end_touch(edit self, finger: Finger) {
 
 // This is none unless a fish is being led.
 pub fn Swamp.lead(self) -> Lead? {
+  claim if result is some(lead) { @followed == lead.fish }
+
   touch = try @touch
   Lead { fish: touch.fish, pointer: try touch.pointer }
 }
