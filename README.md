@@ -101,16 +101,17 @@ The owner has settled these:
   leaf stays a bud.
 - A strike on a leaf still makes a ring and a fright.
 
-These are **proved** of every fish in every tick of the swamp, whatever its steering and whatever
-the viewer does:
+The swamp moves in ticks, 60 to a second. These are **proved** of every fish in every tick, wherever
+it tries to swim and whatever the viewer does:
 
-- Each fish gets just one tick of the rules below, at the swamp's temperature, unless it's caught.
-  Nothing else on the page ticks a fish, and one is only made to stock a swamp or replace a catch.
+- The rules below are applied to each fish just once in a tick, at the swamp's temperature, unless
+  it's caught. Nothing else on the page applies them, and a fish is only made to stock a swamp or
+  replace a catch.
 - A fish at its emergency reserve is always heading up or gulping, even if it's led. It climbs a set
   distance or more in every tick until it reaches the surface.
 - Any other fish sets off only when another that has set off is within its circle of sight, it's
-  down to 45% of the air that it holds above its reserve, and it isn't frightened or led. If it
-  looks up then, it does go.
+  down to 45% of the air that it holds above its reserve, and it isn't frightened or led. That it
+  ever does join a rise is only tested.
 - A fish that has joined never sinks, and doesn't give up when the others are gone. It turns back
   just when it's frightened or led while it's still above its reserve.
 - A gulp ends just when the lung is full, or when the fish is frightened and back above that 45%. So
@@ -123,8 +124,8 @@ These are **proved** of the heron:
 
 - It strikes only at a fish that's gulping, in reach and under no leaf, and never just watches one.
 - It catches only the fish that it struck at, and only if that's still so as the strike lands, with
-  the heron and the leaves where they are by then. Such a fish may be caught and may escape. Its
-  odds go by the fish that are really up within its sight, and more of them never make those worse.
+  the heron and the leaves where they are by then. Such a fish may be caught and may escape. The
+  fish's odds go by how many others it can see rising or gulping, and more are never worse.
 - A fish that's caught is counted once, and is no longer followed. No other tick changes which fish
   is followed. A resting newcomer with a full lung of the same size takes its place, so the swamp
   never empties.
@@ -142,34 +143,39 @@ These are **proved** of the roll's figures:
   rhythms have the same one.
 - Whichever row is followed, the swamp's tick is just what it would have been.
 - A tick ends the following of a company just when it's below ten. That raises a notice, as does the
-  catch of the followed fish, and nothing else does. A notice stays for 300 ticks.
+  catch of the followed fish, and nothing else does. A notice stays for five seconds of swamp time.
 - A fish is marked to be dimmed just when another row is followed and it isn't the followed fish.
 
 These are **proved** of leading:
 
-- One fish at most is led, and it's the one that's followed. No other is ticked as a led fish.
-- A press leads nothing by itself. A drag starts the leading just when it takes the finger that
-  pressed the fish 3 units or more from where it pressed, and each later drag moves the pointer.
+- One fish at most is led, and it's the one that's followed. That it's this fish which swims to the
+  pointer is only tested.
+- A press leads nothing by itself. Leading starts just when the finger on the fish is dragged 3
+  units or more from its starting place. That this is the finger that pressed, and the place where
+  it pressed, is only tested.
 - Letting go ends the leading and keeps the following. No other finger's press, drag or release
   changes either while a fish is led, and a tick ends them just when the fish is caught.
 - No press, drag or release moves a fish, or changes its course or its air.
-- A led fish is on its way up only if it's at its reserve.
+- A led fish goes up for air only at its reserve.
 
 These are **proved** of the rest:
 
 - No spray is thrown up from under a leaf, by a gulp or by a strike.
 - One finger's press, drag or release never takes away what another is holding. After a press or a
   release, the heron is held just when some finger has it.
-- Holding a shortcut's key down repeats only the orders that are marked as steps, which today move
-  the heron and change the temperature.
+- Holding a shortcut's key down repeats it only if it's marked as one that may repeat. Today those
+  are the keys that move the heron and change the temperature.
 
 The proofs stop at these, which are **only tested**:
 
+- How the page turns the mouse, touches and keys into presses, drags and releases. All that's proved
+  of fingers starts from those, and REVIEWS.md has cases that go wrong. In one, a click or a tap in
+  the swamp makes the keyboard's ring let go of its fish or the heron.
 - The numbers: the reserve, the range of sight, the heron's reach, its odds and its luck, the speed
   of a climb and of a gulp, and what each temperature costs. The claims share them with the code, as
   they do a leaf's size and the rounding of the heron's and the leaves' places to whole numbers.
-- When a fish looks up. That's about three times a second, and it ignores a small rise while it has
-  air in hand. The proofs would allow a fish that never did.
+- When a fish joins a rise. It looks up about three times a second, and ignores a small rise while
+  it has air in hand. The proofs would allow a fish that always waited for its reserve.
 - That a fish which has joined really climbs, and is at the surface within five seconds. The proofs
   would allow it to hang where it is until its reserve, and others to follow it meanwhile.
 - That a strike is aimed at its fish, and splashes where the beak comes down.
@@ -186,8 +192,8 @@ The proofs stop at these, which are **only tested**:
 - Where a led fish swims and how fast, that the wings don't frighten it, and that it comes back
   after a gulp. Also which fish a press picks, that closing the card or starting again ends the
   leading, and that a fish which is pressed but not yet led leaves every tick as it was.
-- The thread, the card's words, and when the heron's handle shows and what it drags. A test's
-  pointer can't leave the window, so that's tested on the swamp and not on the page.
+- The thread, the card's words, and when the heron's handle shows and what it drags. Leading with
+  the pointer outside the window is tested on the swamp, but not on the page.
 - Which rhythm a gulp or a catch is put down to, what choosing a row does, which company the card
   names, and that starting again clears the roll.
 - That following a single fish, or having the roll open, changes nothing that a fish does. One test
