@@ -65,3 +65,73 @@ pixels from the window's top left, and times are from loading the page.
   fish to the pointer. `stet prove` passed with both, so README.md shouldn't call those proved.
 
 I had no real GPU, touch screen or screen reader. Touches were Chromium's emulated ones.
+
+## 2027-01-09, at 3b171c7
+
+This looked where the review above didn't, at the same code, so that review's bugs are still open.
+I found three more, and no break in SPEC.md's three rules. Places and times are given as above.
+
+### Bugs
+
+1. **A press on a fish's body often follows and leads a different fish.**
+   - Input: at 1280 by 720, press P after 10 s. Click (604, 389), and the card shows a fish of
+     Pebble with a lung of 36,400, ringed and drawn in front of the rest. Now press that fish's
+     body at (612, 375), where no other fish is drawn, and drag.
+   - Right: that fish is led, since "a press on a fish follows it", and then a drag leads it.
+   - Seen: a stray with a lung of 43,062 is followed and led, though no part of it is under the
+     pointer. It's common. At five moments of that swamp, I gave the swamp 16,421 presses, each on a
+     fish's body where no other was drawn, and 3,277 picked another fish. So did 265 of 1,176 on the
+     very middle of a fish. The ticket wants one fish taken to another company, and this takes the
+     wrong one about one time in five.
+
+2. **While a finger leads a fish, another finger can't work the buttons.**
+   - Input: on a touch screen of 390 by 664, after 10 s, put a finger on the fish at (195, 463),
+     move it 60 pixels right and hold it there. With a second finger, tap the card's close button,
+     then Pause, then "Start again with new fish".
+   - Right: each does its job. The ticket says that closing the card or starting again ends the
+     leading, and its case 6 starts again "with the pointer still down". It has other fingers
+     ignored only under the water.
+   - Seen: none does anything. The swamp isn't paused or restocked, and the card still says
+     "Following your lead". All three work once the first finger has lifted. At 740 by 360 the
+     roll's button and rows are dead too, though the slider works. So with touch alone, neither of
+     those two ways to end the leading can be used.
+
+3. **In a very wide window, leaves and led fish stop at a bank that isn't drawn.**
+   - Input: at 1920 by 450, as in the top half of a screen, after 10 s, press the fish at
+     (1090, 324), drag to (1880, 260) and hold for 12 s. Let go, and click the surface at (40, 182).
+   - Right: the fish swims to the pointer, which is in the window and in what's drawn as open water.
+     The leaf floats where the surface was touched.
+   - Seen: the fish waits at about (1644, 260), 55 units short, and its card says "Following your
+     lead". The click's ripple spreads at x = 40, but its leaf is at x = 285. README.md speaks of a
+     pointer "beyond a bank", but nothing shows one, or says that it can be inside the window. It is
+     in any window over about 3.1 times as wide as it's high.
+
+### For the owner to decide
+
+- **How near a fish is still "empty water"?** The ticket's case 3 has a drag from empty water lead
+  nothing. At 1280 by 720 after 10 s, a drag from (320, 380) leads a fish, though the nearest is
+  drawn about 40 pixels away. A press reaches 8 units, which helps a finger but surprises a mouse.
+- **May a leaf by the edge draw fish out of the window?** Float one 2 units from the right edge
+  after 10 s, and touch nothing else. At 1280 by 720, up to 23 fish are then out at once, by up to 8
+  units, against 4 fish and 2 units with no such leaf. At 390 by 664 it's 27 of the 167. The settled
+  rule is "a few", by up to 5, unless the heron chases them.
+
+### What I tried
+
+- Presses checked against the outline that each fish is drawn with, and then on the built page.
+- 35 other seeds for five minutes each, and 18 swamps with leaves at the banks, the heron swept to
+  and fro, or the warmth flipped between its limits. Each had four to seven companies, and no rise
+  took four seconds. One more swamp ran for over two hours, past where its clock starts again.
+- Random presses, drags, warmth and widths from three fingers, with SPEC.md's rules checked of
+  every fish in every tick. They held, and no fish jumped.
+- Frame rates from 5 to 240 a second, which all used air at the same rate, and a ten-minute gap
+  between frames. The heap stayed under 5 MB through 12,000 frames with a row followed.
+- The GPU lost three times running, with a resize each time, and windows down to 1 pixel each way.
+- The roll, the card and the readings after 22,000 gulps, at 15 sizes. Nothing overlapped, except
+  that the card clips the end of the hint at 640 and 667 pixels wide.
+- Enter held on the buttons, Caps Lock, dragging after a double click or Select All, and scrolling
+  the help by touch. All were fine.
+
+I had no real GPU, touch screen or screen reader, so bug 2 was seen with Chromium's emulated
+touches. When I withheld a mouse's release, its fish stayed led with no button down. I couldn't try
+whether a real context menu or a change of tab loses a release, so that isn't counted as a bug.
