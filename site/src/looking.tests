@@ -31,6 +31,14 @@ pub fn visit_sized(width: Int, height: Int, is_touch: Bool = false) -> BrowserTa
   tab
 }
 
+// The page at this size, this long after it was loaded. Nothing is drawn.
+pub fn open_window(width: Int, height: Int, after: Duration, is_touch: Bool = false) -> BrowserTab {
+  tab = visit_sized(width, height, is_touch: is_touch)
+  tab.set_gpu_drawing(false)
+  wait(after)
+  tab
+}
+
 // The swamp as it is when open_swamp returns.
 pub fn twin() -> Swamp {
   var swamp = Swamp(1, 80)

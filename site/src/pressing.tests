@@ -1,0 +1,78 @@
+// What a press in the swamp gets, on the page. Places are in pixels from the window's top left.
+import shading { Vec2 }
+import test_tabs { BrowserTab, css, role }
+import ./draw/fish_art { FishArt, opacity_at }
+import ./life/fish { Fish }
+import ./looking { air_on_card, open_undrawn_swamp, open_window, press_at, twin }
+
+with test_tabs
+
+fn press(tab: BrowserTab, x: F64, y: F64) {
+  tab.point_at(css("canvas"), x, y)
+  tab.pointer_down()
+}
+
+fn click(tab: BrowserTab, x: F64, y: F64) {
+  press(tab, x, y)
+  tab.pointer_up()
+}
+
+fn footer(tab: BrowserTab) -> List<Text> { tab.texts(css(".fish-card footer > *")) }
+
+test "a press on a fish's body follows and leads that fish, though another's head is nearer" {
+  set_time_limit(240s)
+  tab = open_window(1280, 720, 10s)
+  tab.click("Pause")
+  pebble: List<Text> = ["Air: 34,162 of 36,400", "With Pebble"]
+  for (x, y) in [(612.0, 375.0), (604.0, 389.0)] {
+    click(tab, x, y)
+    expect footer(tab) == pebble
+  }
+
+  press(tab, 612, 375)
+  tab.point_at(css("canvas"), 652, 375)
+  expect footer(tab) == pebble and tab.is_visible("Following your lead")
+  tab.pointer_up()
+
+  // No fish is drawn here.
+  click(tab, 320, 380)
+  expect footer(tab)[0].ends_with(" of 21,131")
+}
+
+fn is_solid_at(fish: Fish, at: Vec2) -> Bool { opacity_at(FishArt(fish), at) == 1 }
+
+// A place where just two fish overlap, and those two, the nearer first. Each has its own company,
+// and it's the farther one's head that's closer.
+fn overlap(all: [Fish], companies: [Int]) -> (Vec2, Fish, Fish) {
+  for far in all.filter(fish => 12 < fish.at().y < 38 and companies.has(fish.rhythm)) {
+    at = far.seen_at()
+    there = all.filter(fish => fish != far and opacity_at(FishArt(fish), at) > 0)
+    [near] = there else continue
+    is_stranger = near.rhythm != far.rhythm and companies.has(near.rhythm)
+    if is_stranger and near.distance() < far.distance() and is_solid_at(near, at) {
+      return (at, near, far)
+    }
+  }
+
+  panic("no two overlap")
+}
+
+test "where two fish overlap, a press follows the one in front, which a chosen row can change" {
+  set_time_limit(240s)
+  tab = open_undrawn_swamp()
+  tab.click("Pause")
+  school = twin().school
+  companies = school.census().companies()
+  (at, near, far) = overlap(school.fish, companies)
+  press_at(tab, at)
+  tab.pointer_up()
+  expect air_on_card(tab) == near.diver.lung.air
+  tab.click("Stop following")
+
+  tab.press("c")
+  row = companies.find(far.rhythm) else panic("it has no row")
+  tab.click(role(:button, tab.texts(css(".roll .name"))[row]))
+  press_at(tab, at)
+  tab.pointer_up()
+  expect air_on_card(tab) == far.diver.lung.air
+}
