@@ -1,0 +1,41 @@
+// Which fish a press picks, judged by what the fish's shader paints at that place.
+import random
+import shading { Vec2, vec2 }
+import ../draw/fish_art { FishArt, opacity_at }
+import ./hand { press }
+import ./swamp { Swamp, set_followed }
+
+// The fish in the order that they're painted: far before near, and the followed one last.
+fn painting_order(swamp: Swamp) -> List<Int> {
+  all = swamp.school.fish
+  List
+    .filled_by(all.size, index => index)
+    .sorted_by(index => (swamp.followed == index, -all[index].distance()))
+}
+
+fn nearest_within_8(swamp: Swamp, at: Vec2) -> Int? {
+  distances = swamp.school.fish.map(fish => (fish.seen_at() - at).length())
+  distances.find_where(distance => distance < 8 and distances.all(other => distance <= other))
+}
+
+test "a press picks the last fish that's painted there, or else the nearest within 8 units" (
+  seed: u8,
+  moment: u8,
+) {
+  set_time_limit(120s)
+  var swamp = Swamp(seed, 15), rng = random.new(moment)
+  for _ in 0..Int(moment) * 2 { swamp.tick() }
+  all = copy swamp.school.fish
+  for index, fish in all {
+    set_followed(edit swamp, if rng.below(3) == 0 { some(rng.below(all.size)) } else { none })
+    (across, down) = rng.float32_pair()
+    at = fish.seen_at() + (vec2(across, down) - 0.5) * if index % 8 == 0 { 30 } else { 5 }
+    opacities = all.map(one => opacity_at(FishArt(one), at))
+
+    // A fin is 0.62 opaque, so any less is the blur of an edge, a hundredth of a unit wide.
+    if at.y <= 7 or opacities.any(opacity => 0 < opacity < 0.6) { continue }
+    painted = painting_order(swamp).last_where(one => opacities[one] > 0)
+    press(edit swamp, 1, at)
+    expect swamp.followed == if painted is none { nearest_within_8(swamp, at) } else { painted }
+  }
+}
