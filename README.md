@@ -32,6 +32,14 @@ Each finger holds a thing of its own. Without a mouse, Tab brings up a ring that
 finger can: the arrow keys move it, and Space touches and holds. A wider window is stocked with more
 fish, but resizing it adds or removes none until you start again.
 
+## What a press gets
+
+- **Under the water, it picks the fish that's drawn there,** fins and all. The outline is the very
+  one that's drawn, so only the blurred pixel at its edge is in doubt. Weeds don't get in the way.
+- **Where fish overlap, it picks the one in front.** That's the followed fish, then any of a chosen
+  row, and then the nearest to the viewer.
+- **Where no fish is drawn,** it picks the nearest within 8 units, or else ends the following.
+
 ## Leading a fish
 
 Once the pointer that pressed a fish has moved 3 units from where it pressed, the fish is led. It

@@ -1,6 +1,6 @@
 import shading { Vec2, vec2 }
 import test_tabs { BrowserTab, TestColor, css, open_tab, wait }
-import ./draw/fish_art { FishArt }
+import ./draw/fish_art { FishArt, part_in_view }
 import ./draw/heron_pose { Pose, beak_length }
 import ./life/fish { Fish }
 import ./life/ripples { Ring }
@@ -287,10 +287,11 @@ test "a fish that's nearly due is held down by the heron's wings, until it's at 
 
 // Touches a resting fish in deep water.
 fn follow(tab: BrowserTab, is_wanted: fn(Fish) -> Bool) {
-  found = twin().school.fish.first_where(
+  all = twin().school.fish
+  found = all.first_where(
     fish => fish.diver.course == :waiting and 15 < fish.at().y < 40 and is_wanted(fish)
   )
-  press_at(tab, (found else panic("there's no such fish")).seen_at())
+  press_at(tab, part_in_view(found else panic("there's no such fish"), all))
   tab.pointer_up()
 }
 

@@ -76,7 +76,7 @@ pub fn float_leaf_anywhere() {
 }
 
 pub fn press(finger: Finger, at: Vec2) {
-  hand.press(edit @swamp, finger, at, has_handle: @is_heron_hidden)
+  hand.press(edit @swamp, finger, at, watch: @watch, has_handle: @is_heron_hidden)
 }
 
 pub fn drag(finger: Finger, to: Vec2) { hand.drag(edit @swamp, finger, to) }

@@ -81,10 +81,13 @@ pub fn FishArt.dangling(at: Vec2, build: F32, scale: F32, seconds: F32) -> FishA
   }
 }
 
-// Fish that stand out are drawn over the rest, and otherwise near ones over far ones.
+// Higher layers are drawn over lower ones. So fish that stand out are in front of the rest, and
+// otherwise near ones are in front of far ones.
+pub fn FishArt.layer(self) -> F32 { @emphasis - @distance }
+
 pub fn draw(edit pass: RenderPass, school: [FishArt], light: Light) {
   pass.draw_quads(
-    gpu.Buffer.of(school.sorted_by(fish => fish.emphasis - fish.distance)),
+    gpu.Buffer.of(school.sorted_by(fish => fish.layer())),
     :alpha,
     fish => fish.quad(),
     (pixel, fish) => fish.color_at(pixel.uv, light),
@@ -98,12 +101,23 @@ pub fn FishArt.quad(self) -> Quad {
   Quad { center: @at - forward * 0.5, across: forward, down }
 }
 
-fn FishArt.color_at(self, uv: Vec2, light: Light) -> Rgba {
-  // On the fish, x runs from -1 at the tail to 1 at the nose, and y runs toward the belly.
+// The spot on the fish that shows at this part of its quad. On the fish, x runs from -1 at the tail
+// to 1 at the nose, and y runs toward the belly.
+fn FishArt.spot_at(self, uv: Vec2) -> Vec2 {
   x = uv.x * 2 - 1
   wag = sin(@stroke + x * 2.6) * (0.8 - x).powi(2) * (0.03 + @haste * 0.035)
-  spot = vec2(x, (uv.y * 2 - 1) * slimness + wag)
+  vec2(x, (uv.y * 2 - 1) * slimness + wag)
+}
 
+// Whether the fish's body or one of its fins is drawn at this place.
+pub fn FishArt.covers(self, at: Vec2) -> Bool {
+  uv = shapes.uv_in(@quad(), at) else return false
+  spot = @spot_at(uv)
+  min(body_outline(spot), fin_outline(spot)) < 0
+}
+
+fn FishArt.color_at(self, uv: Vec2, light: Light) -> Rgba {
+  spot = @spot_at(uv)
   body = light.cover(body_outline(spot) * @half_length)
   fins = light.cover(fin_outline(spot) * @half_length)
   rays = 0.75 + 0.25 * sin(spot.y / (abs(spot.x + 0.3) + 0.2) * 26)

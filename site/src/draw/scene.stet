@@ -1,7 +1,7 @@
 // Draws a frame, from far to near.
 import browser
 import graphics { Frame, RenderPass }
-import shading { transparent }
+import shading { Vec2, transparent }
 import ../life/swamp { Swamp }
 import ../roll/watch { Watch }
 import ../rules/warmth { coolest, warmest }
@@ -54,9 +54,20 @@ pub fn draw(swamp: Swamp, watch: Watch, canvas: HTMLCanvasElement) {
   film.develop(frame, picture)
 }
 
-fn draw_under_water(edit pass: RenderPass, swamp: Swamp, watch: Watch, light: Light) {
+fn school_art(swamp: Swamp, watch: Watch) -> List<FishArt> {
   prominences = watch.prominences(swamp)
-  school = List.filled_by(prominences.size, k => FishArt(swamp.school.fish[k], prominences[k]))
+  List.filled_by(prominences.size, k => FishArt(swamp.school.fish[k], prominences[k]))
+}
+
+// The index of the fish that's drawn in front at this place, if any is drawn there.
+pub fn fish_at(swamp: Swamp, watch: Watch, at: Vec2) -> Int? {
+  school = school_art(swamp, watch)
+  there = List.filled_by(school.size, index => index).filter(index => school[index].covers(at))
+  there.max_by(index => (swamp.followed == index, school[index].layer(), index))
+}
+
+fn draw_under_water(edit pass: RenderPass, swamp: Swamp, watch: Watch, light: Light) {
+  school = school_art(swamp, watch)
   pass.fill(pixel => depths.color_at(pixel.position_2d(), light))
   weeds.draw(edit pass, :far, light)
   weeds.draw(edit pass, :middle, light)

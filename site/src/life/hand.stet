@@ -1,5 +1,7 @@
 // What the viewer's pointers do in the swamp.
 import shading { Vec2, abs, vec2 }
+import ../draw/scene
+import ../roll/watch { Watch }
 import ./swamp { Swamp }
 
 // This is just below the near edge of the surface.
@@ -63,8 +65,14 @@ pub fn grip_at(swamp: Swamp, at: Vec2, has_handle: Bool) -> Grip? {
 
 // A press under the water picks a fish to follow, unless another finger is leading one. Anywhere
 // else it takes hold of something, and if there's nothing there, that's a new leaf. It can't take
-// what another finger is holding.
-pub fn press(edit swamp: Swamp, finger: Finger, at: Vec2, has_handle: Bool = false) {
+// what another finger is holding. `watch` decides which fish are drawn in front.
+pub fn press(
+  edit swamp: Swamp,
+  finger: Finger,
+  at: Vec2,
+  watch: Watch = Watch(),
+  has_handle: Bool = false,
+) {
   claim leaves_others_alone(swamp, old swamp, finger)
   claim swamp.heron.is_held == any _, grip in swamp.grips { grip.thing == :heron }
   claim swamp.school.has_divers_of((old swamp).school)
@@ -74,7 +82,7 @@ pub fn press(edit swamp: Swamp, finger: Finger, at: Vec2, has_handle: Bool = fal
 
   release(edit swamp, finger)
   if at.y > under_water {
-    if swamp.lead() is none { pick_fish(edit swamp, finger, at) }
+    if swamp.lead() is none { pick_fish(edit swamp, finger, at, watch) }
     return
   }
 
@@ -88,8 +96,9 @@ pub fn press(edit swamp: Swamp, finger: Finger, at: Vec2, has_handle: Bool = fal
 
 fn is_held(swamp: Swamp, thing: Thing) -> Bool { swamp.grips.any((_, grip) => grip.thing == thing) }
 
-fn pick_fish(edit swamp: Swamp, finger: Finger, at: Vec2) {
-  fish = fish_near(swamp, at) else return swamp.stop_following()
+fn pick_fish(edit swamp: Swamp, finger: Finger, at: Vec2, watch: Watch) {
+  fish =
+    scene.fish_at(swamp, watch, at) else fish_near(swamp, at) else return swamp.stop_following()
   swamp.follow(Touch { finger, fish, start: at })
 }
 

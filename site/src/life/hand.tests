@@ -1,4 +1,5 @@
 import shading { vec2 }
+import ../draw/fish_art { is_hidden }
 import ../rules/warmth { Warmth }
 
 type Few = Finger where 1 <= it <= 3
@@ -81,11 +82,14 @@ test "two fingers each drag their own thing, and a third can take neither" {
   expect swamp.leaves.all[1..].map(leaf => leaf.x) == [30]
 }
 
-test "a press under the water follows the very fish that's touched, or none in open water" {
+test "a press under the water follows the touched fish unless it's hidden, or none in open water" {
   var swamp = wide_swamp()
-  for index in 0..swamp.school.fish.size {
-    press(edit swamp, 1, swamp.school.fish[index].seen_at())
-    expect swamp.followed == index and swamp.grips.size == 0
+  all = copy swamp.school.fish
+  for index, fish in all {
+    swamp.stop_following()
+    press(edit swamp, 1, fish.seen_at())
+    expect (swamp.followed == index) != is_hidden(fish, fish.seen_at(), all)
+      and swamp.grips.size == 0
   }
 
   // The fish all begin more than ten units below this.

@@ -4,7 +4,7 @@ import ../rules/diver { Diver }
 import ../rules/lung { Air, Capacity }
 import ./fish { Fish }
 import ./hand { drag, press, release }
-import ./swamp { Swamp, restock, swamp_of }
+import ./swamp { Swamp, restock, set_followed, swamp_of }
 import ./units { to_place }
 
 fn fish_at(at: Vec2, air: Air, capacity: Capacity = 47_000) -> Fish {
@@ -74,6 +74,9 @@ test "a fish that has joined a rise can be led back out of it" {
   start_a_rise(edit swamp)
   while first(swamp).at().y > 25 { swamp.tick() }
   expect first(swamp).diver.course == :joining
+
+  // The rise has caught up with it, and following it brings it to the front.
+  set_followed(edit swamp, 0)
   lead_to(edit swamp, vec2(-20, 40))
   run(edit swamp, 240)
   expect is_at(swamp, vec2(-20, 40)) and first(swamp).diver.lung.air < 15_000 - 240 * 15

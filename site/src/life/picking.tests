@@ -2,15 +2,23 @@
 import random
 import shading { Vec2, vec2 }
 import ../draw/fish_art { FishArt, opacity_at }
+import ../roll/watch { Watch }
 import ./hand { press }
 import ./swamp { Swamp, set_followed }
 
-// The fish in the order that they're painted: far before near, and the followed one last.
-fn painting_order(swamp: Swamp) -> List<Int> {
-  all = swamp.school.fish
+// The fish in the order that they're painted: far before near, a chosen row's after the rest, and
+// the followed one last.
+fn painting_order(swamp: Swamp, watch: Watch) -> List<Int> {
+  (all, census) = (swamp.school.fish, swamp.school.census())
   List
     .filled_by(all.size, index => index)
-    .sorted_by(index => (swamp.followed == index, -all[index].distance()))
+    .sorted_by(
+      index => (
+        swamp.followed == index,
+        watch.followed == census.group_of(all[index].rhythm),
+        -all[index].distance(),
+      )
+    )
 }
 
 fn nearest_within_8(swamp: Swamp, at: Vec2) -> Int? {
@@ -23,10 +31,11 @@ test "a press picks the last fish that's painted there, or else the nearest with
   moment: u8,
 ) {
   set_time_limit(120s)
-  var swamp = Swamp(seed, 15), rng = random.new(moment)
+  var swamp = Swamp(seed, 15), watch = Watch(), rng = random.new(moment)
   for _ in 0..Int(moment) * 2 { swamp.tick() }
   all = copy swamp.school.fish
   for index, fish in all {
+    watch.choose(swamp.school.census().group_of(all[rng.below(all.size)].rhythm))
     set_followed(edit swamp, if rng.below(3) == 0 { some(rng.below(all.size)) } else { none })
     (across, down) = rng.float32_pair()
     at = fish.seen_at() + (vec2(across, down) - 0.5) * if index % 8 == 0 { 30 } else { 5 }
@@ -34,8 +43,8 @@ test "a press picks the last fish that's painted there, or else the nearest with
 
     // A fin is 0.62 opaque, so any less is the blur of an edge, a hundredth of a unit wide.
     if at.y <= 7 or opacities.any(opacity => 0 < opacity < 0.6) { continue }
-    painted = painting_order(swamp).last_where(one => opacities[one] > 0)
-    press(edit swamp, 1, at)
+    painted = painting_order(swamp, watch).last_where(one => opacities[one] > 0)
+    press(edit swamp, 1, at, watch: watch)
     expect swamp.followed == if painted is none { nearest_within_8(swamp, at) } else { painted }
   }
 }
