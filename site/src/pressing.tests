@@ -1,9 +1,9 @@
 // What a press in the swamp gets, on the page. Places are in pixels from the window's top left.
-import shading { Vec2 }
-import test_tabs { BrowserTab, css, role }
-import ./draw/fish_art { FishArt, opacity_at }
+import shading { Vec2, vec2 }
+import test_tabs { BrowserTab, css, role, wait }
+import ./draw/fish_art { FishArt, opacity_at, part_in_view }
 import ./life/fish { Fish }
-import ./looking { air_on_card, open_undrawn_swamp, open_window, press_at, twin }
+import ./looking { air_on_card, can_grip_at, open_undrawn_swamp, open_window, press_at, twin }
 
 with test_tabs
 
@@ -75,4 +75,48 @@ test "where two fish overlap, a press follows the one in front, which a chosen r
   press_at(tab, at)
   tab.pointer_up()
   expect air_on_card(tab) == far.diver.lung.air
+}
+
+fn lead_to_the_waterline(tab: BrowserTab) {
+  all = twin().school.fish
+  fresh = all.first_where(fish => fish.diver.lung.air > 30_000 and 20 < fish.at().y < 40)
+  at = part_in_view(fresh else panic("there's no such fish"), all)
+  tab.finger_down(css("canvas"), F64(320 + at.x * 4), F64(168 + at.y * 4))
+  tab.finger_move(css("canvas"), 520, 88)
+  wait(6s)
+}
+
+// A leaf that's floated in a pause can only be found once it has had time to open.
+fn has_leaf_at(tab: BrowserTab, x: F32) -> Bool {
+  wait(1s)
+  can_grip_at(tab, vec2((x - 320) / 4, 0))
+}
+
+test "a press just under the waterline follows the fish there, and one just over it floats a leaf" {
+  set_time_limit(240s)
+  tab = open_undrawn_swamp()
+  lead_to_the_waterline(tab)
+  tab.press("p")
+  tab.finger_up()
+  led = footer(tab)
+  tab.click("Stop following")
+
+  click(tab, 520, 195)
+  expect footer(tab) == led
+  click(tab, 440, 180)
+  expect footer(tab) == led
+  tab.press("p")
+  expect has_leaf_at(tab, 440) and not has_leaf_at(tab, 520)
+}
+
+test "while a fish is led, another finger's press just under the waterline does nothing" {
+  set_time_limit(240s)
+  tab = open_undrawn_swamp()
+  lead_to_the_waterline(tab)
+  led = footer(tab)
+  tab.finger_down(css("canvas"), 520, 194, finger: 2)
+  tab.finger_up(finger: 2)
+  expect footer(tab) == led and tab.is_visible("Following your lead")
+  tab.finger_up()
+  expect not has_leaf_at(tab, 520)
 }

@@ -164,6 +164,21 @@ test "a heron that's behind the roll has a handle below it, which drags it out a
   expect can_grip(tab, F64(width) * 0.19, y)
 }
 
+test "a press on the lowest part of the handle drags the heron, and picks no fish" {
+  set_time_limit(240s)
+  (width, height) = each((1280, 720), (740, 360))
+  tab = hide_heron(width, height)
+  (x, y) = middle_of_handle(tab)
+
+  // The handle is round, and its box is that of a square on its corner.
+  lowest = y + tab.bounding_box(css(".heron-handle")).height / 8.0.sqrt() - 0.5
+  tab.point_at(css("canvas"), x, lowest)
+  tab.pointer_down()
+  tab.point_at(css("canvas"), x + 40, lowest)
+  wait(2s)
+  expect (middle_of_handle(tab).0 - x - 40).abs() < 1 and tab.count(css(".fish-card")) == 0
+}
+
 test "the keyboard's ring can drag the heron by its handle too" {
   set_time_limit(240s)
   tab = hide_heron(640, 416)
