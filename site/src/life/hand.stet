@@ -1,6 +1,7 @@
 // What the viewer's pointers do in the swamp.
 import shading { Vec2, abs, vec2 }
 import ../draw/scene
+import ../draw/stage { brim_at }
 import ../roll/watch { Watch }
 import ./swamp { Swamp }
 
@@ -79,6 +80,17 @@ pub fn press(
 
   // A press alone leads nothing.
   claim leader(swamp) == if leader(old swamp) == finger { none } else { leader(old swamp) }
+
+  // Under the waterline that's drawn, a press floats no leaf, and takes hold of nothing but the
+  // heron's handle. Anywhere else, it picks no fish.
+  claim if at.y > brim_at(at.x, (old swamp).seconds()) {
+    identical(swamp.leaves, (old swamp).leaves) and match held_by(swamp, finger) {
+      none => true
+      some(thing) => thing == :heron and has_handle and (at - handle_at(old swamp)).length() < handle_reach
+    }
+  } else {
+    swamp.followed == (old swamp).followed and swamp.touch?.finger != finger
+  }
 
   release(edit swamp, finger)
   if at.y > under_water {

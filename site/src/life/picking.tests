@@ -3,8 +3,11 @@ import random
 import shading { Vec2, vec2 }
 import ../draw/fish_art { FishArt, opacity_at }
 import ../roll/watch { Watch }
+import ../rules/diver { Diver }
+import ./fish { Fish }
 import ./hand { press }
-import ./swamp { Swamp, set_followed }
+import ./swamp { Swamp, set_followed, set_ticks, swamp_of }
+import ./units { to_place }
 
 // The fish in the order that they're painted: far before near, a chosen row's after the rest, and
 // the followed one last.
@@ -42,9 +45,22 @@ test "a press picks the last fish that's painted there, or else the nearest with
     opacities = all.map(one => opacity_at(FishArt(one), at))
 
     // A fin is 0.62 opaque, so any less is the blur of an edge, a hundredth of a unit wide.
-    if at.y <= 7 or opacities.any(opacity => 0 < opacity < 0.6) { continue }
+    if at.y < 5.5 or opacities.any(opacity => 0 < opacity < 0.6) { continue }
     painted = painting_order(swamp, watch).last_where(one => opacities[one] > 0)
     press(edit swamp, 1, at, watch: watch)
     expect swamp.followed == if painted is none { nearest_within_8(swamp, at) } else { painted }
   }
+}
+
+test "within half a unit of y = 5, a press changes from floating a leaf to picking a fish" (
+  across: i8,
+  height: u8,
+  ticks: u8,
+) {
+  at = vec2(F32(across) / 4 - 25, F32(height % 64) / 8)
+  var swamp = swamp_of([Fish(Diver(47_000, 47_000, to_place(vec2(at.x, 7))), 0.5)], [])
+  set_ticks(edit swamp, Int(ticks) * 10)
+  press(edit swamp, 1, at)
+  if at.y >= 5.5 { expect swamp.followed == 0 and swamp.leaves.all.is_empty() }
+  if at.y <= 4.5 { expect swamp.followed is none and swamp.leaves.all.size == 1 }
 }

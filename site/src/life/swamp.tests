@@ -15,6 +15,8 @@ pub fn set_followed(edit swamp: Swamp, index: Int?) {
   (swamp.touch, swamp.followed) = (none, index)
 }
 
+pub fn set_ticks(edit swamp: Swamp, ticks: Int) { swamp.ticks = ticks }
+
 fn run_for(edit swamp: Swamp, seconds: Int) {
   for _ in 0..seconds * 60 { swamp.tick() }
 }
