@@ -39,6 +39,10 @@ fish, but resizing it adds or removes none until you start again.
 - **Where fish overlap, it picks the one in front.** That's the followed fish, then any of a chosen
   row, and then the nearest to the viewer.
 - **Where no fish is drawn,** it picks the nearest within 8 units, or else ends the following.
+- **The water begins at the waterline that's drawn,** as it heaves. A press above the waterline
+  never picks a fish.
+- **The heron's handle** takes a press even where it dips under the waterline. It also takes a near
+  miss, within 4.5 units of its middle, unless that's on a fish under the water.
 
 ## Leading a fish
 
@@ -53,7 +57,8 @@ lead", and a faint thread joins it to the pointer. In a pause it waits for play.
   heron may catch it. Meanwhile its card says what it's doing, and the pointer steers it only from
   side to side. Then it comes back to the pointer.
 - **It stays in the water.** If the pointer is above the waterline, in the mud, or beyond a bank or
-  the window's edge, it waits at the nearest place that's not. It gets no air by waiting there.
+  the window's edge, it waits at the nearest place that's not, and no higher than about 2 units
+  under the waterline. It gets no air by waiting there.
 - **Letting go ends it,** and the fish is still followed. Closing its card, starting again and being
   caught end it too, and then that pointer leads nothing until it presses again.
 - **Other fingers** can move the heron and the leaves, and float new ones, but their presses under

@@ -85,7 +85,7 @@ view Page() {
       on.pointercancel={session.release(event.id)}
     ></canvas>
     if session.watch.followed is some(:company(rhythm)) { <NameTag company={rhythm}/> }
-    if session.is_heron_hidden { <HeronHandle/> }
+    if session.handle is not none { <HeronHandle/> }
     <Marker/>
     <div class="bar">
       <header>

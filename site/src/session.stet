@@ -21,10 +21,12 @@ pub var swamp = Swamp(first_seed, 0)
 pub var watch = Watch()
 pub var is_paused = false
 pub var camera = stage.camera_for(1)
-pub var is_heron_hidden = false
+
+// While the roll hides the heron, this is the radius that its handle is drawn with.
+pub var handle: F32? = none
 var pointer: Vec2? = none
 
-pub live can_grip = @pointer is some(at) and hand.grip_at(@swamp, at, @is_heron_hidden) is not none
+pub live can_grip = @pointer is some(at) and hand.grip_at(@swamp, at, @handle) is not none
 pub live is_leading = @swamp.lead() is not none
 
 // The swamp is stocked when the window's shape is first known, since a wider one holds more fish.
@@ -46,14 +48,19 @@ pub fn advance(ticks: Int) {
   for _ in 0..ticks { @watch.tick(edit @swamp) }
 }
 
-// The roll's size depends on its rows and on the style sheet, so it has to be measured.
+// The sizes of the roll and the handle depend on the style sheet, so they have to be measured.
 pub fn look_for_heron() {
-  @is_heron_hidden = false
+  @handle = none
   roll = page.rect(".roll") else return
   window = page.rect("canvas") else return
   uv = stage.to_uv(@camera, vec2(@swamp.heron.x, heron_y))
   (x, y) = (F64(uv.x) * window.width, F64(uv.y) * window.height)
-  @is_heron_hidden = roll.x <= x <= roll.x + roll.width and y <= roll.y + roll.height
+  if roll.x <= x <= roll.x + roll.width and y <= roll.y + roll.height {
+    // The handle is round, but its box is that of a square on its corner. It has none until it has
+    // been drawn.
+    diagonal = page.rect(".heron-handle")?.height else 0.0
+    @handle = F32(diagonal / 8.0.sqrt() / window.height) * @camera.size.y
+  }
 }
 
 // Until the first frame there's no swamp to stock.
@@ -76,7 +83,7 @@ pub fn float_leaf_anywhere() {
 }
 
 pub fn press(finger: Finger, at: Vec2) {
-  hand.press(edit @swamp, finger, at, watch: @watch, has_handle: @is_heron_hidden)
+  hand.press(edit @swamp, finger, at, watch: @watch, handle: @handle)
 }
 
 pub fn drag(finger: Finger, to: Vec2) { hand.drag(edit @swamp, finger, to) }

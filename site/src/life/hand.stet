@@ -1,12 +1,10 @@
 // What the viewer's pointers do in the swamp.
 import shading { Vec2, abs, vec2 }
+import ../draw/fish_art { FishArt }
 import ../draw/scene
 import ../draw/stage { brim_at }
 import ../roll/watch { Watch }
 import ./swamp { Swamp }
-
-// This is just below the near edge of the surface.
-pub const under_water = 7
 
 const picking_reach = 8
 pub const handle_reach = 4.5
@@ -45,16 +43,28 @@ spec fn leaves_others_alone(now: Swamp, was: Swamp, finger: Finger) -> Bool {
   }
 }
 
-// Where the heron's handle is, when it has one. That's below the roll, and above any press on a
-// fish.
-pub fn handle_at(swamp: Swamp) -> Vec2 { vec2(swamp.heron.x, under_water - handle_reach) }
+fn is_under_water(swamp: Swamp, at: Vec2) -> Bool { at.y > brim_at(at.x, swamp.seconds()) }
+
+// Where the heron's handle is, when it has one. That's below the roll, and it may dip into the
+// water.
+pub fn handle_at(swamp: Swamp) -> Vec2 { vec2(swamp.heron.x, 2.5) }
+
+// `handle` is the radius that it's drawn with, if it's there. It also takes a near miss, unless
+// that is a press on a fish.
+fn is_on_handle(swamp: Swamp, at: Vec2, handle: F32?) -> Bool {
+  radius = handle else return false
+  distance = (at - handle_at(swamp)).length()
+  distance < handle_reach and (distance < radius or not is_on_fish(swamp, at))
+}
+
+fn is_on_fish(swamp: Swamp, at: Vec2) -> Bool {
+  is_under_water(swamp, at) and swamp.school.fish.any(fish => FishArt(fish).covers(at))
+}
 
 // What a press here would take hold of. Leaves float in front of the heron, but behind its handle.
-pub fn grip_at(swamp: Swamp, at: Vec2, has_handle: Bool) -> Grip? {
+pub fn grip_at(swamp: Swamp, at: Vec2, handle: F32?) -> Grip? {
   offset = swamp.heron.x - at.x
-  if has_handle and (at - handle_at(swamp)).length() < handle_reach {
-    return Grip { thing: :heron, offset }
-  }
+  if is_on_handle(swamp, at, handle) { return Grip { thing: :heron, offset } }
 
   leaf = swamp.leaves.all.last_where(one => abs(one.x - at.x) < one.radius() and abs(at.y) < 4)
   if leaf is some(found) {
@@ -65,14 +75,15 @@ pub fn grip_at(swamp: Swamp, at: Vec2, has_handle: Bool) -> Grip? {
 }
 
 // A press under the water picks a fish to follow, unless another finger is leading one. Anywhere
-// else it takes hold of something, and if there's nothing there, that's a new leaf. It can't take
-// what another finger is holding. `watch` decides which fish are drawn in front.
+// else, or on the heron's handle, it takes hold of something, and if there's nothing there, that's
+// a new leaf. It can't take what another finger is holding. `watch` decides which fish are drawn in
+// front.
 pub fn press(
   edit swamp: Swamp,
   finger: Finger,
   at: Vec2,
   watch: Watch = Watch(),
-  has_handle: Bool = false,
+  handle: F32? = none,
 ) {
   claim leaves_others_alone(swamp, old swamp, finger)
   claim swamp.heron.is_held == any _, grip in swamp.grips { grip.thing == :heron }
@@ -86,20 +97,21 @@ pub fn press(
   claim if at.y > brim_at(at.x, (old swamp).seconds()) {
     identical(swamp.leaves, (old swamp).leaves) and match held_by(swamp, finger) {
       none => true
-      some(thing) => thing == :heron and has_handle and (at - handle_at(old swamp)).length() < handle_reach
+      some(thing) => thing == :heron
+        and handle is not none
+        and (at - handle_at(old swamp)).length() < handle_reach
     }
   } else {
     swamp.followed == (old swamp).followed and swamp.touch?.finger != finger
   }
 
   release(edit swamp, finger)
-  if at.y > under_water {
+  if is_under_water(swamp, at) and not is_on_handle(swamp, at, handle) {
     if swamp.lead() is none { pick_fish(edit swamp, finger, at, watch) }
     return
   }
 
-  grip = grip_at(swamp, at, has_handle)
-    else Grip { thing: :leaf(swamp.float_leaf(at.x)), offset: 0 }
+  grip = grip_at(swamp, at, handle) else Grip { thing: :leaf(swamp.float_leaf(at.x)), offset: 0 }
   if is_held(swamp, grip.thing) { return }
   swamp.grips[finger] = grip
   swamp.heron.is_held = is_held(swamp, :heron)

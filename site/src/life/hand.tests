@@ -103,7 +103,7 @@ test "the heron's handle is in front of a leaf, and takes a press only while it'
   var swamp = wide_swamp()
   _ = swamp.float_leaf(12)
   for _ in 0..30 { swamp.leaves.tick(80) }
-  press(edit swamp, 1, vec2(F32(x), 2), has_handle: has_handle)
+  press(edit swamp, 1, vec2(F32(x), 2), handle: if has_handle { some(2) } else { none })
   expect swamp.grips.get(1)?.thing == thing and swamp.leaves.all.size == 2
   expect swamp.heron.goal == 12
 }

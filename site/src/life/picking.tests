@@ -64,3 +64,12 @@ test "within half a unit of y = 5, a press changes from floating a leaf to picki
   if at.y >= 5.5 { expect swamp.followed == 0 and swamp.leaves.all.is_empty() }
   if at.y <= 4.5 { expect swamp.followed is none and swamp.leaves.all.size == 1 }
 }
+
+// The heron is at 9, so its handle is drawn down to 5.75 there, and takes a near miss down to 7.
+test "under the water, the handle is in front of a fish, but a near miss of it isn't" {
+  (fish_y, y, takes_heron) =
+    each((5.6, 5.6, true), (6.5, 6.5, false), (12.0, 6.5, true), (12.0, 7.1, false))
+  var swamp = swamp_of([Fish(Diver(47_000, 47_000, to_place(vec2(9, F32(fish_y) + 0.2))), 0.5)], [])
+  press(edit swamp, 1, vec2(9, F32(y)), handle: 3.25)
+  expect swamp.heron.is_held == takes_heron and (swamp.followed == 0) != takes_heron
+}

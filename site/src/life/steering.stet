@@ -1,7 +1,6 @@
 // Where a fish would like to swim. None of this can break a rule, since it only makes wishes.
 import shading { Vec2, abs, clamp, mix, noise, sign, sin, smoothstep, vec2 }
 import ./fish { Fish }
-import ./hand { under_water }
 import ./rhythm { Rhythm }
 import ./units { to_place, to_point }
 
@@ -12,6 +11,9 @@ const elbow_room = 3.7
 const stranger_room = 20
 const column_reach = 22
 const shelter_reach = 27
+
+// A led fish waits no higher than this, which is just under the waterline.
+const highest_wait = 7
 
 // What one fish can tell of another.
 pub data Neighbor { at: Vec2, velocity: Vec2, rhythm: Rhythm, is_waiting: Bool }
@@ -109,7 +111,7 @@ pub fn led_urge(fish: Fish, pointer: Vec2, half_width: F32) -> Vec2 {
 
 // Where a fish has to be to be seen as near to the pointer as the water and the banks allow.
 fn waiting_place(fish: Fish, pointer: Vec2, half_width: F32) -> Vec2 {
-  seen = vec2(clamp(pointer.x, 2 - half_width, half_width - 2), max(pointer.y, under_water))
+  seen = vec2(clamp(pointer.x, 2 - half_width, half_width - 2), max(pointer.y, highest_wait))
   to_point(to_place(seen - (fish.seen_at() - fish.at())))
 }
 

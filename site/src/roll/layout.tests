@@ -1,7 +1,7 @@
 // How the roll shares a small window with the rest of the page.
 import shading { vec2 }
-import test_tabs { BrowserTab, css, role, wait }
-import ../looking { press_arrows, visit_sized }
+import test_tabs { BrowserTab, becomes_true, css, role, wait }
+import ../looking { air_on_card, press_arrows, visit_sized }
 
 with test_tabs
 
@@ -177,6 +177,26 @@ test "a press on the lowest part of the handle drags the heron, and picks no fis
   tab.point_at(css("canvas"), x + 40, lowest)
   wait(2s)
   expect (middle_of_handle(tab).0 - x - 40).abs() < 1 and tab.count(css(".fish-card")) == 0
+}
+
+test "a fish that waits under the handle can be picked where it shows" {
+  set_time_limit(240s)
+  tab = hide_heron(1280, 720)
+  (x, _) = middle_of_handle(tab)
+  (waiting, lowest) = (49.0 * 720 / 104, 47.3 * 720 / 104)
+  tab.point_at(css("canvas"), x, 500)
+  tab.pointer_down()
+  tab.point_at(css("canvas"), x, 100)
+  expect becomes_true(20s, () => tab.is_visible("Following your lead") and air_on_card(tab) > 12_000)
+  wait(4s)
+  tab.press("p")
+  tab.pointer_up()
+  air = air_on_card(tab)
+  tab.click("Stop following")
+
+  expect can_grip(tab, x, lowest) and not can_grip(tab, x, waiting - 1)
+  tab.pointer_down()
+  expect air_on_card(tab) == air
 }
 
 test "the keyboard's ring can drag the heron by its handle too" {
