@@ -1,0 +1,1 @@
+// Makes each tap work the button that it began on.
