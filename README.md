@@ -43,6 +43,8 @@ fish, but resizing it adds or removes none until you start again.
   never picks a fish.
 - **The heron's handle** takes a press even where it dips under the waterline. It also takes a near
   miss, within 4.5 units of its middle, unless that's on a fish under the water.
+- **A tap works only what was under it when it began,** even if the card or another row has come
+  there since.
 
 ## Leading a fish
 

@@ -18,6 +18,7 @@ import ./roll/panel { Roll }
 import ./roll/watch { Watch }
 import ./rules/diver { Diver }
 import ./session
+import ./taps
 
 // Whatever the viewer does, a fish is made only to stock the swamp or to replace one that's caught,
 // and it breathes and moves only in a tick of the whole swamp.
@@ -72,7 +73,7 @@ task play {
 }
 
 view Page() {
-  <main class="dark" on.keydown={controls.hear_key(event)}>
+  <main class="dark" on.mount={taps.listen()} on.keydown={controls.hear_key(event)}>
     <canvas
       role="img"
       aria-label="A swamp, where companies of bronze fish rush to the surface for air."
