@@ -1,6 +1,6 @@
 // Taps on the buttons and the roll's rows. Places are in pixels from the window's top left.
 import test_tabs { BrowserTab, css, role, wait }
-import ./looking { open_window }
+import ./looking { air_on_card, open_window }
 
 with test_tabs
 
@@ -65,4 +65,79 @@ test "a tap chooses the row that it began on, though another has taken its place
   expect tab.texts(css(".roll .name"))[row] != names[row]
   tab.finger_up()
   expect chosen(tab) == if is_on_fern { names[..0] } else { names[row..=row] }
+}
+
+// A finger other than the first taps the middle of the target.
+fn tap_too(tab: BrowserTab, target: Str) {
+  box = tab.bounding_box(target)
+  tab.finger_down(target, box.width / 2, box.height / 2, finger: 2)
+  tab.finger_up(finger: 2)
+}
+
+fn lead_a_fish(tab: BrowserTab, x: F64, y: F64) {
+  tab.finger_down(css("canvas"), x, y)
+  tab.finger_move(css("canvas"), x + 60, y)
+  expect is_led(tab)
+}
+
+fn is_led(tab: BrowserTab) -> Bool {
+  tab.count(css(".fish-card p", text: "Following your lead")) == 1
+}
+
+test "while one finger leads a fish, another can pause, choose a row, close the card and start again" {
+  set_time_limit(240s)
+  tab = open_window(390, 664, 10s, is_touch: true)
+  lead_a_fish(tab, 195, 463)
+  air = air_on_card(tab)
+  tap_too(tab, role(:button, "Pause"))
+  wait(500ms)
+  expect air_on_card(tab) == air
+  tap_too(tab, role(:button, "Play"))
+  wait(250ms)
+  expect air_on_card(tab) == air - 225
+
+  tap_too(tab, role(:button, "Roll of the companies"))
+  tap_too(tab, css(".roll li:nth-child(2)"))
+  expect chosen(tab) == tab.texts(css(".roll .name"))[1..2] and is_led(tab)
+  tap_too(tab, role(:button, "Stop following"))
+  tab.finger_move(css("canvas"), 100, 400)
+  expect tab.count(css(".fish-card, .gripping")) == 0
+
+  tab.finger_up()
+  lead_a_fish(tab, 195, 463)
+  tap_too(tab, role(:button, "Start again with new fish"))
+  tab.finger_move(css("canvas"), 100, 400)
+  expect tab.count(css(".fish-card, .gripping")) == 0
+    and tab.texts(css(".roll .name")) == ["Strays"]
+}
+
+type Way = second_finger | finger | mouse | enter
+
+// A leaf is 15 to 18 units across, or 77 to 92 pixels. Two slide apart within a few seconds.
+test "Float a leaf floats just one, by a tap beside a held heron, a lone tap, a click or Enter" {
+  set_time_limit(240s)
+  way = each(Way.all)
+  tab = open_window(390, 664, 1s, is_touch: true)
+  button = role(:button, "Float a leaf")
+  match way {
+    :second_finger => {
+      tab.finger_down(css("canvas"), 224, 220)
+      tap_too(tab, button)
+      expect tab.count(css(".gripping")) == 1
+      tab.finger_up()
+    }
+    :finger => tab.tap(button)
+    :mouse => tab.click(button)
+    :enter => tab.press_in(button, "enter")
+  }
+
+  // With the leaf that was there at first, that makes two. One may hang over the edge by 25 pixels.
+  wait(6s)
+  var covered = 0
+  for x in 5..390 by 10 {
+    tab.point_at(css("canvas"), F64(x), 305)
+    covered += 10 * tab.count(css(".can-grip"))
+  }
+
+  expect 120 <= covered <= 190
 }
