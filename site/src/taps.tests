@@ -1,5 +1,5 @@
 // Taps on the buttons and the roll's rows. Places are in pixels from the window's top left.
-import test_tabs { BrowserTab, css, role, wait }
+import test_tabs { BrowserTab, css, open_tab, role, wait }
 import ./looking { air_on_card, open_window }
 
 with test_tabs
@@ -140,4 +140,96 @@ test "Float a leaf floats just one, by a tap beside a held heron, a lone tap, a 
   }
 
   expect 120 <= covered <= 190
+}
+
+type Hold =
+  | nothing
+  | led_fish
+  | heron
+  | new_leaf
+  | slider
+  | card
+  | button
+  | roll
+  | scrolled_roll
+  | mouse
+
+fn take_hold(tab: BrowserTab, hold: Hold) {
+  match hold {
+    :nothing => {}
+    :led_fish => lead_a_fish(tab, 195, 463)
+    :heron => tab.finger_down(css("canvas"), 224, 220)
+    :new_leaf => tab.finger_down(css("canvas"), 350, 300)
+    :slider => tab.finger_down("Water temperature", 20, 8)
+    :card => tab.finger_down(css(".fish-card"), 40, 20)
+    :button => tab.finger_down(role(:button, "Float a leaf"), 16, 16)
+    :roll => tab.finger_down(css(".roll header"), 130, 10)
+    :scrolled_roll => {
+      tab.finger_down(css(".roll ul"), 150, 100)
+      tab.finger_move(css(".roll ul"), 150, 70)
+    }
+    :mouse => {
+      tab.point_at(css("canvas"), 224, 220)
+      tab.pointer_down()
+    }
+  }
+}
+
+// Each of these would be undone by a second click.
+test "the buttons and the rows answer a tap just once, whatever else is being held" {
+  set_time_limit(240s)
+  hold = each(Hold.all)
+  tab = open_window(390, 664, 4s, is_touch: true)
+  tab.press("c")
+  tab.finger_down(css("canvas"), 195, 463)
+  tab.finger_up()
+  take_hold(tab, hold)
+  expect has_card(tab) and chosen(tab).is_empty()
+
+  tap_too(tab, role(:button, "Pause"))
+  expect tab.is_visible("Play")
+  for row in [1, 2] {
+    tap_too(tab, css(".roll li:nth-child({row + 1})"))
+    expect chosen(tab) == tab.texts(css(".roll .name"))[row..=row]
+  }
+
+  tap_too(tab, role(:button, "How it works"))
+  expect tab.count(css(".help")) == 1
+  tab.focus("Back to the swamp")
+  tap_too(tab, role(:button, "Back to the swamp"))
+  expect tab.count(css(".help")) == 0
+  tap_too(tab, role(:button, "Stop following"))
+  expect not has_card(tab)
+  tap_too(tab, role(:button, "Start again with new fish"))
+  expect tab.texts(css(".roll .name")) == ["Strays"]
+  tap_too(tab, role(:button, "Roll of the companies"))
+  expect tab.count(css(".roll")) == 0
+}
+
+type Meanwhile = joins | comes_and_goes | leaves
+
+test "a tap is answered once if another finger comes or goes in the middle of it" {
+  meanwhile = each(Meanwhile.all)
+  tab = open_tab("/")
+  if meanwhile == :leaves { tab.finger_down(css("canvas"), 100, 100, finger: 2) }
+  tab.finger_down(role(:button, "Pause"), 16, 16)
+  if meanwhile != :leaves { tab.finger_down(css("canvas"), 100, 100, finger: 2) }
+  if meanwhile != :joins { tab.finger_up(finger: 2) }
+  expect tab.is_visible("Pause")
+  tab.finger_up()
+  if meanwhile == :joins { tab.finger_up(finger: 2) }
+  expect tab.is_visible("Play")
+}
+
+test "a finger that slides away, or is interrupted, works no button, though one that wobbles does" {
+  has_company = each(false, true)
+  (slide, is_interrupted, is_answered) =
+    each((4.0, false, true), (40.0, false, false), (0.0, true, false))
+  tab = open_tab("/")
+  if has_company { tab.finger_down(css("canvas"), 100, 100, finger: 2) }
+  pause = role(:button, "Pause")
+  tab.finger_down(pause, 16, 16)
+  tab.finger_move(pause, 16 + slide, 16)
+  if is_interrupted { tab.cancel_touch() } else { tab.finger_up() }
+  expect tab.count(role(:button, "Play")) == if is_answered { 1 } else { 0 }
 }
