@@ -45,6 +45,8 @@ fish, but resizing it adds or removes none until you start again.
   miss, within 4.5 units of its middle, unless that's on a fish under the water.
 - **A tap works only what was under it when it began,** even if the card or another row has come
   there since.
+- **Every button and row answers a tap just once,** whatever other fingers are holding. A finger
+  that slides about 15 pixels isn't tapping.
 
 ## Leading a fish
 

@@ -233,3 +233,15 @@ test "a finger that slides away, or is interrupted, works no button, though one 
   if is_interrupted { tab.cancel_touch() } else { tab.finger_up() }
   expect tab.count(role(:button, "Play")) == if is_answered { 1 } else { 0 }
 }
+
+test "two fingers on Pause each work it, though its icon changes between them" {
+  tab = open_tab("/")
+  for finger in [1, 2] {
+    tab.finger_down(role(:button, "Pause"), 18, 18, finger: finger)
+  }
+
+  tab.finger_up(finger: 1)
+  expect tab.is_visible("Play")
+  tab.finger_up(finger: 2)
+  expect tab.is_visible("Pause")
+}
