@@ -2,8 +2,13 @@
 import shading { Vec2, vec2 }
 import test_tabs { BrowserTab, css, role, wait }
 import ./draw/fish_art { FishArt, opacity_at, part_in_view }
+import ./draw/stage
 import ./life/fish { Fish }
-import ./looking { air_on_card, can_grip_at, open_undrawn_swamp, open_window, press_at, twin }
+import ./life/swamp { Swamp }
+import ./looking {
+  air_on_card, brightness, can_grip_at, open_undrawn_swamp, open_window, pass_frames, press_at,
+  twin,
+}
 
 with test_tabs
 
@@ -119,4 +124,53 @@ test "while a fish is led, another finger's press just under the waterline does 
   expect footer(tab) == led and tab.is_visible("Following your lead")
   tab.finger_up()
   expect not has_leaf_at(tab, 520)
+}
+
+// A unit is 4.33 pixels, the middle is at x = 960, and the surface is at y = 182.
+fn can_grip(tab: BrowserTab, x: F64, y: F64) -> Bool {
+  tab.point_at(css("canvas"), x, y)
+  tab.count(css(".can-grip")) == 1
+}
+
+test "in a very wide window, a led fish, a new leaf and the heron all get near to the edges" {
+  set_time_limit(600s)
+  tab = open_window(1920, 450, 10s)
+  var swamp = Swamp(1, stage.half_width(stage.camera_for(F32(1920) / 450)))
+  for _ in 0..675 { swamp.tick() }
+  all = swamp.school.fish
+  fresh = all.first_where(
+    fish => fish.diver.course == :waiting
+      and fish.diver.lung.air > 25_000
+      and 0 < fish.at().x < 30
+      and 15 < fish.at().y < 36
+  )
+  at = part_in_view(fresh else panic("there's no such fish"), all)
+  press(tab, 960 + F64(at.x) * 450 / 104, F64(at.y + 42) * 450 / 104)
+  expect air_on_card(tab) == fresh?.diver.lung.air
+  tab.point_at(css("canvas"), 1880, 260)
+  pass_frames(tab, 60)
+
+  // Its bright collar is 3.4 units from it.
+  for (x, y) in [(1865.3, 260.0), (1894.7, 260.0), (1880.0, 274.7)] {
+    expect brightness(tab.color_at(css("canvas"), x, y)) > 300
+  }
+
+  tab.set_gpu_drawing(false)
+  tab.pointer_up()
+  click(tab, 40, 182)
+  wait(1s)
+
+  // A leaf reaches 7.5 to 9 units to each side.
+  expect [10.0, 70.0, 81.0].map(x => can_grip(tab, x, 182)) == [true, true, false]
+
+  var heron: F64? = none
+  for x in 20..1500 by 60 {
+    if heron is none and can_grip(tab, F64(x), 110) { heron = F64(x) }
+  }
+
+  press(tab, heron else panic("there's no heron"), 110)
+  tab.point_at(css("canvas"), 1880, 110)
+  wait(8s)
+  tab.pointer_up()
+  expect can_grip(tab, 1875, 110) and not can_grip(tab, 1795, 110)
 }
