@@ -1,0 +1,55 @@
+import ../life/fish { Fish }
+import ../life/hand { drag, press }
+import ../life/swamp { Swamp, restock }
+import ../life/units { to_place }
+import ../rules/diver { Diver }
+
+fn run_for(edit swamp: Swamp, seconds: Int) {
+  for _ in 0..seconds * 60 { swamp.tick() }
+}
+
+type Hundredths = Int where 20 <= it <= 500
+
+test "in any window up to five times as wide as it's high, everything gets as near to its edges" (
+  aspect: Hundredths,
+  is_left: Bool,
+) {
+  camera = camera_for(F32(aspect) / 100)
+  (edge, inward) = if is_left {
+    (from_uv(camera, vec2(0, 0)).x, F32(1))
+  } else {
+    (from_uv(camera, vec2(1, 0)).x, F32(-1))
+  }
+
+  var swamp = Swamp(1, half_width(camera))
+  restock(edit swamp, [Fish(Diver(47_000, 47_000, to_place(vec2(0, 30))), 0.5)])
+
+  // The three fingers take a fish, the heron and a new leaf.
+  for finger, at in [vec2(0, 30), vec2(swamp.heron.x, -16), vec2(edge, -1)] {
+    press(edit swamp, finger, at)
+    drag(edit swamp, finger, vec2(edge, at.y))
+  }
+
+  run_for(edit swamp, 20)
+  reached = [swamp.school.fish[0].at().x, swamp.heron.x, swamp.leaves.all[1].x]
+  expect reached.map(x => ((x - edge) * inward).round()) == [2, 8, 4]
+}
+
+test "left alone for five minutes, a very wide swamp has companies, and nine gulps in ten are in one" {
+  set_time_limit(240s)
+  var swamp = Swamp(1, half_width(camera_for(each(F32(1920) / 450, F32(5)))))
+  run_for(edit swamp, 300)
+  expect 3 <= swamp.school.census().company_count() <= 9
+  expect swamp.tally.together.gulps > 9 * swamp.tally.alone.gulps
+}
+
+// Only a change to how fish live should move these figures.
+test "the first swamp in a window three times as wide as it's high always lives the same first minute" {
+  set_time_limit(120s)
+  var swamp = Swamp(1, half_width(camera_for(3)))
+  run_for(edit swamp, 60)
+  all = swamp.school.fish
+  gulps = [swamp.tally.together.gulps, swamp.tally.alone.gulps]
+  sums = [all.sum(fish => fish.diver.place.x), all.sum(fish => fish.diver.lung.air)]
+  expect (all.size, gulps, sums) == (500, [1520, 37], [-8_959_891, 9_000_755])
+}
