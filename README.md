@@ -30,7 +30,9 @@ four minutes.
 
 Each finger holds a thing of its own. Without a mouse, Tab brings up a ring that does all that a
 finger can: the arrow keys move it, and Space touches and holds. A wider window is stocked with more
-fish, but resizing it adds or removes none until you start again.
+fish, up to 500, but resizing it adds or removes none until you start again. The banks are at the
+window's edges in any window up to five times as wide as it's high. In a wider one, the water at
+each end is out of reach.
 
 ## What a press gets
 

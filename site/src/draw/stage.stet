@@ -12,6 +12,9 @@ pub const foreshortening = 3.8
 const least_height = 104.0
 const least_width = 76.0
 
+// The banks are at the window's edges, unless it's more than this many times as wide as it's high.
+const widest_aspect = 5.0
+
 // A tall window shows more sky and more mud, so that the swamp never gets too narrow.
 pub fn camera_for(aspect: F32) -> Camera2d {
   height = max(least_height, least_width / aspect)
@@ -19,7 +22,7 @@ pub fn camera_for(aspect: F32) -> Camera2d {
   Camera2d { top_left: vec2(height * aspect / -2, top), size: vec2(height * aspect, height) }
 }
 
-pub fn half_width(camera: Camera2d) -> F32 { min(camera.size.x / 2, 160) }
+pub fn half_width(camera: Camera2d) -> F32 { min(camera.size.x, least_height * widest_aspect) / 2 }
 
 // A uv runs from (0, 0) to (1, 1) across the window.
 pub fn from_uv(camera: Camera2d, uv: Vec2) -> Vec2 { camera.top_left + uv * camera.size }

@@ -23,7 +23,7 @@ test "whatever the viewer does, the heron and the leaves end up between the bank
       :drag(finger, x) => drag(edit swamp, finger, vec2(F32(x) * 9, 0))
       :release(finger) => release(edit swamp, finger)
       :warm(warmth) => swamp.warmth = warmth
-      :resize(extra) => swamp.half_width = 38 + F32(extra) / 2
+      :resize(extra) => swamp.half_width = 38 + F32(extra) * 0.875
       :idle(ticks) => for _ in 0..ticks { swamp.tick() }
     }
   }

@@ -35,7 +35,7 @@ test "a gulp alone is several times as risky as one in company, and the swamp ne
 
 test "companies form, and nine gulps in ten are in company, at the extremes of width and warmth" {
   set_time_limit(120s)
-  (half_width, warmth) = each((38, 20), (38, 36), (160, 20), (160, 36))
+  (half_width, warmth) = each((38, 20), (38, 36), (160, 20), (160, 36), (260, 20), (260, 36))
   var swamp = Swamp(1, F32(half_width))
   swamp.warmth = Warmth(warmth)
   run_for(edit swamp, 120)

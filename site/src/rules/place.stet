@@ -2,8 +2,10 @@
 // grains, and a fish is about 3,000 grains long.
 
 pub const deepest = 50_000
-pub const farthest = 200_000
 pub const sight = 13_000
+
+// This is well beyond the banks of the widest swamp.
+pub const farthest = 300_000
 
 // Across is measured from the middle of the swamp, and Depth from its surface.
 pub type Across = Int where -farthest <= it <= farthest
