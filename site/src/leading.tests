@@ -199,3 +199,18 @@ test "the hint and the help mention leading" {
   tab.click("How it works")
   expect tab.has_text(css(".help"), "drag it to lead it")
 }
+
+test "a click or a tap in the swamp takes the focus from the ring, which lets go" {
+  set_time_limit(240s)
+  is_tap = each(false, true)
+  tab = open_undrawn_swamp()
+  tab.press("tab")
+  press_arrows(tab, find_fish(is_fresh).seen_at())
+  tab.key_down("space")
+  hold_key(tab, "right", 4)
+  expect card(tab) == "Following your lead" and tab.is_focused(css(".marker"))
+
+  if is_tap { finger_down(tab, 1, vec2(-70, 10)) } else { press_at(tab, vec2(-70, 10)) }
+  if is_tap { tab.finger_up() } else { tab.pointer_up() }
+  expect card(tab) == "Resting, with air to spare" and not tab.is_focused(css(".marker"))
+}
