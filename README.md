@@ -10,13 +10,6 @@ four minutes.
     stet prove
     stet test
 
-## Questions for the owner
-
-- **Should a led fish come back after it has breathed?** The ticket has it wait at the pointer, but
-  SPEC.md sends every fish up at its reserve, and that wins. For now it stays led, and comes back.
-- **May a fish be led out of a rise that it has joined?** For now it may, so that it can be kept
-  back while its company goes up. Before, only a fright could turn it back.
-
 ## What you can do
 
 - **Drag the heron.** Its open wings frighten the fish below, which flee, and stay down until they
@@ -41,8 +34,7 @@ each end is out of reach.
 - **Where fish overlap, it picks the one in front.** That's the followed fish, then any of a chosen
   row, and then the nearest to the viewer.
 - **Where no fish is drawn,** it picks the nearest within 8 units, or else ends the following.
-- **The water begins at the waterline that's drawn,** as it heaves. A press above the waterline
-  never picks a fish.
+- **The water begins at the waterline that's drawn,** as it heaves.
 - **The heron's handle** takes a press even where it dips under the waterline. It also takes a near
   miss, within 4.5 units of its middle, unless that's on a fish under the water.
 - **A tap works only what was under it when it began,** even if the card or another row has come
@@ -110,15 +102,25 @@ does just what it would have done.
 Two must always hold of leading. One fish at most is led, and it's the one that's followed. And
 until a fish is led, every fish does just what it would have done untouched.
 
+Two must always hold of presses. Under the water, the fish that's pressed is the fish that's picked,
+unless one is being led. And a tap works only what was under it when it began, and only once.
+
 The owner has settled these:
 
 - A fish that's nearly due may hold out for a crowd. The more air it has left, the larger a one it
   takes, up to 15 fish, so it may let a small rise go by and then have to bolt.
 - The banks only steer. A few fish stray up to 5 units (two lengths) out of the window, and the
   heron can chase a whole company 10 units out for a while.
+- A narrowed window, or a leaf by the edge, may put a few dozen fish up to 10 units out of the
+  window.
 - The heron and new leaves wait for play. In a pause, a dragged heron stays where it is, and a new
   leaf stays a bud.
 - A strike on a leaf still makes a ring and a fright.
+- A led fish comes back to the pointer after breathing, and may be led out of a rise that it has
+  joined.
+- A press above the waterline never picks a fish.
+- The card may cover the heron or some fish.
+- A click or tap in the swamp takes the focus from the keyboard's ring, which then lets go.
 
 The swamp moves in ticks, 60 to a second. These are **proved** of every fish in every tick, wherever
 it tries to swim and whatever the viewer does:
@@ -180,6 +182,9 @@ These are **proved** of leading:
 These are **proved** of the rest:
 
 - No spray is thrown up from under a leaf, by a gulp or by a strike.
+- A press under the waterline floats no leaf, and takes hold of nothing but the heron, within 4.5
+  units of its handle. A press above the waterline never changes which fish is followed. That the
+  one does pick a fish, and the other does float a leaf, is only tested.
 - One finger's press, drag or release never takes away what another is holding. After a press or a
   release, the heron is held just when some finger has it.
 - Holding a shortcut's key down repeats it only if it's marked as one that may repeat. Today those
@@ -188,8 +193,14 @@ These are **proved** of the rest:
 The proofs stop at these, which are **only tested**:
 
 - How the page turns the mouse, touches and keys into presses, drags and releases. All that's proved
-  of fingers starts from those, and REVIEWS.md has cases that go wrong. In one, a click or a tap in
-  the swamp makes the keyboard's ring let go of its fish or the heron.
+  of fingers starts from those.
+- Which fish a press picks. Thousands of presses are checked against what the fish's shader paints.
+  The claim about the waterline shares its curve with the code and the picture, and tests pin that
+  to within half a unit.
+- That a tap works just the button or row that it began on, once, whatever else is held. The touches
+  are Chromium's emulated ones, and no real touch screen or other browser has been tried.
+- That a led fish, the heron and a leaf get as near to the edges of any window up to five times as
+  wide as it's high. One test pins the first minute of an untouched swamp at three to one.
 - The numbers: the reserve, the range of sight, the heron's reach, its odds and its luck, the speed
   of a climb and of a gulp, and what each temperature costs. The claims share them with the code, as
   they do a leaf's size and the rounding of the heron's and the leaves' places to whole numbers.
@@ -209,8 +220,8 @@ The proofs stop at these, which are **only tested**:
 - What a press takes hold of and a drag moves, that the keyboard's ring does the same, that nothing
   stays held in a new swamp, and that the slider sets the swamp's temperature.
 - Where a led fish swims and how fast, that the wings don't frighten it, and that it comes back
-  after a gulp. Also which fish a press picks, that closing the card or starting again ends the
-  leading, and that a fish which is pressed but not yet led leaves every tick as it was.
+  after a gulp. Also that closing the card or starting again ends the leading, and that a fish which
+  is pressed but not yet led leaves every tick as it was.
 - The thread, the card's words, and when the heron's handle shows and what it drags. Leading with
   the pointer outside the window is tested on the swamp, but not on the page.
 - Which rhythm a gulp or a catch is put down to, what choosing a row does, which company the card
@@ -236,7 +247,8 @@ In site/src, rules/ has the proved rules, in whole numbers. life/ has the swimmi
 the leaves, and starts at swamp.stet. It can only propose where a fish goes, and the claims on
 `Swamp.tick` say what it feeds to the rules. draw/ has the shaders, and starts at scene.stet. There
 are no images. roll/ has the roll's figures in rows.stet, the names, notices and following in
-watch.stet, and its views. The rest is the page, which starts at app.stet.
+watch.stet, and its views. The rest is the page, which starts at app.stet. A press in the swamp goes
+to life/hand.stet, which asks draw/ what's there, and taps.stet looks after taps on the buttons.
 
 The page uses Stet's look, icons, dialog, tooltips and shortcuts. It leaves out these:
 

@@ -1,5 +1,8 @@
 # Reviews
 
+The two reviews of 2027-01-09 are closed. Five of their bugs have been fixed, and the owner has
+settled the rest, as README.md says.
+
 ## 2027-01-09, at 4440f0b
 
 I found three bugs, all in what a press does, and no break in SPEC.md's three rules. Places are in
