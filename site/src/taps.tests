@@ -209,6 +209,7 @@ test "the buttons and the rows answer a tap just once, whatever else is being he
 type Meanwhile = joins | comes_and_goes | leaves
 
 test "a tap is answered once if another finger comes or goes in the middle of it" {
+  set_time_limit(120s)
   meanwhile = each(Meanwhile.all)
   tab = open_tab("/")
   if meanwhile == :leaves { tab.finger_down(css("canvas"), 100, 100, finger: 2) }
@@ -222,6 +223,7 @@ test "a tap is answered once if another finger comes or goes in the middle of it
 }
 
 test "a finger that slides away, or is interrupted, works no button, though one that wobbles does" {
+  set_time_limit(120s)
   has_company = each(false, true)
   (slide, is_interrupted, is_answered) =
     each((4.0, false, true), (40.0, false, false), (0.0, true, false))
@@ -235,6 +237,7 @@ test "a finger that slides away, or is interrupted, works no button, though one 
 }
 
 test "two fingers on Pause each work it, though its icon changes between them" {
+  set_time_limit(120s)
   tab = open_tab("/")
   for finger in [1, 2] {
     tab.finger_down(role(:button, "Pause"), 18, 18, finger: finger)

@@ -187,7 +187,10 @@ test "a fish that waits under the handle can be picked where it shows" {
   tab.point_at(css("canvas"), x, 500)
   tab.pointer_down()
   tab.point_at(css("canvas"), x, 100)
-  expect becomes_true(20s, () => tab.is_visible("Following your lead") and air_on_card(tab) > 12_000)
+  expect becomes_true(
+    20s,
+    () => tab.is_visible("Following your lead") and air_on_card(tab) > 12_000,
+  )
   wait(4s)
   tab.press("p")
   tab.pointer_up()
