@@ -1,12 +1,6 @@
-import ../life/fish { Fish }
 import ../life/hand { drag, press }
-import ../life/swamp { Swamp, restock }
-import ../life/units { to_place }
-import ../rules/diver { Diver }
-
-fn run_for(edit swamp: Swamp, seconds: Int) {
-  for _ in 0..seconds * 60 { swamp.tick() }
-}
+import ../life/swamp { Swamp, set_fish }
+import ../testing/swamps { fish_at, run_for }
 
 type Hundredths = Int where 20 <= it <= 500
 
@@ -22,7 +16,7 @@ test "in any window up to five times as wide as it's high, everything gets as ne
   }
 
   var swamp = Swamp(1, half_width(camera))
-  restock(edit swamp, [Fish(Diver(47_000, 47_000, to_place(vec2(0, 30))), 0.5)])
+  set_fish(edit swamp, [fish_at(vec2(0, 30))])
 
   // The three fingers take a fish, the heron and a new leaf.
   for finger, at in [vec2(0, 30), vec2(swamp.heron.x, -16), vec2(edge, -1)] {
@@ -30,7 +24,7 @@ test "in any window up to five times as wide as it's high, everything gets as ne
     drag(edit swamp, finger, vec2(edge, at.y))
   }
 
-  run_for(edit swamp, 20)
+  run_for(edit swamp, 20s)
   reached = [swamp.school.fish[0].at().x, swamp.heron.x, swamp.leaves.all[1].x]
   expect reached.map(x => ((x - edge) * inward).round()) == [2, 8, 4]
 }
@@ -38,18 +32,10 @@ test "in any window up to five times as wide as it's high, everything gets as ne
 test "left alone for five minutes, a very wide swamp has companies, and nine gulps in ten are in one" {
   set_time_limit(240s)
   var swamp = Swamp(1, half_width(camera_for(each(F32(1920) / 450, F32(5)))))
-  run_for(edit swamp, 300)
+  run_for(edit swamp, 300s)
   expect 3 <= swamp.school.census().company_count() <= 9
   expect swamp.tally.together.gulps > 9 * swamp.tally.alone.gulps
 }
 
-// Only a change to how fish live should move these figures.
-test "the first swamp in a window three times as wide as it's high always lives the same first minute" {
-  set_time_limit(120s)
-  var swamp = Swamp(1, half_width(camera_for(3)))
-  run_for(edit swamp, 60)
-  all = swamp.school.fish
-  gulps = [swamp.tally.together.gulps, swamp.tally.alone.gulps]
-  sums = [all.sum(fish => fish.diver.place.x), all.sum(fish => fish.diver.lung.air)]
-  expect (all.size, gulps, sums) == (500, [1520, 37], [-8_959_891, 9_000_755])
-}
+// These are the swamps whose figures life/untouched.tests pins.
+expect half_width(camera_for(F32(1280) / 720)) == 92.44444 and half_width(camera_for(3)) == 156

@@ -1,6 +1,7 @@
 import shading { vec2 }
 import ../draw/fish_art { is_hidden }
 import ../rules/warmth { Warmth }
+import ../testing/swamps { run_for }
 
 type Few = Finger where 1 <= it <= 3
 
@@ -28,7 +29,7 @@ test "whatever the viewer does, the heron and the leaves end up between the bank
     }
   }
 
-  for _ in 0..180 { swamp.tick() }
+  run_for(edit swamp, 3s)
   expect abs(swamp.heron.x) <= swamp.half_width
   expect swamp.leaves.all.all(leaf => abs(leaf.x) < swamp.half_width)
   expect swamp.school.fish.all(fish => fish.velocity.is_finite())
@@ -40,7 +41,7 @@ fn wide_swamp() -> Swamp { Swamp(1, 80) }
 test "a drag moves just the leaf that was taken, which doesn't jump to the pointer" {
   var swamp = wide_swamp()
   for x in [-20, 40] { press(edit swamp, 1, vec2(F32(x), -1)) }
-  for _ in 0..60 { swamp.tick() }
+  run_for(edit swamp, 1s)
   first = swamp.leaves.all[0].x
 
   press(edit swamp, 1, vec2(-17, 0))
@@ -54,7 +55,7 @@ test "the heron is held from a press on it until that finger lifts or presses ag
   var swamp = wide_swamp()
   press(edit swamp, 1, vec2(15, -16))
   drag(edit swamp, 1, vec2(-27, -16))
-  for _ in 0..180 { swamp.tick() }
+  run_for(edit swamp, 3s)
   expect swamp.heron.is_held and abs(swamp.heron.x + 30) < 0.01
   expect swamp.leaves.all.size == 1
 

@@ -1,23 +1,13 @@
 // Leading a fish, in swamps that are built by hand. The first fish is the one that's led.
 import shading { Vec2, vec2 }
-import ../rules/diver { Diver }
-import ../rules/lung { Air, Capacity }
+import ../testing/swamps { fish_at, run_for, set_followed, swamp_of }
 import ./fish { Fish }
 import ./hand { drag, press, release }
-import ./swamp { Swamp, restock, set_followed, swamp_of }
-import ./units { to_place }
-
-fn fish_at(at: Vec2, air: Air, capacity: Capacity = 47_000) -> Fish {
-  Fish(Diver(capacity, air, to_place(at)), 0.5)
-}
+import ./swamp { Swamp, set_fish }
 
 fn first(swamp: Swamp) -> Fish { swamp.school.fish[0] }
 
 fn is_at(swamp: Swamp, pointer: Vec2) -> Bool { (first(swamp).seen_at() - pointer).length() < 1 }
-
-fn run(edit swamp: Swamp, ticks: Int) {
-  for _ in 0..ticks { swamp.tick() }
-}
 
 // Finger 1 presses the first fish, tugs it, and comes to rest at `to`.
 fn lead_to(edit swamp: Swamp, to: Vec2) {
@@ -28,7 +18,7 @@ fn lead_to(edit swamp: Swamp, to: Vec2) {
 }
 
 test "a led fish swims to the pointer about as fast as a fish rises, and waits there" {
-  var swamp = swamp_of([fish_at(vec2(-40, 35), 30_000, capacity: 30_000)], [])
+  var swamp = swamp_of([fish_at(vec2(-40, 35), capacity: 30_000)])
   pointer = first(swamp).seen_at() + vec2(30, 0)
   lead_to(edit swamp, pointer)
   var speeds = List<F32>()
@@ -47,12 +37,13 @@ test "a led fish swims to the pointer about as fast as a fish rises, and waits t
 // Thirty fish of the first one's rhythm are about to bolt from just below it.
 fn start_a_rise(edit swamp: Swamp) {
   at = first(swamp).at()
-  company = List.filled_by(30, k => fish_at(at + vec2(F32(k % 6) - 2.5, F32(k / 6) + 6), 5_001))
-  restock(edit swamp, [first(swamp)] + company)
+  company =
+    List.filled_by(30, k => fish_at(at + vec2(F32(k % 6) - 2.5, F32(k / 6) + 6), air: 5_001))
+  set_fish(edit swamp, [first(swamp)] + company)
 }
 
 test "a led fish lets its company go up without it, and joins the next rise once it's let go" {
-  var swamp = swamp_of([fish_at(vec2(-40, 35), 20_000)], [])
+  var swamp = swamp_of([fish_at(vec2(-40, 35), air: 20_000)])
   pointer = first(swamp).seen_at()
   lead_to(edit swamp, pointer)
   start_a_rise(edit swamp)
@@ -65,12 +56,12 @@ test "a led fish lets its company go up without it, and joins the next rise once
   release(edit swamp, 1)
   expect swamp.lead() is none and swamp.followed == 0
   start_a_rise(edit swamp)
-  run(edit swamp, 60)
+  run_for(edit swamp, 1s)
   expect first(swamp).diver.course == :joining
 }
 
 test "a fish that has joined a rise can be led back out of it" {
-  var swamp = swamp_of([fish_at(vec2(-40, 35), 15_000)], [])
+  var swamp = swamp_of([fish_at(vec2(-40, 35), air: 15_000)])
   start_a_rise(edit swamp)
   while first(swamp).at().y > 25 { swamp.tick() }
   expect first(swamp).diver.course == :joining
@@ -78,15 +69,17 @@ test "a fish that has joined a rise can be led back out of it" {
   // The rise has caught up with it, and following it brings it to the front.
   set_followed(edit swamp, 0)
   lead_to(edit swamp, vec2(-20, 40))
-  run(edit swamp, 240)
+  run_for(edit swamp, 4s)
   expect is_at(swamp, vec2(-20, 40)) and first(swamp).diver.lung.air < 15_000 - 240 * 15
 }
 
 test "a fish that's held down goes up at its reserve, fills its lung, and comes back" {
-  var swamp = swamp_of([fish_at(vec2(-40, 45), 6_500)], [])
+  var swamp = swamp_of([fish_at(vec2(-40, 45), air: 6_500)])
   swamp.heron.lead_to(50)
   lead_to(edit swamp, vec2(-40, 45))
-  run(edit swamp, 99)
+
+  // At 15 a tick, it's down to its reserve in the hundredth.
+  for _ in 0..99 { swamp.tick() }
   expect first(swamp).diver.course == :waiting
   swamp.tick()
   expect first(swamp).diver.course == :bolting
@@ -96,7 +89,7 @@ test "a fish that's held down goes up at its reserve, fills its lung, and comes 
   expect (first(swamp).at() - vec2(-30, 0)).length() < 1 and swamp.tally.alone.gulps == 1
   while first(swamp).diver.course == :gulping { swamp.tick() }
   expect first(swamp).diver.lung.is_full()
-  run(edit swamp, 240)
+  run_for(edit swamp, 4s)
   expect is_at(swamp, vec2(-30, 45))
 }
 
@@ -108,18 +101,18 @@ test "a led fish waits at the nearest place in the water, and gets no air there"
     (vec2(-900, -900), vec2(-58, 7)),
     (vec2(20, 70), vec2(20, 50)),
   )
-  var swamp = swamp_of([fish_at(vec2(0, 35), 20_000)], [])
+  var swamp = swamp_of([fish_at(vec2(0, 35), air: 20_000)])
   lead_to(edit swamp, pointer)
-  run(edit swamp, 360)
+  run_for(edit swamp, 6s)
   expect is_at(swamp, place) and first(swamp).velocity.length() < 0.1
   expect first(swamp).diver.lung.air == 20_000 - 360 * 15
 }
 
 test "open wings frighten the fish beside a led one, which stays calm until it's let go" {
-  var swamp = swamp_of([fish_at(vec2(9, 30), 47_000), fish_at(vec2(9, 35), 47_000)], [])
+  var swamp = swamp_of([fish_at(vec2(9, 30)), fish_at(vec2(9, 35))])
   lead_to(edit swamp, vec2(9, 25))
   press(edit swamp, 2, vec2(9, -16))
-  run(edit swamp, 120)
+  run_for(edit swamp, 2s)
   expect is_at(swamp, vec2(9, 25))
   expect swamp.school.fish.map(fish => fish.is_frightened()) == [false, true]
   release(edit swamp, 1)
@@ -128,16 +121,16 @@ test "open wings frighten the fish beside a led one, which stays calm until it's
 }
 
 test "a led fish can be caught as it gulps, and its newcomer isn't led" {
-  var swamp = swamp_of([fish_at(vec2(9, 10), 5_001)], [])
+  var swamp = swamp_of([fish_at(vec2(9, 10), air: 5_001)])
   lead_to(edit swamp, vec2(9, 30))
-  run(edit swamp, 120)
+  run_for(edit swamp, 2s)
   expect swamp.tally.alone.taken == 1
   drag(edit swamp, 1, vec2(-20, 30))
   expect swamp.lead() is none and swamp.followed is none
 }
 
 test "a fish is led from when its finger has moved three units, even if that moves back" {
-  var swamp = swamp_of([fish_at(vec2(0, 30), 47_000)], [])
+  var swamp = swamp_of([fish_at(vec2(0, 30))])
   press(edit swamp, 1, vec2(5, 30))
   drag(edit swamp, 2, vec2(40, 30))
   for to in [vec2(7.9, 30), vec2(2.1, 30), vec2(7, 32)] { drag(edit swamp, 1, to) }
@@ -171,7 +164,7 @@ test "a drag up into the trees takes no heron, floats no leaf, and moves no fish
 }
 
 test "until a fish is led, only the latest press under the water can lead one" {
-  var swamp = swamp_of([fish_at(vec2(0, 30), 47_000), fish_at(vec2(30, 30), 47_000)], [])
+  var swamp = swamp_of([fish_at(vec2(0, 30)), fish_at(vec2(30, 30))])
   press(edit swamp, 1, vec2(0, 30))
   press(edit swamp, 2, vec2(30, 30))
   drag(edit swamp, 1, vec2(10, 30))

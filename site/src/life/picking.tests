@@ -3,11 +3,9 @@ import random
 import shading { Vec2, vec2 }
 import ../draw/fish_art { FishArt, opacity_at }
 import ../roll/watch { Watch }
-import ../rules/diver { Diver }
-import ./fish { Fish }
+import ../testing/swamps { fish_at, set_followed, swamp_of }
 import ./hand { press }
-import ./swamp { Swamp, set_followed, set_ticks, swamp_of }
-import ./units { to_place }
+import ./swamp { Swamp, set_ticks }
 
 // The fish in the order that they're painted: far before near, a chosen row's after the rest, and
 // the followed one last.
@@ -58,7 +56,7 @@ test "within half a unit of y = 5, a press changes from floating a leaf to picki
   ticks: u8,
 ) {
   at = vec2(F32(across) / 4 - 25, F32(height % 64) / 8)
-  var swamp = swamp_of([Fish(Diver(47_000, 47_000, to_place(vec2(at.x, 7))), 0.5)], [])
+  var swamp = swamp_of([fish_at(vec2(at.x, 7))])
   set_ticks(edit swamp, Int(ticks) * 10)
   press(edit swamp, 1, at)
   if at.y >= 5.5 { expect swamp.followed == 0 and swamp.leaves.all.is_empty() }
@@ -69,7 +67,7 @@ test "within half a unit of y = 5, a press changes from floating a leaf to picki
 test "under the water, the handle is in front of a fish, but a near miss of it isn't" {
   (fish_y, y, takes_heron) =
     each((5.6, 5.6, true), (6.5, 6.5, false), (12.0, 6.5, true), (12.0, 7.1, false))
-  var swamp = swamp_of([Fish(Diver(47_000, 47_000, to_place(vec2(9, F32(fish_y) + 0.2))), 0.5)], [])
+  var swamp = swamp_of([fish_at(vec2(9, F32(fish_y) + 0.2))])
   press(edit swamp, 1, vec2(9, F32(y)), handle: 3.25)
   expect swamp.heron.is_held == takes_heron and (swamp.followed == 0) != takes_heron
 }

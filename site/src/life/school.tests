@@ -1,3 +1,5 @@
+import ../testing/swamps { fish_at }
+
 pub fn school_of(all: List<Fish>) -> School { School { fish: all, rng: random.new(1) } }
 
 // Returns the size of the crowd around each fish that surfaces.
@@ -75,7 +77,7 @@ test "about two tempted fish in three notice a rise within a third of a second" 
   var school = School(1, 0, 80), noticed = 0
   for _ in 0..300 {
     // The second fish bolts in the first tick, and the first has a few seconds in hand.
-    school.fish = [7_500, 5_001].map(air => Fish(Diver(47_000, air, to_place(vec2(0, 45))), 0.5))
+    school.fish = [7_500, 5_001].map(air => fish_at(vec2(0, 45), air: air))
     for _ in 0..=20 {
       _ = school.tick(20, Surroundings { half_width: 80, seconds: 0 })
     }

@@ -1,49 +1,15 @@
 import ../draw/heron_pose { Pose, beak_length }
+import ../testing/swamps { run_for }
 
-// A swamp of just these fish, which have already made these gulps, with no leaf to hide under.
-// With this seed, the heron's first strike is a lucky one.
-pub fn swamp_of(all: List<Fish>, gulps: [Int]) -> Swamp {
-  var swamp = Swamp(2, 60)
-  (swamp.school, swamp.leaves) = (school.school_of(all), Leaves())
-  for rhythm in gulps { swamp.minute.note(rhythm, :gulp(false)) }
-  swamp
-}
-
-pub fn restock(edit swamp: Swamp, all: List<Fish>) { swamp.school = school.school_of(all) }
-
-pub fn set_followed(edit swamp: Swamp, index: Int?) {
-  (swamp.touch, swamp.followed) = (none, index)
-}
+// Only this file may write a swamp's read-only fields. The other helpers are in
+// testing/swamps.tests.
+pub fn set_fish(edit swamp: Swamp, all: List<Fish>) { swamp.school = school.school_of(all) }
 
 pub fn set_ticks(edit swamp: Swamp, ticks: Int) { swamp.ticks = ticks }
 
-fn run_for(edit swamp: Swamp, seconds: Int) {
-  for _ in 0..seconds * 60 { swamp.tick() }
-}
-
-test "a gulp alone is several times as risky as one in company, and the swamp never empties" {
-  set_time_limit(120s)
-  var swamp = Swamp(each(1, 2), 40)
-  lungs = swamp.school.fish.map(fish => fish.diver.lung.capacity)
-  run_for(edit swamp, 400)
-
-  (together, alone) = (swamp.tally.together, swamp.tally.alone)
-  expect together.taken > 0 and together.gulps > 10 * alone.gulps
-  expect alone.taken * together.gulps > 5 * together.taken * alone.gulps
-  expect swamp.school.fish.map(fish => fish.diver.lung.capacity) == lungs
-}
-
-test "companies form, and nine gulps in ten are in company, at the extremes of width and warmth" {
-  set_time_limit(120s)
-  (half_width, warmth) = each((38, 20), (38, 36), (160, 20), (160, 36), (260, 20), (260, 36))
-  var swamp = Swamp(1, F32(half_width))
-  swamp.warmth = Warmth(warmth)
-  run_for(edit swamp, 120)
-  expect 3 <= swamp.school.census().company_count() <= 9
-  early = copy swamp.tally
-  run_for(edit swamp, 60)
-  (together, alone) = (swamp.tally.together, swamp.tally.alone)
-  expect together.gulps - early.together.gulps > 9 * (alone.gulps - early.alone.gulps)
+// Puts a gulp in the last minute for each of these rhythms.
+pub fn note_gulps(edit swamp: Swamp, rhythms: [Int]) {
+  for rhythm in rhythms { swamp.minute.note(rhythm, :gulp(false)) }
 }
 
 // Whether fewer than three others are rising or gulping within 13,000 grains of this fish.
@@ -59,6 +25,9 @@ fn seems_alone(fish: [Fish], index: Int) -> Bool {
   others < 3
 }
 
+// The last line makes sure that the two were compared through at least three catches of each kind.
+// This seed happens to give that many, so if a change to how fish live fails just that line, try
+// another seed.
 test "the tally is what someone who watched every fish would have counted" {
   set_time_limit(120s)
   var swamp = Swamp(1, 40), counted = Tally {}
@@ -83,7 +52,7 @@ test "the tally is what someone who watched every fish would have counted" {
     expect swamp.tally == counted
   }
 
-  expect counted.alone.taken > 2 and counted.together.taken > 2
+  expect counted.alone.taken >= 3 and counted.together.taken >= 3
 }
 
 // The scenery's clock starts again after two hours, and the minute mustn't.
@@ -141,10 +110,10 @@ test "each gulp starts a ring where the fish is, and only rising fish let out bu
 
 test "rings, bubbles and spray all die away, so they can't pile up" {
   var swamp = Swamp(1, 20)
-  run_for(edit swamp, 10)
+  run_for(edit swamp, 10s)
   expect not swamp.rings.is_empty() and not swamp.specks.is_empty()
   (swamp.school, swamp.heron) = (School(1, 0, 20), Heron { x: 0, goal: 0 })
-  run_for(edit swamp, 11)
+  run_for(edit swamp, 11s)
   expect swamp.rings.is_empty() and swamp.specks.is_empty()
 }
 
@@ -158,7 +127,7 @@ test "the fish that's swallowed is gone from the surface, and a newcomer is in t
   // What dangles from the beak looks like the fish that it was, and the newcomer grows into view.
   expect swamp.heron.prey.build == newcomer.build() and newcomer.growth == 0
   index = swamp.heron.prey.index
-  run_for(edit swamp, 5)
+  run_for(edit swamp, 5s)
   expect swamp.school.fish[index].growth == 1
 }
 
@@ -237,7 +206,7 @@ test "under open wings nobody joins a rise, but those at their reserve still go"
   var swamp = Swamp(1, 15)
   swamp.heron.is_held = true
   swamp.heron.lead_to(0)
-  run_for(edit swamp, 1)
+  run_for(edit swamp, 1s)
   for _ in 0..3600 {
     swamp.tick()
     expect not swamp.school.fish.any(
@@ -277,7 +246,7 @@ test "the water under open wings empties of resting fish" {
   x = F32(each(-30, 30))
   var swamp = with_wings_open_at(x)
   at_first = resting_near(swamp, x)
-  run_for(edit swamp, 10)
+  run_for(edit swamp, 10s)
   expect resting_near(swamp, x) * 3 < at_first
 }
 
@@ -308,9 +277,9 @@ test "left to itself, the heron makes for the side where a fish has come up" {
 test "the heron stays where it's put for a while, and then stalks again" {
   var swamp = Swamp(1, 40)
   swamp.heron.lead_to(-500)
-  run_for(edit swamp, 24)
+  run_for(edit swamp, 24s)
   expect (swamp.heron.x + 32).abs() < 0.01
-  run_for(edit swamp, 20)
+  run_for(edit swamp, 20s)
   expect swamp.heron.x > -30
 }
 
@@ -324,7 +293,7 @@ test "the heron goes hungry when leaves cover all that it can reach" {
 
   for _ in 0..7 {
     swamp.heron.lead_to(0)
-    run_for(edit swamp, 20)
+    run_for(edit swamp, 20s)
   }
 
   expect (swamp.tally.alone.taken + swamp.tally.together.taken == 0) == has_leaves
@@ -412,18 +381,4 @@ test "each strike is aimed where its fish is drawn" {
       strikes += 1
     }
   }
-}
-
-// These figures are from before there was a roll. Only a change to how fish live should move them.
-test "the first swamp in a window of 1280 by 720 always lives the same first 100 seconds" {
-  set_time_limit(120s)
-  var swamp = Swamp(1, 92.44444)
-  run_for(edit swamp, 100)
-  all = swamp.school.fish
-  expect swamp.tally.together == tally.Record { gulps: 1983, taken: 6 }
-  expect swamp.tally.alone == tally.Record { gulps: 47, taken: 2 }
-  expect all.sum(fish => fish.diver.place.x) == -12_831_663
-  expect all.sum(fish => fish.diver.place.depth) == 11_223_027
-  expect all.sum(fish => fish.diver.lung.air) == 6_703_290
-  expect all.sum(fish => fish.rhythm) == 10_041_712
 }

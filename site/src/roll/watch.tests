@@ -1,14 +1,13 @@
-import shading { vec2 }
+import shading { Vec2, vec2 }
 import ../life/fish { Fish }
-import ../life/swamp { set_followed, swamp_of }
-import ../life/units { to_place }
-import ../rules/diver { Diver }
+import ../life/swamp { note_gulps }
 import ../rules/lung { Air }
+import ../testing/swamps { fish_at, set_followed, swamp_of }
 import ./rows { Row, rows_for }
 
-// Its own rhythm is 21,000, and it can keep time with 20,000.
-fn fish_at(x: F32, depth: F32, air: Air, rhythm: Int) -> Fish {
-  Fish { diver: Diver(26_000, air, to_place(vec2(x, depth))), quirk: 0.5, rhythm }
+// A fish that keeps this rhythm. Its own is 21,000, and it can keep time with 20,000.
+fn keeping(rhythm: Rhythm, at: Vec2, air: Air = 26_000) -> Fish {
+  Fish { ..fish_at(at, air: air, capacity: 26_000), rhythm }
 }
 
 fn roll_of(swamp: Swamp) -> List<Row> { rows_for(swamp.school.fish, swamp.minute, swamp.warmth) }
@@ -21,9 +20,10 @@ fn figures(watch: Watch, swamp: Swamp) -> List<(Text, Int, Int, Int)> {
 
 test "a tenth stray makes a company, which takes its rhythm's gulps but not the tenth's old ones" {
   // They all bolt at once, and the tenth is nearest to the surface.
-  nine = List.filled_by(9, k => fish_at(F32(k) - 44, 9, 5_001, 20_000))
-  others = [fish_at(-40, 1, 5_001, 21_000), fish_at(40, 40, 26_000, 21_500)]
-  var swamp = swamp_of(nine + others, List.filled(20, 20_000) + [21_000, 21_000, 21_000])
+  nine = List.filled_by(9, k => keeping(20_000, vec2(F32(k) - 44, 9), air: 5_001))
+  others = [keeping(21_000, vec2(-40, 1), air: 5_001), keeping(21_500, vec2(40, 40))]
+  var swamp = swamp_of(nine + others)
+  note_gulps(edit swamp, List.filled(20, 20_000) + [21_000, 21_000, 21_000])
   var watch = Watch()
   while swamp.school.fish[9].diver.course != :gulping {
     expect figures(watch, swamp) == [("Strays", 11, 23, 0)]
@@ -34,8 +34,8 @@ test "a tenth stray makes a company, which takes its rhythm's gulps but not the 
 }
 
 test "choosing a row follows it, choosing another switches, and choosing it again lets go" {
-  company = List.filled(10, fish_at(0, 30, 26_000, 20_000))
-  var swamp = swamp_of(company + List.filled(2, fish_at(0, 30, 26_000, 21_000)), [])
+  company = List.filled(10, keeping(20_000, vec2(0, 30)))
+  var swamp = swamp_of(company + List.filled(2, keeping(21_000, vec2(0, 30))))
   var watch = Watch()
   watch.tick(edit swamp)
   set_followed(edit swamp, 11)
@@ -52,9 +52,11 @@ test "choosing a row follows it, choosing another switches, and choosing it agai
 
 // Of a company of ten, the first fish bolts alone beside the heron, and the rest stay far away.
 fn about_to_lose_one() -> Swamp {
-  rest = List.filled_by(9, k => fish_at(F32(k) - 44, 35, 26_000, 20_000))
-  strays = [fish_at(40, 40, 26_000, 21_500)]
-  swamp_of([fish_at(9, 2, 5_001, 20_000)] + rest + strays, List.filled(7, 20_000) + [21_500])
+  rest = List.filled_by(9, k => keeping(20_000, vec2(F32(k) - 44, 35)))
+  strays = [keeping(21_500, vec2(40, 40))]
+  var swamp = swamp_of([keeping(20_000, vec2(9, 2), air: 5_001)] + rest + strays)
+  note_gulps(edit swamp, List.filled(7, 20_000) + [21_500])
+  swamp
 }
 
 test "a followed company of ten that loses a fish breaks up, and comes back under its old name" {

@@ -1,0 +1,37 @@
+// Builds and runs swamps, for tests that need no page.
+import shading { Vec2, vec2 }
+import ../life/fish { Fish }
+import ../life/hand { Touch }
+import ../life/leaves { Leaves }
+import ../life/swamp { Swamp, set_fish }
+import ../life/units { to_place }
+import ../rules/diver { Diver }
+import ../rules/lung { Air, Capacity }
+
+// A resting fish. Air that doesn't fit is left out, so its lung is full unless it's given less.
+pub fn fish_at(at: Vec2, air: Air = 47_000, capacity: Capacity = 47_000) -> Fish {
+  Fish(Diver(capacity, air, to_place(at)), 0.5)
+}
+
+// A swamp of just these fish, at 27 °C, with no leaf to hide under. Its banks are at -60 and 60,
+// and its heron is at 9. With this seed, the heron's first strike is a lucky one.
+pub fn swamp_of(all: List<Fish>) -> Swamp {
+  var swamp = Swamp(2, 60)
+  set_fish(edit swamp, all)
+  swamp.leaves = Leaves()
+  swamp
+}
+
+// There are 60 ticks to a second, and the time must come to a whole number of them.
+pub fn run_for(edit swamp: Swamp, time: Duration) {
+  require time.ms() * 60 % 1000 == 0
+
+  for _ in 0..time.ms() * 60 / 1000 { swamp.tick() }
+}
+
+// Follows the fish at this index, or none, with no finger left on it.
+pub fn set_followed(edit swamp: Swamp, index: Int?) {
+  fish = index else return swamp.stop_following()
+  swamp.follow(Touch { finger: 1, fish, start: vec2(0, 0) })
+  swamp.end_touch(1)
+}
