@@ -1,4 +1,5 @@
-// Leading a fish, in swamps that are built by hand. The first fish is the one that's led.
+// Leading a fish, in swamps that are built by hand. The first fish is the one that's led, unless a
+// test says otherwise.
 import shading { Vec2, vec2 }
 import ../testing/swamps { fish_at, run_for, set_followed, swamp_of }
 import ./fish { Fish }
@@ -32,6 +33,17 @@ test "a led fish swims to the pointer about as fast as a fish rises, and waits t
   // Fish rise at 17 to 29 units a second.
   expect speeds.any(speed => speed > 20) and speeds.all(speed => speed < 25)
   expect first(swamp).diver.lung.air == 25_500
+}
+
+test "it's the fish that was pressed which swims to the pointer, though it isn't the first" {
+  var swamp = swamp_of([-40, 0, 30].map(x => fish_at(vec2(F32(x), 30))))
+  pointer = vec2(50, 15)
+  press(edit swamp, 1, swamp.school.fish[2].seen_at())
+  drag(edit swamp, 1, pointer)
+  run_for(edit swamp, 5s)
+  expect swamp.school.fish.map(fish => (fish.seen_at() - pointer).length() < 1)
+    == [false, false, true]
+  expect swamp.school.fish[2].diver.lung.air == 42_500
 }
 
 // Thirty fish of the first one's rhythm are about to bolt from just below it.
