@@ -5,11 +5,10 @@ import ./draw/heron_pose { Pose, beak_length }
 import ./life/fish { Fish }
 import ./life/ripples { Ring }
 import ./life/swamp { Swamp }
-import ./looking {
-  air_on_card, brightness, can_grip_at, color_at, hold_key, is_bronze, is_leaf_green, open_swamp,
-  open_undrawn_swamp, pass_frames, point_at, press_arrows, press_at, run_until, twin,
-}
 import ./rules/lung { Lung }
+import ./testing/pages { find_fish, open_swamp, pass_frames, run_until, twin }
+import ./testing/pointing { can_grip_at, color_at, hold_key, point_at, press_arrows, press_at }
+import ./testing/reading { air_on_card, brightness, has_card, is_bronze, is_leaf_green, is_slate }
 
 with test_tabs
 
@@ -20,7 +19,7 @@ test "a browser with no GPU is told so" {
 
 test "bronze fish are drawn where they swim, in green water" {
   set_time_limit(240s)
-  tab = open_swamp()
+  tab = open_swamp(is_drawn: true)
   var swamp = twin()
   expect not tab.is_visible("This page needs a browser with WebGPU.")
   run_until(tab, edit swamp, now => now.ticks > 900)
@@ -37,7 +36,7 @@ test "bronze fish are drawn where they swim, in green water" {
 
 test "the sun shines over dark trees, and the water mirrors both" {
   set_time_limit(240s)
-  tab = open_swamp()
+  tab = open_swamp(is_drawn: true)
   row = List.filled_by(80, k => vec2(F32(k) * 2 - 79, -15))
   trunk = row.min_by(at => brightness(color_at(tab, at))) else panic("the row is empty")
   expect brightness(color_at(tab, vec2(-32, -24))) > 700
@@ -48,7 +47,7 @@ test "the sun shines over dark trees, and the water mirrors both" {
 
 test "a gulp leaves a bright ring, which fades" {
   set_time_limit(240s)
-  tab = open_swamp()
+  tab = open_swamp(is_drawn: true)
   var swamp = twin()
   run_until(tab, edit swamp, now => lone_ring(now) is not none)
   ring = lone_ring(swamp) else panic("there's no ring")
@@ -75,7 +74,7 @@ fn lone_ring(swamp: Swamp) -> Ring? {
 
 test "the heron stands on its log, dips its beak where the fish was, and lifts its catch" {
   set_time_limit(240s)
-  tab = open_swamp()
+  tab = open_swamp(is_drawn: true)
   var swamp = twin()
   expect is_slate(color_at(tab, vec2(swamp.heron.x, -18)))
   expect not is_slate(color_at(tab, vec2(swamp.heron.x - 14, -18)))
@@ -96,11 +95,9 @@ test "the heron stands on its log, dips its beak where the fish was, and lifts i
   expect dangling.r > dangling.b + 60
 }
 
-fn is_slate(color: TestColor) -> Bool { color.b > color.r + 10 and color.b > color.g }
-
 test "a green leaf floats with a pink flower on it, and shades the water below" {
   set_time_limit(240s)
-  tab = open_swamp()
+  tab = open_swamp(is_drawn: true)
   expect is_leaf_green(color_at(tab, vec2(-45, -1)))
   expect not is_leaf_green(color_at(tab, vec2(-38, -1)))
   petal = color_at(tab, vec2(-52, -2))
@@ -110,7 +107,7 @@ test "a green leaf floats with a pink flower on it, and shades the water below" 
 
 test "a press floats a leaf, which can be picked up again and dragged" {
   set_time_limit(240s)
-  tab = open_swamp()
+  tab = open_swamp(is_drawn: true)
   press_at(tab, vec2(50, -8))
   tab.pointer_up()
   point_at(tab, vec2(0, 20))
@@ -126,7 +123,7 @@ test "a press floats a leaf, which can be picked up again and dragged" {
 
 test "the heron follows a drag with its wings open, and folds them when it's let go" {
   set_time_limit(240s)
-  tab = open_swamp()
+  tab = open_swamp(is_drawn: true)
   press_at(tab, vec2(twin().heron.x, -16))
   point_at(tab, vec2(-46, -16))
   pass_frames(tab, 8)
@@ -142,7 +139,7 @@ test "the heron follows a drag with its wings open, and folds them when it's let
 
 test "the slider and the keys warm the water within its limits, and warm water loses its blue" {
   set_time_limit(240s)
-  tab = open_swamp()
+  tab = open_swamp(is_drawn: true)
   expect tab.texts(css("output")) == ["27 °C"]
   tab.type("Water temperature", "20")
   tab.press("s")
@@ -159,7 +156,7 @@ test "the slider and the keys warm the water within its limits, and warm water l
 
 test "the readings follow the swamp, hold still in a pause, and start again with new fish" {
   set_time_limit(240s)
-  tab = open_swamp()
+  tab = open_swamp(is_drawn: true)
   var swamp = twin()
   run_until(tab, edit swamp, now => now.tally.together.taken > 0 and now.tally.alone.gulps > 1)
   (together, alone) = (swamp.tally.together, swamp.tally.alone)
@@ -180,7 +177,7 @@ test "the readings follow the swamp, hold still in a pause, and start again with
 
 test "keys move the heron and float a leaf, and both are still there after the GPU is lost" {
   set_time_limit(240s)
-  tab = open_swamp()
+  tab = open_swamp(is_drawn: true)
   start = twin().heron.x
   surface = List.filled_by(40, k => vec2(F32(k) * 4 - 78, -1))
   covered = surface.count(at => is_leaf_green(color_at(tab, at)))
@@ -205,7 +202,7 @@ test "the help explains the lungs and the roll, and lists the keys" {
 
 test "a rise leaves pale bubbles in the water" {
   set_time_limit(240s)
-  tab = open_swamp()
+  tab = open_swamp(is_drawn: true)
   swamp = twin()
   in_the_clear = swamp.specks.filter(
     speck => speck.radius > 0.3
@@ -219,7 +216,7 @@ test "a rise leaves pale bubbles in the water" {
 
 test "at night the sky is dark blue, and the fish can still be seen" {
   set_time_limit(400s)
-  tab = open_swamp()
+  tab = open_swamp(is_drawn: true)
   var swamp = twin()
   run_until(tab, edit swamp, now => now.seconds() > 150)
   sky = color_at(tab, vec2(-70, -22))
@@ -229,7 +226,7 @@ test "at night the sky is dark blue, and the fish can still be seen" {
 
 test "a fish that's touched is ringed, and its card follows it through a breath" {
   set_time_limit(400s)
-  tab = open_swamp()
+  tab = open_swamp(is_drawn: true)
   var swamp = twin()
   index = swamp.school.fish.find_where(fish => 10 < fish.at().y < 30) else panic("none is there")
   press_at(tab, swamp.school.fish[index].seen_at())
@@ -253,7 +250,7 @@ test "a fish that's touched is ringed, and its card follows it through a breath"
 // These two use the twin only to find a fish, so a mistake that it shares can't hide in them.
 test "the slider sets how fast a followed fish uses its air, and new fish get the same water" {
   set_time_limit(240s)
-  tab = open_swamp()
+  tab = open_swamp(is_drawn: true)
   follow(tab, fish => fish.diver.lung.air > 30_000)
 
   // A frame is 15 ticks, and each costs 24 at 36 °C and 8 at 20 °C.
@@ -270,7 +267,7 @@ test "the slider sets how fast a followed fish uses its air, and new fish get th
 
 test "a fish that's nearly due is held down by the heron's wings, until it's at its reserve" {
   set_time_limit(240s)
-  tab = open_swamp()
+  tab = open_swamp(is_drawn: true)
   heron_x = twin().heron.x
   follow(tab, fish => (fish.at().x - heron_x).abs() < 5 and 6_000 < fish.diver.lung.air < 8_000)
   press_at(tab, vec2(heron_x, -16))
@@ -287,17 +284,18 @@ test "a fish that's nearly due is held down by the heron's wings, until it's at 
 
 // Touches a resting fish in deep water.
 fn follow(tab: BrowserTab, is_wanted: fn(Fish) -> Bool) {
-  all = twin().school.fish
-  found = all.first_where(
-    fish => fish.diver.course == :waiting and 15 < fish.at().y < 40 and is_wanted(fish)
+  swamp = twin()
+  found = find_fish(
+    swamp,
+    fish => fish.diver.course == :waiting and 15 < fish.at().y < 40 and is_wanted(fish),
   )
-  press_at(tab, part_in_view(found else panic("there's no such fish"), all))
+  press_at(tab, part_in_view(found, swamp.school.fish))
   tab.pointer_up()
 }
 
 test "the card goes when its fish is eaten, and the page says so" {
   set_time_limit(400s)
-  tab = open_swamp()
+  tab = open_swamp(is_drawn: true)
   var swamp = twin()
   prey = next_catch(swamp)
   press_at(tab, swamp.school.fish[prey].seen_at())
@@ -323,7 +321,7 @@ fn next_catch(swamp: Swamp) -> Int {
 
 test "a lung glows green when it's full, pale when it's nearly due, and red at the reserve" {
   set_time_limit(1600s)
-  tab = open_swamp()
+  tab = open_swamp(is_drawn: true)
   var swamp = twin()
   tab.resize(640, 416, pixel_ratio: 2.0)
   full = look_at_lung(tab, edit swamp, lung => not lung.is_nearly_due())
@@ -351,7 +349,7 @@ fn in_clear_view(swamp: Swamp) -> List<Fish> {
 
 test "another pointer doesn't drag off the leaf that a finger is holding" {
   set_time_limit(240s)
-  tab = open_swamp()
+  tab = open_swamp(is_drawn: true)
   tab.set_gpu_drawing(false)
   tab.finger_down(css("canvas"), 520, 160)
   point_at(tab, vec2(-20, 0))
@@ -361,7 +359,7 @@ test "another pointer doesn't drag off the leaf that a finger is holding" {
 
 test "a finger that held a leaf doesn't drag off the new swamp's leaf after starting again" {
   set_time_limit(240s)
-  tab = open_swamp()
+  tab = open_swamp(is_drawn: true)
   tab.set_gpu_drawing(false)
   press_at(tab, vec2(-49, -1))
   tab.press_in("Start again with new fish", "enter")
@@ -373,7 +371,7 @@ test "a finger that held a leaf doesn't drag off the new swamp's leaf after star
 
 test "a new swamp is as it was at first, whatever the viewer was in the middle of" {
   set_time_limit(240s)
-  tab = open_undrawn_swamp()
+  tab = open_swamp()
 
   // These are the heron, a leaf, open water and a fish.
   for at in [vec2(12, -16), vec2(-49, -1), vec2(50, -1), vec2(0, 30)] {
@@ -392,7 +390,7 @@ test "a new swamp is as it was at first, whatever the viewer was in the middle o
 
 test "one finger keeps hold of the heron while another floats a leaf" {
   set_time_limit(240s)
-  tab = open_undrawn_swamp()
+  tab = open_swamp()
   tab.finger_down(css("canvas"), 368, 104, finger: 1)
   tab.finger_down(css("canvas"), 520, 160, finger: 2)
   tab.finger_up(finger: 2)
@@ -406,7 +404,7 @@ test "one finger keeps hold of the heron while another floats a leaf" {
 test "a finger lets go when it lifts behind the help, or its touch is interrupted" {
   set_time_limit(240s)
   is_interrupted = each(false, true)
-  tab = open_undrawn_swamp()
+  tab = open_swamp()
   tab.finger_down(css("canvas"), 368, 104)
   tab.press("?")
   expect tab.count(css(".gripping")) == 1
@@ -423,7 +421,7 @@ test "a key that's held down pauses just once, but goes on warming the water" {
 
 test "a key that's held down floats just one leaf" {
   set_time_limit(240s)
-  tab = open_undrawn_swamp()
+  tab = open_swamp()
   hold_key(tab, "l", 10)
   wait(6s)
 
@@ -434,11 +432,11 @@ test "a key that's held down floats just one leaf" {
 
 test "a viewer with only a keyboard can follow a fish, and stop following it" {
   set_time_limit(240s)
-  tab = open_undrawn_swamp()
+  tab = open_swamp()
   tab.press("tab")
   hold_key(tab, "down", 14)
   tab.press("space")
-  expect tab.count(css(".fish-card")) == 1
+  expect has_card(tab)
   tab.press_in("Stop following", "enter")
   expect tab.count(css(".fish-card")) == 0
 }
@@ -474,7 +472,7 @@ test "the mouse and the keyboard can each hold and drag the heron, a leaf and a 
     (vec2(-50, 0), vec2(-30, 0)),
     (vec2(-10, 0), vec2(-30, 0)),
   )
-  tab = open_undrawn_swamp()
+  tab = open_swamp()
   drag_with(tab, device, from, to)
   wait(2s)
   expect tab.count(css(".gripping")) == 1
@@ -487,7 +485,7 @@ test "the mouse and the keyboard can each hold and drag the heron, a leaf and a 
 test "the mouse and the keyboard can each pick out the very fish that's nearest" {
   set_time_limit(240s)
   (device, at) = (each(Device.all), vec2(-10, 30))
-  tab = open_undrawn_swamp()
+  tab = open_swamp()
   nearest = twin().school.fish.min_by(fish => (fish.seen_at() - at).length())
   drag_with(tab, device, at, at)
   expect air_on_card(tab) == nearest?.diver.lung.air
@@ -495,7 +493,7 @@ test "the mouse and the keyboard can each pick out the very fish that's nearest"
 
 test "the keyboard's ring stays in the window, and lets go when the focus leaves it" {
   set_time_limit(240s)
-  tab = open_undrawn_swamp()
+  tab = open_swamp()
   tab.press("tab")
   expect tab.is_visible("The arrow keys move the ring. Space touches, holds and leads.")
   hold_key(tab, "right", 29)

@@ -2,10 +2,10 @@
 import shading { Vec2, vec2 }
 import test_tabs { BrowserTab, css, open_tab, wait }
 import ./life/fish { Fish }
-import ./looking {
-  air_on_card, brightness, can_grip_at, color_at, hold_key, open_undrawn_swamp, pass_frames,
-  point_at, press_arrows, press_at, twin,
-}
+import ./testing/pages { find_fish, open_swamp, pass_frames, twin }
+import ./testing/pointing { can_grip_at, color_at, hold_key, point_at, press_arrows, press_at }
+import ./testing/reading { air_on_card, brightness, has_card, plight_on_card }
+import ./testing/swamps { run_for }
 
 with test_tabs
 
@@ -14,12 +14,6 @@ fn is_fresh(fish: Fish) -> Bool {
   lung = fish.diver.lung
   lung.air - lung.joining_level() > 13_500 and 20 < fish.at().y < 40 and fish.at().x.abs() < 30
 }
-
-fn find_fish(is_wanted: fn(Fish) -> Bool) -> Fish {
-  twin().school.fish.first_where(fish => is_wanted(fish)) else panic("there's no such fish")
-}
-
-fn card(tab: BrowserTab) -> Text { tab.texts(css(".fish-card p")).join("") }
 
 // Whether the followed fish is here, going by the bright collar that's drawn around it.
 fn is_collared(tab: BrowserTab, at: Vec2) -> Bool {
@@ -30,35 +24,34 @@ fn is_collared(tab: BrowserTab, at: Vec2) -> Bool {
 
 test "a fish that's dragged says that it's following, and swims to the pointer" {
   set_time_limit(240s)
-  tab = open_undrawn_swamp()
-  chosen = find_fish(is_fresh)
+  tab = open_swamp()
+  chosen = find_fish(twin(), is_fresh)
   pointer = chosen.seen_at() + vec2(30, 0)
   press_at(tab, chosen.seen_at())
-  expect card(tab) == "Resting, with air to spare"
+  expect plight_on_card(tab) == "Resting, with air to spare"
   point_at(tab, pointer)
-  expect card(tab) == "Following your lead" and tab.count(css(".gripping")) == 1
+  expect plight_on_card(tab) == "Following your lead" and tab.count(css(".gripping")) == 1
 
   pass_frames(tab, 20)
   expect is_collared(tab, pointer) and air_on_card(tab) == chosen.diver.lung.air - 4_500
   tab.pointer_up()
-  expect card(tab) == "Resting, with air to spare" and tab.count(css(".gripping")) == 0
+  expect plight_on_card(tab) == "Resting, with air to spare" and tab.count(css(".gripping")) == 0
 }
 
 test "a press that moves two units leads nothing, and nor does a drag from empty water" {
   set_time_limit(240s)
-  tab = open_undrawn_swamp()
+  tab = open_swamp()
   var swamp = twin()
-  chosen = find_fish(is_fresh)
+  chosen = find_fish(swamp, is_fresh)
   press_at(tab, chosen.seen_at())
   point_at(tab, chosen.seen_at() + vec2(2, 0))
   wait(5s)
-  expect card(tab) == "Resting, with air to spare"
+  expect plight_on_card(tab) == "Resting, with air to spare"
   tab.pointer_up()
 
   pass_frames(tab, 1)
-  for _ in 0..315 { swamp.tick() }
-  untouched = swamp.school.fish.first_where(fish => fish.quirk == chosen.quirk)
-  expect is_collared(tab, (untouched else panic("it's gone")).seen_at())
+  run_for(edit swamp, 5250ms)
+  expect is_collared(tab, find_fish(swamp, fish => fish.quirk == chosen.quirk).seen_at())
 
   press_at(tab, empty_water(swamp.school.fish))
   for fish in swamp.school.fish[..5] { point_at(tab, fish.seen_at()) }
@@ -73,20 +66,20 @@ fn empty_water(all: [Fish]) -> Vec2 {
 test "the ring leads a fish while Space is held and it has the focus" {
   set_time_limit(240s)
   tabs_away = each(false, true)
-  tab = open_undrawn_swamp()
-  at = find_fish(is_fresh).seen_at().map(length => (length / 2).round() * 2)
+  tab = open_swamp()
+  at = find_fish(twin(), is_fresh).seen_at().map(length => (length / 2).round() * 2)
   tab.press("tab")
   press_arrows(tab, at)
   tab.key_down("space")
   tab.press("right")
-  expect tab.count(css(".fish-card")) == 1 and card(tab) != "Following your lead"
+  expect has_card(tab) and plight_on_card(tab) != "Following your lead"
   hold_key(tab, "right", 8)
   tab.key_repeat("space")
   pass_frames(tab, 12)
-  expect card(tab) == "Following your lead" and is_collared(tab, at + vec2(20, 0))
+  expect plight_on_card(tab) == "Following your lead" and is_collared(tab, at + vec2(20, 0))
 
   if tabs_away { tab.press("tab") } else { tab.key_up("space") }
-  expect tab.count(css(".fish-card")) == 1 and card(tab) != "Following your lead"
+  expect has_card(tab) and plight_on_card(tab) != "Following your lead"
 }
 
 fn finger_down(tab: BrowserTab, finger: Int, at: Vec2) {
@@ -99,16 +92,17 @@ fn finger_move(tab: BrowserTab, finger: Int, to: Vec2) {
 
 test "a second finger can't take a led fish or choose another, nor scare it off with the heron" {
   set_time_limit(240s)
-  tab = open_undrawn_swamp()
-  (chosen, pointer) = (find_fish(is_fresh), vec2(-20, 25))
+  tab = open_swamp()
+  (chosen, pointer) = (find_fish(twin(), is_fresh), vec2(-20, 25))
   finger_down(tab, 1, chosen.seen_at())
   finger_move(tab, 1, pointer)
-  other = find_fish(fish => fish.at().x > 40 and 20 < fish.at().y < 35)
+  other = find_fish(twin(), fish => fish.at().x > 40 and 20 < fish.at().y < 35)
   for at in [other.seen_at(), empty_water(twin().school.fish)] {
     finger_down(tab, 2, at)
     finger_move(tab, 2, at + vec2(0, 10))
     tab.finger_up(finger: 2)
-    expect card(tab) == "Following your lead" and air_on_card(tab) == chosen.diver.lung.air
+    expect plight_on_card(tab) == "Following your lead"
+      and air_on_card(tab) == chosen.diver.lung.air
   }
 
   finger_down(tab, 2, vec2(12, -16))
@@ -119,13 +113,13 @@ test "a second finger can't take a led fish or choose another, nor scare it off 
 
 test "a fish that's dragged into the trees waits for play, and then stops under the waterline" {
   set_time_limit(240s)
-  tab = open_undrawn_swamp()
-  chosen = find_fish(is_fresh)
+  tab = open_swamp()
+  chosen = find_fish(twin(), is_fresh)
   tab.click("Pause")
   press_at(tab, chosen.seen_at())
   for at in [vec2(12, -1), vec2(12, -16), vec2(30, -20)] { point_at(tab, at) }
   pass_frames(tab, 8)
-  expect card(tab) == "Following your lead" and is_collared(tab, chosen.seen_at())
+  expect plight_on_card(tab) == "Following your lead" and is_collared(tab, chosen.seen_at())
 
   tab.press("p")
   pass_frames(tab, 20)
@@ -139,8 +133,8 @@ test "a fish that's dragged into the trees waits for play, and then stops under 
 // A test's pointer can't leave the window, so life/leading.tests has those cases.
 test "a fish that's led to the window's edge stays in view, and closing its card ends the leading" {
   set_time_limit(240s)
-  tab = open_undrawn_swamp()
-  press_at(tab, find_fish(is_fresh).seen_at())
+  tab = open_swamp()
+  press_at(tab, find_fish(twin(), is_fresh).seen_at())
   point_at(tab, vec2(79.75, 20))
   pass_frames(tab, 32)
   expect [vec2(74.6, 20), vec2(78, 23.4)].all(at => brightness(color_at(tab, at)) > 400)
@@ -152,13 +146,13 @@ test "a fish that's led to the window's edge stays in view, and closing its card
 
 test "a led fish's card says when it has to go up for air, and when it's following again" {
   set_time_limit(240s)
-  tab = open_undrawn_swamp()
-  chosen = find_fish(fish => 6_000 < fish.diver.lung.air < 8_000 and 20 < fish.at().y < 40)
+  tab = open_swamp()
+  chosen = find_fish(twin(), fish => 6_000 < fish.diver.lung.air < 8_000 and 20 < fish.at().y < 40)
   press_at(tab, chosen.seen_at())
   point_at(tab, vec2(-50, 30))
   var said = List<Text>()
   for _ in 0..40 {
-    if said.last() != card(tab) { said.push(card(tab)) }
+    if said.last() != plight_on_card(tab) { said.push(plight_on_card(tab)) }
     wait(250ms)
   }
 
@@ -172,9 +166,9 @@ test "a led fish's card says when it has to go up for air, and when it's followi
 
 test "a faint thread joins a led fish to the pointer, in the water and above it, until it's let go" {
   set_time_limit(240s)
-  tab = open_undrawn_swamp()
+  tab = open_swamp()
   tab.click("Pause")
-  start = find_fish(is_fresh).seen_at()
+  start = find_fish(twin(), is_fresh).seen_at()
   pointer = vec2(start.x, -16)
   samples =
     [12, 9, -14].map(y => vec2(start.x, F32(y))) + [pointer - vec2(0, 2), start + vec2(3, -9)]
@@ -190,7 +184,7 @@ test "a faint thread joins a led fish to the pointer, in the water and above it,
   tab.pointer_up()
   pass_frames(tab, 1)
   expect samples.map(at => brightness(color_at(tab, at))) == before
-  expect tab.count(css(".fish-card")) == 1
+  expect has_card(tab)
 }
 
 test "the hint and the help mention leading" {
@@ -203,14 +197,14 @@ test "the hint and the help mention leading" {
 test "a click or a tap in the swamp takes the focus from the ring, which lets go" {
   set_time_limit(240s)
   is_tap = each(false, true)
-  tab = open_undrawn_swamp()
+  tab = open_swamp()
   tab.press("tab")
-  press_arrows(tab, find_fish(is_fresh).seen_at())
+  press_arrows(tab, find_fish(twin(), is_fresh).seen_at())
   tab.key_down("space")
   hold_key(tab, "right", 4)
-  expect card(tab) == "Following your lead" and tab.is_focused(css(".marker"))
+  expect plight_on_card(tab) == "Following your lead" and tab.is_focused(css(".marker"))
 
   if is_tap { finger_down(tab, 1, vec2(-70, 10)) } else { press_at(tab, vec2(-70, 10)) }
   if is_tap { tab.finger_up() } else { tab.pointer_up() }
-  expect card(tab) == "Resting, with air to spare" and not tab.is_focused(css(".marker"))
+  expect plight_on_card(tab) == "Resting, with air to spare" and not tab.is_focused(css(".marker"))
 }

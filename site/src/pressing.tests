@@ -4,11 +4,9 @@ import test_tabs { BrowserTab, css, role, wait }
 import ./draw/fish_art { FishArt, opacity_at, part_in_view }
 import ./draw/stage
 import ./life/fish { Fish }
-import ./life/swamp { Swamp }
-import ./looking {
-  air_on_card, brightness, can_grip_at, open_undrawn_swamp, open_window, pass_frames, press_at,
-  twin,
-}
+import ./testing/pages { find_fish, open_swamp, pass_frames, twin }
+import ./testing/pointing { can_grip_at, press_at }
+import ./testing/reading { air_on_card, brightness, card_footer, row_names }
 
 with test_tabs
 
@@ -22,26 +20,24 @@ fn click(tab: BrowserTab, x: F64, y: F64) {
   tab.pointer_up()
 }
 
-fn footer(tab: BrowserTab) -> List<Text> { tab.texts(css(".fish-card footer > *")) }
-
 test "a press on a fish's body follows and leads that fish, though another's head is nearer" {
   set_time_limit(240s)
-  tab = open_window(1280, 720, 10s)
+  tab = open_swamp(size: (1280, 720), after: 10s)
   tab.click("Pause")
   pebble: List<Text> = ["Air: 34,162 of 36,400", "With Pebble"]
   for (x, y) in [(612.0, 375.0), (604.0, 389.0)] {
     click(tab, x, y)
-    expect footer(tab) == pebble
+    expect card_footer(tab) == pebble
   }
 
   press(tab, 612, 375)
   tab.point_at(css("canvas"), 652, 375)
-  expect footer(tab) == pebble and tab.is_visible("Following your lead")
+  expect card_footer(tab) == pebble and tab.is_visible("Following your lead")
   tab.pointer_up()
 
   // No fish is drawn here.
   click(tab, 320, 380)
-  expect footer(tab)[0].ends_with(" of 21,131")
+  expect card_footer(tab)[0].ends_with(" of 21,131")
 }
 
 fn is_solid_at(fish: Fish, at: Vec2) -> Bool { opacity_at(FishArt(fish), at) == 1 }
@@ -64,7 +60,7 @@ fn overlap(all: [Fish], companies: [Int]) -> (Vec2, Fish, Fish) {
 
 test "where two fish overlap, a press follows the one in front, which a chosen row can change" {
   set_time_limit(240s)
-  tab = open_undrawn_swamp()
+  tab = open_swamp()
   tab.click("Pause")
   school = twin().school
   companies = school.census().companies()
@@ -76,16 +72,16 @@ test "where two fish overlap, a press follows the one in front, which a chosen r
 
   tab.press("c")
   row = companies.find(far.rhythm) else panic("it has no row")
-  tab.click(role(:button, tab.texts(css(".roll .name"))[row]))
+  tab.click(role(:button, row_names(tab)[row]))
   press_at(tab, at)
   tab.pointer_up()
   expect air_on_card(tab) == far.diver.lung.air
 }
 
 fn lead_to_the_waterline(tab: BrowserTab) {
-  all = twin().school.fish
-  fresh = all.first_where(fish => fish.diver.lung.air > 30_000 and 20 < fish.at().y < 40)
-  at = part_in_view(fresh else panic("there's no such fish"), all)
+  swamp = twin()
+  fresh = find_fish(swamp, fish => fish.diver.lung.air > 30_000 and 20 < fish.at().y < 40)
+  at = part_in_view(fresh, swamp.school.fish)
   tab.finger_down(css("canvas"), F64(320 + at.x * 4), F64(168 + at.y * 4))
   tab.finger_move(css("canvas"), 520, 88)
   wait(6s)
@@ -99,29 +95,29 @@ fn has_leaf_at(tab: BrowserTab, x: F32) -> Bool {
 
 test "a press just under the waterline follows the fish there, and one just over it floats a leaf" {
   set_time_limit(240s)
-  tab = open_undrawn_swamp()
+  tab = open_swamp()
   lead_to_the_waterline(tab)
   tab.press("p")
   tab.finger_up()
-  led = footer(tab)
+  led = card_footer(tab)
   tab.click("Stop following")
 
   click(tab, 520, 195)
-  expect footer(tab) == led
+  expect card_footer(tab) == led
   click(tab, 440, 180)
-  expect footer(tab) == led
+  expect card_footer(tab) == led
   tab.press("p")
   expect has_leaf_at(tab, 440) and not has_leaf_at(tab, 520)
 }
 
 test "while a fish is led, another finger's press just under the waterline does nothing" {
   set_time_limit(240s)
-  tab = open_undrawn_swamp()
+  tab = open_swamp()
   lead_to_the_waterline(tab)
-  led = footer(tab)
+  led = card_footer(tab)
   tab.finger_down(css("canvas"), 520, 194, finger: 2)
   tab.finger_up(finger: 2)
-  expect footer(tab) == led and tab.is_visible("Following your lead")
+  expect card_footer(tab) == led and tab.is_visible("Following your lead")
   tab.finger_up()
   expect not has_leaf_at(tab, 520)
 }
@@ -134,19 +130,18 @@ fn can_grip(tab: BrowserTab, x: F64, y: F64) -> Bool {
 
 test "in a very wide window, a led fish, a new leaf and the heron all get near to the edges" {
   set_time_limit(600s)
-  tab = open_window(1920, 450, 10s)
-  var swamp = Swamp(1, stage.half_width(stage.camera_for(F32(1920) / 450)))
-  for _ in 0..675 { swamp.tick() }
-  all = swamp.school.fish
-  fresh = all.first_where(
+  tab = open_swamp(size: (1920, 450), after: 10s)
+  swamp = twin(half_width: stage.half_width(stage.camera_for(F32(1920) / 450)), after: 10s)
+  fresh = find_fish(
+    swamp,
     fish => fish.diver.course == :waiting
       and fish.diver.lung.air > 25_000
       and 0 < fish.at().x < 30
-      and 15 < fish.at().y < 36
+      and 15 < fish.at().y < 36,
   )
-  at = part_in_view(fresh else panic("there's no such fish"), all)
+  at = part_in_view(fresh, swamp.school.fish)
   press(tab, 960 + F64(at.x) * 450 / 104, F64(at.y + 42) * 450 / 104)
-  expect air_on_card(tab) == fresh?.diver.lung.air
+  expect air_on_card(tab) == fresh.diver.lung.air
   tab.point_at(css("canvas"), 1880, 260)
   pass_frames(tab, 60)
 

@@ -1,15 +1,14 @@
 // Taps on the buttons and the roll's rows. Places are in pixels from the window's top left.
 import test_tabs { BrowserTab, css, open_tab, role, wait }
-import ./looking { air_on_card, open_window }
+import ./testing/pages { open_swamp }
+import ./testing/reading { air_on_card, chosen_rows, has_card, plight_on_card, row_names }
 
 with test_tabs
-
-fn has_card(tab: BrowserTab) -> Bool { tab.count(css(".fish-card")) == 1 }
 
 test "a tap on a fish keeps its card, though the card's close button comes under the finger" {
   set_time_limit(240s)
   (width, height, x, y) = each((375, 553, 330.0, 418.0), (360, 640, 315.0, 505.0))
-  tab = open_window(width, height, 0s, is_touch: true)
+  tab = open_swamp(size: (width, height), after: 0s, is_touch: true)
   tab.tap(role(:button, "Roll of the companies"))
   wait(10s)
   tab.finger_down(css("canvas"), x, y)
@@ -22,7 +21,7 @@ test "a tap on a fish keeps its card, though the card's close button comes under
 
 test "lifting a finger from the swamp works nothing, whatever has come under it meanwhile" {
   set_time_limit(400s)
-  tab = open_window(375, 553, 10s, is_touch: true)
+  tab = open_swamp(size: (375, 553), after: 10s, is_touch: true)
   tab.press("p")
 
   // With the roll open, the card comes up at the bottom.
@@ -50,21 +49,19 @@ fn lifts_quietly(tab: BrowserTab, x: F64, y: F64, key: Str?) -> Bool {
   tab.screen() == shown
 }
 
-fn chosen(tab: BrowserTab) -> List<Text> { tab.texts(css(".roll [aria-pressed=true]")) }
-
 // In this swamp, Fern breaks up in the frame after 13.5 s, and the rows below it move up.
 test "a tap chooses the row that it began on, though another has taken its place, or none if it has gone" {
   set_time_limit(240s)
   is_on_fern = each(false, true)
-  tab = open_window(640, 416, 13500ms, is_touch: true)
+  tab = open_swamp(after: 13500ms, is_touch: true)
   tab.press("c")
-  names = tab.texts(css(".roll .name"))
+  names = row_names(tab)
   row = (names.find("Fern") else panic("Fern has gone")) + if is_on_fern { 0 } else { 1 }
   tab.finger_down(css(".roll li:nth-child({row + 1})"), 150, 10)
   wait(250ms)
-  expect tab.texts(css(".roll .name"))[row] != names[row]
+  expect row_names(tab)[row] != names[row]
   tab.finger_up()
-  expect chosen(tab) == if is_on_fern { names[..0] } else { names[row..=row] }
+  expect chosen_rows(tab) == if is_on_fern { names[..0] } else { names[row..=row] }
 }
 
 // A finger other than the first taps the middle of the target.
@@ -80,13 +77,11 @@ fn lead_a_fish(tab: BrowserTab, x: F64, y: F64) {
   expect is_led(tab)
 }
 
-fn is_led(tab: BrowserTab) -> Bool {
-  tab.count(css(".fish-card p", text: "Following your lead")) == 1
-}
+fn is_led(tab: BrowserTab) -> Bool { plight_on_card(tab) == "Following your lead" }
 
 test "while one finger leads a fish, another can pause, choose a row, close the card and start again" {
   set_time_limit(240s)
-  tab = open_window(390, 664, 10s, is_touch: true)
+  tab = open_swamp(size: (390, 664), after: 10s, is_touch: true)
   lead_a_fish(tab, 195, 463)
   air = air_on_card(tab)
   tap_too(tab, role(:button, "Pause"))
@@ -98,7 +93,7 @@ test "while one finger leads a fish, another can pause, choose a row, close the 
 
   tap_too(tab, role(:button, "Roll of the companies"))
   tap_too(tab, css(".roll li:nth-child(2)"))
-  expect chosen(tab) == tab.texts(css(".roll .name"))[1..2] and is_led(tab)
+  expect chosen_rows(tab) == row_names(tab)[1..2] and is_led(tab)
   tap_too(tab, role(:button, "Stop following"))
   tab.finger_move(css("canvas"), 100, 400)
   expect tab.count(css(".fish-card, .gripping")) == 0
@@ -107,8 +102,7 @@ test "while one finger leads a fish, another can pause, choose a row, close the 
   lead_a_fish(tab, 195, 463)
   tap_too(tab, role(:button, "Start again with new fish"))
   tab.finger_move(css("canvas"), 100, 400)
-  expect tab.count(css(".fish-card, .gripping")) == 0
-    and tab.texts(css(".roll .name")) == ["Strays"]
+  expect tab.count(css(".fish-card, .gripping")) == 0 and row_names(tab) == ["Strays"]
 }
 
 type Way = second_finger | finger | mouse | enter
@@ -117,7 +111,7 @@ type Way = second_finger | finger | mouse | enter
 test "Float a leaf floats just one, by a tap beside a held heron, a lone tap, a click or Enter" {
   set_time_limit(240s)
   way = each(Way.all)
-  tab = open_window(390, 664, 1s, is_touch: true)
+  tab = open_swamp(size: (390, 664), after: 1s, is_touch: true)
   button = role(:button, "Float a leaf")
   match way {
     :second_finger => {
@@ -179,18 +173,18 @@ fn take_hold(tab: BrowserTab, hold: Hold) {
 test "the buttons and the rows answer a tap just once, whatever else is being held" {
   set_time_limit(240s)
   hold = each(Hold.all)
-  tab = open_window(390, 664, 4s, is_touch: true)
+  tab = open_swamp(size: (390, 664), after: 4s, is_touch: true)
   tab.press("c")
   tab.finger_down(css("canvas"), 195, 463)
   tab.finger_up()
   take_hold(tab, hold)
-  expect has_card(tab) and chosen(tab).is_empty()
+  expect has_card(tab) and chosen_rows(tab).is_empty()
 
   tap_too(tab, role(:button, "Pause"))
   expect tab.is_visible("Play")
   for row in [1, 2] {
     tap_too(tab, css(".roll li:nth-child({row + 1})"))
-    expect chosen(tab) == tab.texts(css(".roll .name"))[row..=row]
+    expect chosen_rows(tab) == row_names(tab)[row..=row]
   }
 
   tap_too(tab, role(:button, "How it works"))
@@ -201,7 +195,7 @@ test "the buttons and the rows answer a tap just once, whatever else is being he
   tap_too(tab, role(:button, "Stop following"))
   expect not has_card(tab)
   tap_too(tab, role(:button, "Start again with new fish"))
-  expect tab.texts(css(".roll .name")) == ["Strays"]
+  expect row_names(tab) == ["Strays"]
   tap_too(tab, role(:button, "Roll of the companies"))
   expect tab.count(css(".roll")) == 0
 }

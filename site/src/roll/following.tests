@@ -3,16 +3,18 @@ import shading { vec2 }
 import test_tabs { BrowserTab, css, role, wait }
 import ../life/fish { Fish }
 import ../life/swamp { Swamp }
-import ../looking {
-  brightness, color_at, hold_key, is_bronze, open_undrawn_swamp, pass_frames, press_at, run_until,
-  twin,
+import ../testing/pages { find_fish, open_swamp, pass_frames, run_until, twin }
+import ../testing/pointing { color_at, hold_key, press_at }
+import ../testing/reading {
+  brightness, chosen_rows, first_numbers, is_bronze, number_in, row_names,
 }
+import ../testing/swamps { run_for }
 
 with test_tabs
 
 // The rhythm of the company that has this name in the roll.
 fn rhythm_of(tab: BrowserTab, swamp: Swamp, name: Str) -> Int {
-  row = tab.texts(css(".roll .name")).find(name) else panic("there's no such row")
+  row = row_names(tab).find(name) else panic("there's no such row")
   swamp.school.census().companies()[row]
 }
 
@@ -31,7 +33,7 @@ fn in_the_clear(swamp: Swamp, rhythm: Int) -> List<Fish> {
 // The names of two companies that are in clear view, and six fish of each.
 fn two_in_view(tab: BrowserTab, swamp: Swamp) -> List<(Text, List<Fish>)> {
   var found = List<(Text, List<Fish>)>()
-  for name in tab.texts(css(".roll .name")).filter(name => name != "Strays") {
+  for name in row_names(tab).filter(name => name != "Strays") {
     clear = in_the_clear(swamp, rhythm_of(tab, swamp, name))
     if clear.size >= 6 { found.push((name, clear[..6])) }
   }
@@ -43,12 +45,10 @@ fn light_on(tab: BrowserTab, sample: [Fish]) -> Int {
   sample.sum(fish => brightness(color_at(tab, fish.seen_at())))
 }
 
-fn pressed(tab: BrowserTab) -> List<Text> { tab.texts(css(".roll [aria-pressed=true]")) }
-
 test "by day and by night, a chosen company stands out, and the rest are dim but still there" {
   set_time_limit(1200s)
   seconds = F32(each(45, 150))
-  tab = open_undrawn_swamp()
+  tab = open_swamp()
   var swamp = twin()
   run_until(tab, edit swamp, now => now.seconds() > seconds)
   tab.click("Pause")
@@ -71,16 +71,14 @@ test "by day and by night, a chosen company stands out, and the rest are dim but
 
 test "a company's name floats with it, and stays inside a window that leaves the company outside" {
   set_time_limit(240s)
-  tab = open_undrawn_swamp()
-  var swamp = twin()
-  for _ in 0..40 * 60 { swamp.tick() }
-  wait(40s)
+  tab = open_swamp(after: 43750ms)
+  swamp = twin(after: 43750ms)
   tab.click("Pause")
   tab.press("c")
-  names = tab.texts(css(".roll .name")).filter(name => name != "Strays")
+  names = row_names(tab).filter(name => name != "Strays")
   for name in names {
     tab.click(role(:button, name))
-    expect pressed(tab) == [name] and tab.texts(css(".name-tag")) == [name]
+    expect chosen_rows(tab) == [name] and tab.texts(css(".name-tag")) == [name]
     (box, rhythm) = (tab.bounding_box(css(".name-tag")), rhythm_of(tab, swamp, name))
     expect swamp.school.fish.any(
       fish => fish.rhythm == rhythm
@@ -100,42 +98,41 @@ test "a company's name floats with it, and stays inside a window that leaves the
 
   expect lefts.min() == 0.0 and lefts.max() == 360.0 - tab.bounding_box(css(".name-tag")).width
   tab.click(role(:button, "Strays"))
-  expect pressed(tab) == ["Strays"] and tab.count(css(".name-tag")) == 0
+  expect chosen_rows(tab) == ["Strays"] and tab.count(css(".name-tag")) == 0
 }
 
 test "the focus stays on its row as others come and go, and in the roll when its own row goes" {
   set_time_limit(240s)
-  tab = open_undrawn_swamp()
+  tab = open_swamp()
   tab.press("c")
-  expect tab.texts(css(".roll .name"))
-    == ["Fern", "Sedge", "Willow", "Moss", "Rush", "Cinder", "Amber", "Strays"]
+  expect row_names(tab) == ["Fern", "Sedge", "Willow", "Moss", "Rush", "Cinder", "Amber", "Strays"]
   name = each("Willow", "Strays", "Fern")
   tab.focus(role(:button, name))
   hold_key(tab, "enter", 3)
-  expect pressed(tab) == [name]
+  expect chosen_rows(tab) == [name]
 
   wait(25s)
-  expect tab.texts(css(".roll .name"))
+  expect row_names(tab)
     == ["Lotus", "Sedge", "Willow", "Iris", "Pebble", "Cinder", "Amber", "Clove", "Strays"]
   if name == "Fern" {
     expect tab.is_focused(css(".roll ul"))
   } else {
-    expect tab.is_focused(role(:button, name)) and pressed(tab) == [name]
+    expect tab.is_focused(role(:button, name)) and chosen_rows(tab) == [name]
     tab.press("space")
   }
 
-  expect pressed(tab).is_empty() and tab.count(css(".name-tag")) == 0
+  expect chosen_rows(tab).is_empty() and tab.count(css(".name-tag")) == 0
 }
 
 test "with the roll open and a row followed, the swamp fares just as its unwatched twin does" {
   set_time_limit(240s)
-  tab = open_undrawn_swamp()
+  tab = open_swamp()
   var swamp = twin()
   tab.press("c")
   for name in ["Fern", "Willow", "Strays"] {
     tab.click(role(:button, name))
     wait(10s)
-    for _ in 0..600 { swamp.tick() }
+    run_for(edit swamp, 10s)
   }
 
   (together, alone) = (swamp.tally.together, swamp.tally.alone)
@@ -152,7 +149,7 @@ test "with the roll open and a row followed, the swamp fares just as its unwatch
 
 test "the page says for five seconds of swamp time that a followed company has broken up" {
   set_time_limit(240s)
-  tab = open_undrawn_swamp()
+  tab = open_swamp()
   tab.press("c")
   tab.click(role(:button, "Fern"))
   tab.press("c")
@@ -176,7 +173,7 @@ test "the page says for five seconds of swamp time that a followed company has b
 
 test "starting again clears the names, the minute, the notices and what's followed" {
   set_time_limit(240s)
-  tab = open_undrawn_swamp()
+  tab = open_swamp()
   tab.press("c")
   tab.click(role(:button, "Fern"))
   wait(10s)
@@ -184,21 +181,13 @@ test "starting again clears the names, the minute, the notices and what's follow
   expect tab.count(css(".news p, .name-tag")) == 2
 
   tab.click("Start again with new fish")
-  expect tab.count(css(".news p, .name-tag")) == 0 and pressed(tab).is_empty()
-  expect tab.texts(css(".roll .name")) == ["Strays"]
+  expect tab.count(css(".news p, .name-tag")) == 0 and chosen_rows(tab).is_empty()
+  expect row_names(tab) == ["Strays"]
   expect first_numbers(tab, ".roll .members") == [352]
   gulps = tab.texts(css(".readings dd"))[1..].sum(words => number_in(words, 3))
   expect first_numbers(tab, ".roll .sums") == [gulps]
   wait(5s)
-  expect tab.texts(css(".roll .name")).has("Sedge")
-}
-
-fn number_in(words: Str, position: Int) -> Int {
-  words.words().list()[position].to_int() else panic("that isn't a number")
-}
-
-fn first_numbers(tab: BrowserTab, selector: Str) -> List<Int> {
-  tab.texts(css(selector)).map(words => number_in(words, 0))
+  expect row_names(tab).has("Sedge")
 }
 
 fn touch(tab: BrowserTab, fish: Fish) {
@@ -208,7 +197,7 @@ fn touch(tab: BrowserTab, fish: Fish) {
 
 test "a company and a fish of another both stay bright with the roll closed, until a new swamp" {
   set_time_limit(400s)
-  tab = open_undrawn_swamp()
+  tab = open_swamp()
   var swamp = twin()
   run_until(tab, edit swamp, now => now.seconds() > 45)
   tab.click("Pause")
@@ -237,11 +226,13 @@ test "a company and a fish of another both stay bright with the roll closed, unt
 
 test "a stray's card says so" {
   set_time_limit(240s)
-  tab = open_undrawn_swamp()
-  all = twin().school.fish
-  stray = all.first_where(
-    fish => 15 < fish.at().y < 40 and all.count(other => other.rhythm == fish.rhythm) < 10
+  tab = open_swamp()
+  swamp = twin()
+  all = swamp.school.fish
+  stray = find_fish(
+    swamp,
+    fish => 15 < fish.at().y < 40 and all.count(other => other.rhythm == fish.rhythm) < 10,
   )
-  touch(tab, stray else panic("there's no stray"))
+  touch(tab, stray)
   expect tab.texts(css(".fish-card .company")) == ["A stray"]
 }

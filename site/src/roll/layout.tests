@@ -1,20 +1,20 @@
 // How the roll shares a small window with the rest of the page.
 import shading { vec2 }
 import test_tabs { BrowserTab, becomes_true, css, role, wait }
-import ../looking { air_on_card, press_arrows, visit_sized }
+import ../testing/pages { open_swamp }
+import ../testing/pointing { press_arrows }
+import ../testing/reading { air_on_card, chosen_rows, has_card, row_names }
 
 with test_tabs
 
 // The roll is open and a fish is followed. A unit is 4.74 pixels, and the surface is at 347.
 fn open_on_phone() -> BrowserTab {
-  tab = visit_sized(360, 740, is_touch: true)
-  tab.set_gpu_drawing(false)
-  wait(30s)
+  tab = open_swamp(size: (360, 740), after: 30s, is_touch: true)
   tab.click("Pause")
   tab.tap(role(:button, "Roll of the companies"))
   tab.finger_down(css("canvas"), 180, 490)
   tab.finger_up()
-  expect tab.count(css(".fish-card")) == 1
+  expect has_card(tab)
   tab
 }
 
@@ -27,8 +27,8 @@ fn depth_of(tab: BrowserTab, row: Int) -> F64 {
 test "on a phone, every row can be chosen by touch and by keyboard, and the swamp feels none of it" {
   set_time_limit(240s)
   tab = open_on_phone()
-  (list, chosen) = (css(".roll ul"), css(".roll [aria-pressed=true]"))
-  (names, card) = (tab.texts(css(".roll .name")), tab.texts(css(".fish-card")))
+  list = css(".roll ul")
+  (names, card) = (row_names(tab), tab.texts(css(".fish-card")))
   height = tab.bounding_box(list).height
   expect depth_of(tab, names.size - 1) > height
 
@@ -43,7 +43,7 @@ test "on a phone, every row can be chosen by touch and by keyboard, and the swam
     tab.finger_down(list, 280, depth_of(tab, row))
     expect tab.count(css(".gripping")) == 0
     tab.finger_up()
-    expect tab.texts(chosen) == [name]
+    expect chosen_rows(tab) == [name]
   }
 
   tab.finger_down(css(".roll header"), 130, 10)
@@ -54,7 +54,7 @@ test "on a phone, every row can be chosen by touch and by keyboard, and the swam
   for row, name in names {
     tab.press("tab")
     tab.press("space")
-    expect tab.texts(chosen) == [name] and 0 < depth_of(tab, row) < height
+    expect chosen_rows(tab) == [name] and 0 < depth_of(tab, row) < height
   }
 
   expect tab.texts(css(".fish-card")) == card
@@ -106,9 +106,7 @@ test "in any window, the roll leaves the controls, the card and the water uncove
 
 // The heron ends up 72 units to the left of where it began, over the first leaf or next to it.
 fn hide_heron(width: Int, height: Int) -> BrowserTab {
-  tab = visit_sized(width, height)
-  tab.set_gpu_drawing(false)
-  wait(4s)
+  tab = open_swamp(size: (width, height), after: 4s)
   tab.press("c")
   wait(250ms)
   expect tab.count(css(".heron-handle")) == 0

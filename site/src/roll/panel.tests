@@ -1,7 +1,9 @@
 import test_tabs { BrowserTab, css, open_tab, role, wait }
 import ../life/minute { Happening }
 import ../life/swamp { Swamp }
-import ../looking { hold_key, visit_sized }
+import ../testing/pages { open_swamp, twin }
+import ../testing/pointing { hold_key }
+import ../testing/reading { row_names }
 
 with test_tabs
 
@@ -71,14 +73,11 @@ fn path_in(tab: BrowserTab, row: Int, kind: Str) -> Text? {
 
 test "after 100 seconds the roll has five companies and the strays, with all of the last minute" {
   set_time_limit(1200s)
-  tab = visit_sized(1280, 720)
-  tab.set_gpu_drawing(false)
-  wait(100s)
+  tab = open_swamp(size: (1280, 720), after: 100s)
   tab.press("c")
-  var swamp = Swamp(1, 92.44444)
-  for _ in 0..6075 { swamp.tick() }
+  swamp = twin(half_width: 92.44444, after: 100s)
 
-  names = tab.texts(css(".roll .name"))
+  names = row_names(tab)
   expect names.size == 6 and Set.of(names).size == 6 and names[5] == "Strays"
   all = companies(swamp)
   sizes = List.filled_by(6, row => swamp.school.fish.count(fish => row_of(all, fish.rhythm) == row))
