@@ -7,7 +7,10 @@ import ./life/ripples { Ring }
 import ./life/swamp { Swamp }
 import ./rules/lung { Lung }
 import ./testing/pages { find_fish, open_swamp, pass_frames, run_until, twin }
-import ./testing/pointing { can_grip_at, color_at, hold_key, point_at, press_arrows, press_at }
+import ./testing/pointing {
+  can_grip_at, click_at, color_at, finger_down_at, finger_move_to, hold_key, middle_of, point_at,
+  press_arrows, press_at, tap_at,
+}
 import ./testing/reading { air_on_card, brightness, has_card, is_bronze, is_leaf_green, is_slate }
 
 with test_tabs
@@ -108,8 +111,7 @@ test "a green leaf floats with a pink flower on it, and shades the water below" 
 test "a press floats a leaf, which can be picked up again and dragged" {
   set_time_limit(240s)
   tab = open_swamp(is_drawn: true)
-  press_at(tab, vec2(50, -8))
-  tab.pointer_up()
+  click_at(tab, vec2(50, -8))
   point_at(tab, vec2(0, 20))
   pass_frames(tab, 3)
   expect is_leaf_green(color_at(tab, vec2(54, -1)))
@@ -229,8 +231,7 @@ test "a fish that's touched is ringed, and its card follows it through a breath"
   tab = open_swamp(is_drawn: true)
   var swamp = twin()
   index = swamp.school.fish.find_where(fish => 10 < fish.at().y < 30) else panic("none is there")
-  press_at(tab, swamp.school.fish[index].seen_at())
-  tab.pointer_up()
+  click_at(tab, swamp.school.fish[index].seen_at())
 
   run_until(tab, edit swamp, now => not now.school.fish[index].diver.lung.is_nearly_due())
   chosen = swamp.school.fish[index]
@@ -289,8 +290,7 @@ fn follow(tab: BrowserTab, is_wanted: fn(Fish) -> Bool) {
     swamp,
     fish => fish.diver.course == :waiting and 15 < fish.at().y < 40 and is_wanted(fish),
   )
-  press_at(tab, part_in_view(found, swamp.school.fish))
-  tab.pointer_up()
+  click_at(tab, part_in_view(found, swamp.school.fish))
 }
 
 test "the card goes when its fish is eaten, and the page says so" {
@@ -298,8 +298,7 @@ test "the card goes when its fish is eaten, and the page says so" {
   tab = open_swamp(is_drawn: true)
   var swamp = twin()
   prey = next_catch(swamp)
-  press_at(tab, swamp.school.fish[prey].seen_at())
-  tab.pointer_up()
+  click_at(tab, swamp.school.fish[prey].seen_at())
 
   run_until(tab, edit swamp, now => now.school.fish[prey].diver.course == :gulping)
   expect tab.texts(css(".fish-card p")) == ["Gulping"]
@@ -351,7 +350,7 @@ test "another pointer doesn't drag off the leaf that a finger is holding" {
   set_time_limit(240s)
   tab = open_swamp(is_drawn: true)
   tab.set_gpu_drawing(false)
-  tab.finger_down(css("canvas"), 520, 160)
+  finger_down_at(tab, vec2(50, -2))
   point_at(tab, vec2(-20, 0))
   pass_frames(tab, 3)
   expect is_leaf_green(color_at(tab, vec2(54, -1)))
@@ -391,10 +390,9 @@ test "a new swamp is as it was at first, whatever the viewer was in the middle o
 test "one finger keeps hold of the heron while another floats a leaf" {
   set_time_limit(240s)
   tab = open_swamp()
-  tab.finger_down(css("canvas"), 368, 104, finger: 1)
-  tab.finger_down(css("canvas"), 520, 160, finger: 2)
-  tab.finger_up(finger: 2)
-  tab.finger_move(css("canvas"), 240, 104, finger: 1)
+  finger_down_at(tab, vec2(12, -16))
+  tap_at(tab, vec2(50, -2), finger: 2)
+  finger_move_to(tab, vec2(-20, -16))
   wait(2s)
   expect can_grip_at(tab, vec2(50, -1))
   expect can_grip_at(tab, vec2(-20, -16)) and not can_grip_at(tab, vec2(12, -16))
@@ -405,7 +403,7 @@ test "a finger lets go when it lifts behind the help, or its touch is interrupte
   set_time_limit(240s)
   is_interrupted = each(false, true)
   tab = open_swamp()
-  tab.finger_down(css("canvas"), 368, 104)
+  finger_down_at(tab, vec2(12, -16))
   tab.press("?")
   expect tab.count(css(".gripping")) == 1
   if is_interrupted { tab.cancel_touch() } else { tab.finger_up() }
@@ -512,6 +510,6 @@ test "the keyboard's ring stays in the window, and lets go when the focus leaves
 }
 
 fn middle_of_ring(tab: BrowserTab) -> (F64, F64) {
-  box = tab.bounding_box(css(".marker"))
-  ((box.x + box.width / 2).round(), (box.y + box.height / 2).round())
+  (x, y) = middle_of(tab, ".marker")
+  (x.round(), y.round())
 }

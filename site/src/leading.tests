@@ -3,7 +3,10 @@ import shading { Vec2, vec2 }
 import test_tabs { BrowserTab, css, open_tab, wait }
 import ./life/fish { Fish }
 import ./testing/pages { find_fish, open_swamp, pass_frames, twin }
-import ./testing/pointing { can_grip_at, color_at, hold_key, point_at, press_arrows, press_at }
+import ./testing/pointing {
+  can_grip_at, click_at, color_at, finger_down_at, finger_move_to, hold_key, point_at, press_arrows,
+  press_at, tap_at,
+}
 import ./testing/reading { air_on_card, brightness, has_card, plight_on_card }
 import ./testing/swamps { run_for }
 
@@ -82,31 +85,23 @@ test "the ring leads a fish while Space is held and it has the focus" {
   expect has_card(tab) and plight_on_card(tab) != "Following your lead"
 }
 
-fn finger_down(tab: BrowserTab, finger: Int, at: Vec2) {
-  tab.finger_down(css("canvas"), F64(320 + at.x * 4), F64(168 + at.y * 4), finger: finger)
-}
-
-fn finger_move(tab: BrowserTab, finger: Int, to: Vec2) {
-  tab.finger_move(css("canvas"), F64(320 + to.x * 4), F64(168 + to.y * 4), finger: finger)
-}
-
 test "a second finger can't take a led fish or choose another, nor scare it off with the heron" {
   set_time_limit(240s)
   tab = open_swamp()
   (chosen, pointer) = (find_fish(twin(), is_fresh), vec2(-20, 25))
-  finger_down(tab, 1, chosen.seen_at())
-  finger_move(tab, 1, pointer)
+  finger_down_at(tab, chosen.seen_at())
+  finger_move_to(tab, pointer)
   other = find_fish(twin(), fish => fish.at().x > 40 and 20 < fish.at().y < 35)
   for at in [other.seen_at(), empty_water(twin().school.fish)] {
-    finger_down(tab, 2, at)
-    finger_move(tab, 2, at + vec2(0, 10))
+    finger_down_at(tab, at, finger: 2)
+    finger_move_to(tab, at + vec2(0, 10), finger: 2)
     tab.finger_up(finger: 2)
     expect plight_on_card(tab) == "Following your lead"
       and air_on_card(tab) == chosen.diver.lung.air
   }
 
-  finger_down(tab, 2, vec2(12, -16))
-  finger_move(tab, 2, vec2(-20, -16))
+  finger_down_at(tab, vec2(12, -16), finger: 2)
+  finger_move_to(tab, vec2(-20, -16), finger: 2)
   pass_frames(tab, 20)
   expect is_collared(tab, pointer) and can_grip_at(tab, vec2(-20, -16))
 }
@@ -204,7 +199,6 @@ test "a click or a tap in the swamp takes the focus from the ring, which lets go
   hold_key(tab, "right", 4)
   expect plight_on_card(tab) == "Following your lead" and tab.is_focused(css(".marker"))
 
-  if is_tap { finger_down(tab, 1, vec2(-70, 10)) } else { press_at(tab, vec2(-70, 10)) }
-  if is_tap { tab.finger_up() } else { tab.pointer_up() }
+  if is_tap { tap_at(tab, vec2(-70, 10)) } else { click_at(tab, vec2(-70, 10)) }
   expect plight_on_card(tab) == "Resting, with air to spare" and not tab.is_focused(css(".marker"))
 }

@@ -1,6 +1,8 @@
-// Taps on the buttons and the roll's rows. Places are in pixels from the window's top left.
+// Taps on the buttons and the roll's rows.
+import shading { Vec2, vec2 }
 import test_tabs { BrowserTab, css, open_tab, role, wait }
 import ./testing/pages { open_swamp }
+import ./testing/pointing { can_grip_at, finger_down_at, finger_move_to, pixel, press_at, tap_at }
 import ./testing/reading { air_on_card, chosen_rows, has_card, plight_on_card, row_names }
 
 with test_tabs
@@ -11,8 +13,7 @@ test "a tap on a fish keeps its card, though the card's close button comes under
   tab = open_swamp(size: (width, height), after: 0s, is_touch: true)
   tab.tap(role(:button, "Roll of the companies"))
   wait(10s)
-  tab.finger_down(css("canvas"), x, y)
-  tab.finger_up()
+  tap_at(tab, pixel(tab, x, y))
   wait(1s)
   expect has_card(tab)
   tab.tap(role(:button, "Stop following"))
@@ -27,7 +28,7 @@ test "lifting a finger from the swamp works nothing, whatever has come under it 
   // With the roll open, the card comes up at the bottom.
   tab.press("c")
   for (x, y) in [(335.0, 412.0), (345.0, 425.0), (318.0, 418.0), (200.0, 430.0)] {
-    expect lifts_quietly(tab, x, y, key: none)
+    expect lifts_quietly(tab, pixel(tab, x, y), key: none)
     tab.press_in("Stop following", "enter")
   }
 
@@ -35,14 +36,14 @@ test "lifting a finger from the swamp works nothing, whatever has come under it 
   tab.press("c")
   for (x, y) in [(40.0, 60.0), (200.0, 100.0), (4.0, 300.0), (100.0, 400.0)] {
     for (open, close) in [("c", "c"), ("?", "escape")] {
-      expect lifts_quietly(tab, x, y, key: open)
+      expect lifts_quietly(tab, pixel(tab, x, y), key: open)
       tab.press(close)
     }
   }
 }
 
-fn lifts_quietly(tab: BrowserTab, x: F64, y: F64, key: Str?) -> Bool {
-  tab.finger_down(css("canvas"), x, y)
+fn lifts_quietly(tab: BrowserTab, at: Vec2, key: Str?) -> Bool {
+  finger_down_at(tab, at)
   if key is some(pressed) { tab.press(pressed) }
   shown = tab.screen()
   tab.finger_up()
@@ -71,9 +72,13 @@ fn tap_too(tab: BrowserTab, target: Str) {
   tab.finger_up(finger: 2)
 }
 
-fn lead_a_fish(tab: BrowserTab, x: F64, y: F64) {
-  tab.finger_down(css("canvas"), x, y)
-  tab.finger_move(css("canvas"), x + 60, y)
+// At 390 by 664, these are on a fish and on the heron.
+const on_a_fish = vec2(0, 33)
+const on_the_heron = vec2(6, -14)
+
+fn lead_a_fish(tab: BrowserTab) {
+  finger_down_at(tab, on_a_fish)
+  finger_move_to(tab, on_a_fish + vec2(12, 0))
   expect is_led(tab)
 }
 
@@ -82,7 +87,7 @@ fn is_led(tab: BrowserTab) -> Bool { plight_on_card(tab) == "Following your lead
 test "while one finger leads a fish, another can pause, choose a row, close the card and start again" {
   set_time_limit(240s)
   tab = open_swamp(size: (390, 664), after: 10s, is_touch: true)
-  lead_a_fish(tab, 195, 463)
+  lead_a_fish(tab)
   air = air_on_card(tab)
   tap_too(tab, role(:button, "Pause"))
   wait(500ms)
@@ -95,13 +100,13 @@ test "while one finger leads a fish, another can pause, choose a row, close the 
   tap_too(tab, css(".roll li:nth-child(2)"))
   expect chosen_rows(tab) == row_names(tab)[1..2] and is_led(tab)
   tap_too(tab, role(:button, "Stop following"))
-  tab.finger_move(css("canvas"), 100, 400)
+  finger_move_to(tab, vec2(-19, 21))
   expect tab.count(css(".fish-card, .gripping")) == 0
 
   tab.finger_up()
-  lead_a_fish(tab, 195, 463)
+  lead_a_fish(tab)
   tap_too(tab, role(:button, "Start again with new fish"))
-  tab.finger_move(css("canvas"), 100, 400)
+  finger_move_to(tab, vec2(-19, 21))
   expect tab.count(css(".fish-card, .gripping")) == 0 and row_names(tab) == ["Strays"]
 }
 
@@ -115,7 +120,7 @@ test "Float a leaf floats just one, by a tap beside a held heron, a lone tap, a 
   button = role(:button, "Float a leaf")
   match way {
     :second_finger => {
-      tab.finger_down(css("canvas"), 224, 220)
+      finger_down_at(tab, on_the_heron)
       tap_too(tab, button)
       expect tab.count(css(".gripping")) == 1
       tab.finger_up()
@@ -129,8 +134,7 @@ test "Float a leaf floats just one, by a tap beside a held heron, a lone tap, a 
   wait(6s)
   var covered = 0
   for x in 5..390 by 10 {
-    tab.point_at(css("canvas"), F64(x), 305)
-    covered += 10 * tab.count(css(".can-grip"))
+    if can_grip_at(tab, pixel(tab, F64(x), 305)) { covered += 10 }
   }
 
   expect 120 <= covered <= 190
@@ -151,9 +155,9 @@ type Hold =
 fn take_hold(tab: BrowserTab, hold: Hold) {
   match hold {
     :nothing => {}
-    :led_fish => lead_a_fish(tab, 195, 463)
-    :heron => tab.finger_down(css("canvas"), 224, 220)
-    :new_leaf => tab.finger_down(css("canvas"), 350, 300)
+    :led_fish => lead_a_fish(tab)
+    :heron => finger_down_at(tab, on_the_heron)
+    :new_leaf => finger_down_at(tab, vec2(30, 1))
     :slider => tab.finger_down("Water temperature", 20, 8)
     :card => tab.finger_down(css(".fish-card"), 40, 20)
     :button => tab.finger_down(role(:button, "Float a leaf"), 16, 16)
@@ -162,10 +166,7 @@ fn take_hold(tab: BrowserTab, hold: Hold) {
       tab.finger_down(css(".roll ul"), 150, 100)
       tab.finger_move(css(".roll ul"), 150, 70)
     }
-    :mouse => {
-      tab.point_at(css("canvas"), 224, 220)
-      tab.pointer_down()
-    }
+    :mouse => press_at(tab, on_the_heron)
   }
 }
 
@@ -175,8 +176,7 @@ test "the buttons and the rows answer a tap just once, whatever else is being he
   hold = each(Hold.all)
   tab = open_swamp(size: (390, 664), after: 4s, is_touch: true)
   tab.press("c")
-  tab.finger_down(css("canvas"), 195, 463)
-  tab.finger_up()
+  tap_at(tab, on_a_fish)
   take_hold(tab, hold)
   expect has_card(tab) and chosen_rows(tab).is_empty()
 

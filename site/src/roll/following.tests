@@ -4,7 +4,7 @@ import test_tabs { BrowserTab, css, role, wait }
 import ../life/fish { Fish }
 import ../life/swamp { Swamp }
 import ../testing/pages { find_fish, open_swamp, pass_frames, run_until, twin }
-import ../testing/pointing { color_at, hold_key, press_at }
+import ../testing/pointing { click_at, color_at, hold_key, middle_of, pixel }
 import ../testing/reading {
   brightness, chosen_rows, first_numbers, is_bronze, number_in, row_names,
 }
@@ -79,11 +79,12 @@ test "a company's name floats with it, and stays inside a window that leaves the
   for name in names {
     tab.click(role(:button, name))
     expect chosen_rows(tab) == [name] and tab.texts(css(".name-tag")) == [name]
-    (box, rhythm) = (tab.bounding_box(css(".name-tag")), rhythm_of(tab, swamp, name))
+    (x, y) = middle_of(tab, ".name-tag")
+    (tag, rhythm) = (pixel(tab, x, y), rhythm_of(tab, swamp, name))
     expect swamp.school.fish.any(
       fish => fish.rhythm == rhythm
-        and (F64(320 + fish.at().x * 4) - (box.x + box.width / 2)).abs() < 56
-        and (F64(168 + fish.at().y * 4) - (box.y + box.height / 2)).abs() < 56
+        and (fish.at().x - tag.x).abs() < 14
+        and (fish.at().y - tag.y).abs() < 14
     )
   }
 
@@ -190,11 +191,6 @@ test "starting again clears the names, the minute, the notices and what's follow
   expect row_names(tab).has("Sedge")
 }
 
-fn touch(tab: BrowserTab, fish: Fish) {
-  press_at(tab, fish.seen_at())
-  tab.pointer_up()
-}
-
 test "a company and a fish of another both stay bright with the roll closed, until a new swamp" {
   set_time_limit(400s)
   tab = open_swamp()
@@ -204,7 +200,7 @@ test "a company and a fish of another both stay bright with the roll closed, unt
   tab.press("c")
   [(name, chosen), (other, rest)] = two_in_view(tab, swamp) else panic("there aren't two")
   (own, others) = (rest[..1], rest.filter(fish => (fish.at() - rest[0].at()).length() > 5))
-  touch(tab, own[0])
+  click_at(tab, own[0].seen_at())
   pass_frames(tab, 1)
   before = [chosen[..], own, others[..]].map(sample => light_on(tab, sample))
 
@@ -233,6 +229,6 @@ test "a stray's card says so" {
     swamp,
     fish => 15 < fish.at().y < 40 and all.count(other => other.rhythm == fish.rhythm) < 10,
   )
-  touch(tab, stray)
+  click_at(tab, stray.seen_at())
   expect tab.texts(css(".fish-card .company")) == ["A stray"]
 }

@@ -1,19 +1,21 @@
 // How the roll shares a small window with the rest of the page.
-import shading { vec2 }
+import shading { Vec2, vec2 }
 import test_tabs { BrowserTab, becomes_true, css, role, wait }
 import ../testing/pages { open_swamp }
-import ../testing/pointing { press_arrows }
+import ../testing/pointing {
+  can_grip_at, finger_down_at, finger_move_to, middle_of, pixel, point_at, press_arrows, press_at,
+  tap_at,
+}
 import ../testing/reading { air_on_card, chosen_rows, has_card, row_names }
 
 with test_tabs
 
-// The roll is open and a fish is followed. A unit is 4.74 pixels, and the surface is at 347.
+// The roll is open and a fish is followed.
 fn open_on_phone() -> BrowserTab {
   tab = open_swamp(size: (360, 740), after: 30s, is_touch: true)
   tab.click("Pause")
   tab.tap(role(:button, "Roll of the companies"))
-  tab.finger_down(css("canvas"), 180, 490)
-  tab.finger_up()
+  tap_at(tab, vec2(0, 30))
   expect has_card(tab)
   tab
 }
@@ -64,24 +66,22 @@ test "on a phone, the heron can be dragged while the roll is open" {
   set_time_limit(240s)
   tab = open_on_phone()
   tab.click("Play")
-  var heron: F64? = none
-  for x in 10..350 by 10 {
-    if is_grippable(tab, F64(x)) { heron = F64(x) - 40 }
+
+  // This is as high as the heron's head, which can be gripped for 9 units to each side.
+  var heron: Vec2? = none
+  for x in -36..36 by 2 {
+    if can_grip_at(tab, vec2(F32(x), -29)) { heron = vec2(F32(x) - 8, -29) }
   }
 
   from = heron else panic("the heron is out of reach")
-  to = if from < 180 { 290.0 } else { 70.0 }
-  tab.finger_down(css("canvas"), from, 210)
-  tab.finger_move(css("canvas"), to, 150)
+  to = vec2(if from.x < 0 { 23 } else { -23 }, -29)
+  finger_down_at(tab, from)
+
+  // The finger ends up over the roll.
+  finger_move_to(tab, vec2(to.x, -42))
   wait(2s)
   tab.finger_up()
-  expect is_grippable(tab, to) and not is_grippable(tab, from)
-}
-
-// This is as high as the heron's head.
-fn is_grippable(tab: BrowserTab, x: F64) -> Bool {
-  tab.point_at(css("canvas"), x, 210)
-  tab.count(css(".can-grip")) == 1
+  expect can_grip_at(tab, to) and not can_grip_at(tab, from)
 }
 
 test "in any window, the roll leaves the controls, the card and the water uncovered" {
@@ -119,72 +119,61 @@ fn hide_heron(width: Int, height: Int) -> BrowserTab {
   tab
 }
 
-fn middle_of_handle(tab: BrowserTab) -> (F64, F64) {
-  box = tab.bounding_box(css(".heron-handle"))
-  (box.x + box.width / 2, box.y + box.height / 2)
-}
-
-fn can_grip(tab: BrowserTab, x: F64, y: F64) -> Bool {
-  tab.point_at(css("canvas"), x, y)
-  tab.count(css(".can-grip")) == 1
-}
-
 test "a heron that's behind the roll has a handle below it, which drags it out and nothing else" {
   set_time_limit(240s)
   (width, height) = each((1280, 720), (740, 360))
   tab = hide_heron(width, height)
-  (unit, roll) = (F64(height) / 104, tab.bounding_box(css(".roll")))
-  (x, y) = middle_of_handle(tab)
+  roll = tab.bounding_box(css(".roll"))
+  (x, y) = middle_of(tab, ".heron-handle")
   expect roll.x < x < roll.x + roll.width and y > roll.y + roll.height + 12
   expect tab.bounding_box(css(".heron-handle")).width >= 24
 
-  // The handle is under the heron's body, which is 25 units from the top.
+  // The handle is under the heron's body, which is 17 units above the surface.
+  handle = pixel(tab, x, y)
   tab.press("c")
   wait(250ms)
   expect tab.count(css(".heron-handle")) == 0
-  expect [-8, 8, -10, 10].map(by => can_grip(tab, x + F64(by) * unit, 25 * unit))
+  expect [-8, 8, -10, 10].map(by => can_grip_at(tab, vec2(handle.x + F32(by), -17)))
     == [true, true, false, false]
   tab.press("c")
   wait(250ms)
 
   // The drag passes over the roll's rows.
-  to = roll.x + roll.width + 30 * unit
-  expect can_grip(tab, x, y)
+  to = pixel(tab, roll.x + roll.width, y) + vec2(30, 0)
+  expect can_grip_at(tab, handle)
   tab.pointer_down()
-  tab.point_at(css("canvas"), x + 20, roll.y + roll.height - 20)
-  tab.point_at(css("canvas"), to, y)
+  point_at(tab, pixel(tab, x + 20, roll.y + roll.height - 20))
+  point_at(tab, to)
   wait(3s)
   tab.pointer_up()
-  expect can_grip(tab, to, 25 * unit) and not can_grip(tab, to, y)
+  expect can_grip_at(tab, vec2(to.x, -17)) and not can_grip_at(tab, to)
   expect tab.count(css(".heron-handle, .gripping, .roll [aria-pressed=true]")) == 0
 
   // The first leaf is where it was.
-  expect can_grip(tab, F64(width) * 0.19, y)
+  expect can_grip_at(tab, pixel(tab, F64(width) * 0.19, y))
 }
 
 test "a press on the lowest part of the handle drags the heron, and picks no fish" {
   set_time_limit(240s)
   (width, height) = each((1280, 720), (740, 360))
   tab = hide_heron(width, height)
-  (x, y) = middle_of_handle(tab)
+  (x, y) = middle_of(tab, ".heron-handle")
 
   // The handle is round, and its box is that of a square on its corner.
   lowest = y + tab.bounding_box(css(".heron-handle")).height / 8.0.sqrt() - 0.5
-  tab.point_at(css("canvas"), x, lowest)
-  tab.pointer_down()
-  tab.point_at(css("canvas"), x + 40, lowest)
+  press_at(tab, pixel(tab, x, lowest))
+  point_at(tab, pixel(tab, x + 40, lowest))
   wait(2s)
-  expect (middle_of_handle(tab).0 - x - 40).abs() < 1 and tab.count(css(".fish-card")) == 0
+  expect (middle_of(tab, ".heron-handle").0 - x - 40).abs() < 1
+    and tab.count(css(".fish-card")) == 0
 }
 
 test "a fish that waits under the handle can be picked where it shows" {
   set_time_limit(240s)
   tab = hide_heron(1280, 720)
-  (x, _) = middle_of_handle(tab)
-  (waiting, lowest) = (49.0 * 720 / 104, 47.3 * 720 / 104)
-  tab.point_at(css("canvas"), x, 500)
-  tab.pointer_down()
-  tab.point_at(css("canvas"), x, 100)
+  (x, _) = middle_of(tab, ".heron-handle")
+  press_at(tab, pixel(tab, x, 500))
+  point_at(tab, pixel(tab, x, 100))
   expect becomes_true(
     20s,
     () => tab.is_visible("Following your lead") and air_on_card(tab) > 12_000,
@@ -195,7 +184,9 @@ test "a fish that waits under the handle can be picked where it shows" {
   air = air_on_card(tab)
   tab.click("Stop following")
 
-  expect can_grip(tab, x, lowest) and not can_grip(tab, x, waiting - 1)
+  // The handle is drawn down to about 5.4 units, and the fish waits at 7.
+  across = pixel(tab, x, 0).x
+  expect can_grip_at(tab, vec2(across, 5.3)) and not can_grip_at(tab, vec2(across, 6.85))
   tab.pointer_down()
   expect air_on_card(tab) == air
 }
@@ -203,11 +194,11 @@ test "a fish that waits under the handle can be picked where it shows" {
 test "the keyboard's ring can drag the heron by its handle too" {
   set_time_limit(240s)
   tab = hide_heron(640, 416)
-  (x, _) = middle_of_handle(tab)
+  (x, _) = middle_of(tab, ".heron-handle")
   tab.focus(css(".marker"))
-  press_arrows(tab, vec2(F32(x - 320) / 4, 2))
+  press_arrows(tab, vec2(pixel(tab, x, 0).x, 2))
   tab.key_down("space")
   press_arrows(tab, vec2(10, 0))
   wait(2s)
-  expect (middle_of_handle(tab).0 - x - 40).abs() < 1
+  expect (middle_of(tab, ".heron-handle").0 - x - 40).abs() < 1
 }
