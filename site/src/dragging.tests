@@ -3,7 +3,8 @@ import shading { vec2 }
 import test_tabs { css, wait }
 import ./testing/pages { open_swamp, pass_frames, twin }
 import ./testing/pointing {
-  can_grip_at, click_at, color_at, finger_down_at, finger_move_to, point_at, press_at, tap_at,
+  can_grip_at, click_at, color_at, finger_down_at, finger_move_to, middle_of_grip, pixel, point_at,
+  press_at, tap_at,
 }
 import ./testing/reading { brightness, is_leaf_green, is_slate }
 
@@ -102,4 +103,21 @@ test "a finger lets go when it lifts behind the help, or its touch is interrupte
   expect tab.count(css(".gripping")) == 1
   if is_interrupted { tab.cancel_touch() } else { tab.finger_up() }
   expect tab.count(css(".gripping")) == 0
+}
+
+test "a heron that's dragged in a pause stays where it is, and goes there in play" {
+  set_time_limit(240s)
+  tab = open_swamp()
+  tab.click("Pause")
+  start = middle_of_grip(tab, 330, 430, 104)
+  expect (start - 380).abs() <= 4
+  press_at(tab, pixel(tab, 368, 104))
+  point_at(tab, pixel(tab, 520, 104))
+  tab.pointer_up()
+  wait(3s)
+  expect middle_of_grip(tab, 330, 430, 104) == start
+
+  tab.click("Play")
+  wait(3s)
+  expect (middle_of_grip(tab, 480, 580, 104) - 532).abs() <= 4
 }

@@ -1,15 +1,15 @@
 // What a press in the swamp gets, on the page.
 import shading { Vec2, vec2 }
-import test_tabs { BrowserTab, role, wait }
+import test_tabs { BrowserTab, css, role, wait }
 import ./draw/fish_art { FishArt, opacity_at, part_in_view }
 import ./draw/stage
 import ./life/fish { Fish }
 import ./testing/pages { find_fish, open_swamp, pass_frames, twin }
 import ./testing/pointing {
-  can_grip_at, click_at, color_at, finger_down_at, finger_move_to, pixel, point_at, press_at,
-  tap_at,
+  can_grip_at, click_at, color_at, finger_down_at, finger_move_to, middle_of_grip, pixel, point_at,
+  press_at, tap_at,
 }
-import ./testing/reading { air_on_card, brightness, card_footer, row_names }
+import ./testing/reading { air_on_card, brightness, card_footer, has_card, row_names }
 
 with test_tabs
 
@@ -154,4 +154,26 @@ test "in a very wide window, a led fish, a new leaf and the heron all get near t
   wait(8s)
   tab.pointer_up()
   expect can_grip_at(tab, pixel(tab, 1875, 110)) and not can_grip_at(tab, pixel(tab, 1795, 110))
+}
+
+// The left bank is at x = 200, and a leaf keeps 4 units inside it.
+test "in a window wider than five to one, a leaf that's floated beyond a bank comes inside it" {
+  set_time_limit(240s)
+  tab = open_swamp(size: (2400, 400), after: 4s)
+  click_at(tab, pixel(tab, 40, 162))
+  wait(1s)
+  expect (middle_of_grip(tab, 170, 260, 162) - 215).abs() <= 4
+  expect not can_grip_at(tab, pixel(tab, 40, 162))
+}
+
+test "the mouse's left button follows a fish, and its right button doesn't" {
+  set_time_limit(240s)
+  tab = open_swamp(size: (1280, 720), after: 10s)
+  tab.click("Pause")
+
+  // Both clicks are in the middle of the window.
+  tab.right_click(css("canvas"))
+  expect not has_card(tab)
+  click_at(tab, pixel(tab, 640, 360))
+  expect card_footer(tab) == ["Air: 10,020 of 43,062", "A stray"]
 }

@@ -86,3 +86,14 @@ pub fn press_arrows(tab: BrowserTab, by: Vec2) {
     }
   }
 }
+
+// The middle of what can be gripped along this row of pixels, between these two columns.
+pub fn middle_of_grip(tab: BrowserTab, from: Int, to: Int, y: F64) -> F64 {
+  var found = List<Int>()
+  for x in from..=to by 2 {
+    if can_grip_at(tab, pixel(tab, F64(x), y)) { found.push(x) }
+  }
+
+  expect not found.is_empty() and not found.has(from) and not found.has(to)
+  F64(found.sum()) / F64(found.size)
+}
