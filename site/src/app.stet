@@ -85,7 +85,7 @@ view Page() {
       on.pointerup={session.release(event.id)}
       on.pointercancel={session.release(event.id)}
     ></canvas>
-    if session.watch.followed is some(:company(rhythm)) { <NameTag company={rhythm}/> }
+    if session.watch.chosen_row is some(:company(rhythm)) { <NameTag company={rhythm}/> }
     if session.handle is not none { <HeronHandle/> }
     <Marker/>
     <div class="bar">

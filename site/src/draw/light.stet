@@ -27,7 +27,7 @@ pub fn Light.murk(self, at: Vec2) -> Rgb {
   shallow = rgb(0.02, 0.19, 0.22).mix(rgb(0.14, 0.21, 0.05), @heat * @heat)
   deep = rgb(0.002, 0.016, 0.028).mix(rgb(0, 0.022, 0.017), @heat * @heat)
   sunward = 0.65 + 0.5 * smoothstep(110, 0, (at.x - @sun_at.x).abs())
-  (deep + shallow * (exp(max(at.y - stage.brim, 0) * -0.062) * sunward)) * @sky.ambient
+  (deep + shallow * (exp(max(at.y - stage.waterline, 0) * -0.062) * sunward)) * @sky.ambient
 }
 
 // Where the sunbeam that reaches this place came through the surface.

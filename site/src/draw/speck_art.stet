@@ -4,7 +4,7 @@ import graphics { RenderPass }
 import shading { Quad, Rgb, Vec2, exp, fract, mix, random, rgb, sin, smoothstep, vec2 }
 import ../life/specks { Speck }
 import ./light { Light }
-import ./stage { bed, brim }
+import ./stage { bed, waterline }
 
 pub fn draw(edit pass: RenderPass, specks: [Speck], light: Light) {
   pass.draw_quads(
@@ -33,7 +33,7 @@ pub fn draw_motes(edit pass: RenderPass, light: Light) {
   draw_glimmers(edit pass, List.filled_by(260, k => {
     size = random(3 * k + 2)
     across = fract(random(3 * k) + light.seconds * mix(0.001, 0.004, size)) - 0.5
-    depth = mix(brim + 3, bed, random(3 * k + 1)) + sin(light.seconds * 0.3 + F32(k))
+    depth = mix(waterline + 3, bed, random(3 * k + 1)) + sin(light.seconds * 0.3 + F32(k))
     at = vec2(across * light.camera.size.x, depth)
     Glimmer {
       at,

@@ -1,9 +1,9 @@
 // How the swamp is laid out in the window. It's seen from the side, as through the glass of a tank,
-// with its surface as a band that runs from the horizon down to the brim.
+// with its surface as a band that runs from the horizon down to the waterline.
 import shading { Camera2d, Vec2, sin, vec2 }
 
 pub const horizon = -12.0
-pub const brim = 5.0
+pub const waterline = 5.0
 pub const bed = 53.0
 
 // A circle on the surface looks this many times as wide as it's high.
@@ -29,7 +29,7 @@ pub fn from_uv(camera: Camera2d, uv: Vec2) -> Vec2 { camera.top_left + uv * came
 
 pub fn to_uv(camera: Camera2d, at: Vec2) -> Vec2 { (at - camera.top_left) / camera.size }
 
-// The near edge of the surface, which heaves a little.
-pub fn brim_at(x: F32, seconds: F32) -> F32 {
-  brim + sin(x * 0.11 + seconds * 0.7) * 0.3 + sin(x * 0.29 - seconds * 1.1) * 0.13
+// The waterline as it's drawn. It's the near edge of the surface, and heaves a little.
+pub fn waterline_at(x: F32, seconds: F32) -> F32 {
+  waterline + sin(x * 0.11 + seconds * 0.7) * 0.3 + sin(x * 0.29 - seconds * 1.1) * 0.13
 }

@@ -1,4 +1,5 @@
-// The water's surface. It's a mirror in the distance, and lets the depths show nearer the brim.
+// The water's surface. It's a mirror in the distance, and lets the depths show nearer the
+// waterline.
 import gpu
 import graphics { RenderPass, Texture }
 import shading {
@@ -6,7 +7,7 @@ import shading {
 }
 import ../life/ripples { Ring }
 import ./light { Light }
-import ./stage { brim, brim_at, foreshortening, horizon, to_uv }
+import ./stage { foreshortening, horizon, to_uv, waterline, waterline_at }
 
 // Adds up the rings in a texture, so that they interfere where they overlap. Its red and green are
 // the water's slope, and its blue is the light on the crests.
@@ -34,20 +35,21 @@ fn wave(ring: Ring, offset: Vec2) -> Rgba {
 pub fn color_at(at: Vec2, forest: Texture, waves: Texture, light: Light) -> Rgba {
   uv = to_uv(light.camera, at)
   if at.y < horizon { return forest.sample(uv) }
-  below_brim = at.y - brim_at(at.x, light.seconds)
-  if below_brim > 3 { return transparent }
+  below_waterline = at.y - waterline_at(at.x, light.seconds)
+  if below_waterline > 3 { return transparent }
 
-  nearness = (at.y - horizon) / (brim - horizon)
+  nearness = (at.y - horizon) / (waterline - horizon)
   rings = waves.sample(uv)
   slope = swell(at, nearness, light.seconds) + rings.rg().map(tanh)
   mirrored = vec2(at.x, horizon - (at.y - horizon) * 1.1) + slope * vec2(1.6, 5)
   reflection = forest.sample(to_uv(light.camera, mirrored)).rgb() * rgb(0.66, 0.74, 0.68)
 
-  sheen = mix(1, 0.2, smoothstep(0, 0.8, nearness)) * light.cover(below_brim)
-  crests = tanh(rings.b * 1.3) * smoothstep(0, -0.8, below_brim)
-  lip = exp(abs(below_brim) * -6) * (0.1 + noise(vec2(at.x * 0.15, light.seconds * 0.5)) * 0.35)
+  sheen = mix(1, 0.2, smoothstep(0, 0.8, nearness)) * light.cover(below_waterline)
+  crests = tanh(rings.b * 1.3) * smoothstep(0, -0.8, below_waterline)
+  lip = exp(abs(below_waterline) * -6)
+    * (0.1 + noise(vec2(at.x * 0.15, light.seconds * 0.5)) * 0.35)
   glint = (light.sky.sun * 0.35 + light.sky.ambient * 0.4 + 0.15) * (crests + lip)
-  shadow = smoothstep(3, 0, below_brim) * light.cover(-below_brim) * 0.3
+  shadow = smoothstep(3, 0, below_waterline) * light.cover(-below_waterline) * 0.3
   (reflection * sheen + glint).with_alpha(sheen + shadow)
 }
 

@@ -21,7 +21,7 @@ pub data Fish {
   // The angle that its tail has reached in its beat.
   stroke: F32 = 0,
   fright_ticks: Int = 0,
-  // Whether it had next to no company at its latest gulp.
+  // Whether it had next to no companions at its latest gulp.
   was_alone: Bool = false,
   // A newcomer grows into view as this goes from 0 to 1.
   growth: F32 = 1,
@@ -50,7 +50,8 @@ pub fn Fish.build(self) -> F32 { build_for(rhythm.natural(@diver.lung.capacity))
 
 pub fn Fish.at(self) -> Vec2 { to_point(@diver.place) }
 
-// How far back from the viewer it swims, from 0 to 1. That only affects how it's drawn.
+// How far back from the viewer it swims, from 0 to 1. That decides how it's drawn, and so which
+// fish a press picks. The fish themselves see and steer in two dimensions.
 pub fn Fish.distance(self) -> F32 { fract(@quirk * 37) }
 
 // The surface is seen at a slant, so a fish that's farther back is drawn a little higher.

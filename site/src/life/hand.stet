@@ -2,7 +2,7 @@
 import shading { Vec2, abs, vec2 }
 import ../draw/fish_art { FishArt }
 import ../draw/scene
-import ../draw/stage { brim_at }
+import ../draw/stage { waterline_at }
 import ../roll/watch { Watch }
 import ./swamp { Swamp }
 
@@ -43,7 +43,7 @@ spec fn leaves_others_alone(now: Swamp, was: Swamp, finger: Finger) -> Bool {
   }
 }
 
-fn is_under_water(swamp: Swamp, at: Vec2) -> Bool { at.y > brim_at(at.x, swamp.seconds()) }
+fn is_under_water(swamp: Swamp, at: Vec2) -> Bool { at.y > waterline_at(at.x, swamp.seconds()) }
 
 // Where the heron's handle is, when it has one. That's below the roll, and it may dip into the
 // water.
@@ -94,7 +94,7 @@ pub fn press(
 
   // Under the waterline that's drawn, a press floats no leaf, and takes hold of nothing but the
   // heron's handle. Anywhere else, it picks no fish.
-  claim if at.y > brim_at(at.x, (old swamp).seconds()) {
+  claim if at.y > waterline_at(at.x, (old swamp).seconds()) {
     identical(swamp.leaves, (old swamp).leaves) and match held_by(swamp, finger) {
       none => true
       some(thing) => thing == :heron

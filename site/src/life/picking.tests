@@ -16,7 +16,7 @@ fn painting_order(swamp: Swamp, watch: Watch) -> List<Int> {
     .sorted_by(
       index => (
         swamp.followed == index,
-        watch.followed == census.group_of(all[index].rhythm),
+        watch.chosen_row == census.group_of(all[index].rhythm),
         -all[index].distance(),
       )
     )

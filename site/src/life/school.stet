@@ -53,7 +53,7 @@ pub spec fn School.has_divers_of(self, was: School) -> Bool {
 }
 
 // How many other fish are rising or gulping within sight of this one.
-pub spec fn School.company_of(self, index: Int) -> Int {
+pub spec fn School.companion_count(self, index: Int) -> Int {
   one = @fish.get(index) else return 0
   range_list(0, @fish.size).count(
     k => k != index
@@ -115,7 +115,7 @@ fn School.steer(edit self, around: Surroundings) {
 
 // The other fish that are rising or gulping within sight of this one.
 pub fn School.companions(self, index: Int) -> List<Fish> {
-  claim result.size == @company_of(index)
+  claim result.size == @companion_count(index)
 
   place = @fish[index].diver.place
   var found = List<Fish>()
@@ -134,7 +134,7 @@ fn School.meet_companions(edit self, index: Int) {
   heard = @companions(index).map(other => other.rhythm)
   census = @census()
   edit learner = @fish[index]
-  learner.was_alone = heard.size < tally.least_company
+  learner.was_alone = heard.size < tally.least_companions
   learner.rhythm = census.best_for(learner.rhythm, learner.diver.lung.capacity, heard)
 }
 

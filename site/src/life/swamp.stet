@@ -332,7 +332,8 @@ fn Swamp.land_strike(edit self, luck: Percent) {
 
   // Where it's exposed, the odds are those of its real companions, as if nothing else were there.
   claim @has_just_caught(prey)
-    == (was.exposes(was.school.fish[prey].diver) and luck < peril.odds(was.school.company_of(prey)))
+    == (was.exposes(was.school.fish[prey].diver)
+      and luck < peril.odds(was.school.companion_count(prey)))
 
   (index, at) = (@heron.prey.index, @heron.beak_at())
   fish = @school.fish[index]

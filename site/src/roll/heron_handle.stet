@@ -1,4 +1,4 @@
-// The handle that shows where the heron is, while the roll hides it.
+// The handle that shows where the heron is, while the roll hides it. The help calls it a pin.
 import icons { Icon }
 import ../draw/stage
 import ../life/hand { handle_at, handle_reach }

@@ -31,7 +31,7 @@ view Entry(row: Row, most: Int) {
     // doesn't read it out again each time that a figure changes.
     <button
       class="name plain"
-      aria-pressed={session.watch.followed == row.group}
+      aria-pressed={session.watch.chosen_row == row.group}
       on.click={session.choose_row(row.group)}
       on.keydown.enter={if event.repeat { event.prevent_default() }}
     >

@@ -15,15 +15,16 @@ pub data Notice { at: Int, news: News }
 
 pub type Watch {
   pub readonly names: Names,
-  pub readonly followed: Group?,
+  // The row of the roll that the viewer is following. The swamp keeps which fish they're following.
+  pub readonly chosen_row: Group?,
   pub readonly notices: List<Notice>,
 }
 
-pub fn Watch.new() -> Watch { Watch { names: Names(), followed: none, notices: [] } }
+pub fn Watch.new() -> Watch { Watch { names: Names(), chosen_row: none, notices: [] } }
 
 // Choosing the row that's being followed lets go of it.
 pub fn Watch.choose(edit self, group: Group) {
-  @followed = if @followed == group { none } else { some(group) }
+  @chosen_row = if @chosen_row == group { none } else { some(group) }
 }
 
 spec fn ticked(swamp: Swamp) -> Swamp {
@@ -46,11 +47,11 @@ pub fn Watch.tick(edit self, edit swamp: Swamp) {
   }
 
   // Following ends just when its company falls below ten, and the viewer is told.
-  claim if was.followed is some(:company(rhythm))
+  claim if was.chosen_row is some(:company(rhythm))
       and group_in(swamp.school.fish, rhythm) == :strays {
-    @followed is none and @notices.has(Notice { at: swamp.ticks, news: :broken_up(rhythm) })
+    @chosen_row is none and @notices.has(Notice { at: swamp.ticks, news: :broken_up(rhythm) })
   } else {
-    @followed == was.followed
+    @chosen_row == was.chosen_row
   }
 
   // The viewer is told when their fish is caught. A notice stays for 300 ticks, and none is made
@@ -64,7 +65,7 @@ pub fn Watch.tick(edit self, edit swamp: Swamp) {
   claim every notice in @notices {
     was.notices.has(notice) or match notice.news {
       :fish_caught => (old swamp).followed is some(index) and swamp.has_just_caught(index)
-      :broken_up(rhythm) => was.followed == Group.company(rhythm) and @followed is none
+      :broken_up(rhythm) => was.chosen_row == Group.company(rhythm) and @chosen_row is none
     }
   }
 
@@ -78,8 +79,8 @@ pub fn Watch.tick(edit self, edit swamp: Swamp) {
 
   companies = swamp.school.census().companies()
   @names.give(companies)
-  if @followed is some(:company(rhythm)) and not companies.has(rhythm) {
-    @followed = none
+  if @chosen_row is some(:company(rhythm)) and not companies.has(rhythm) {
+    @chosen_row = none
     @notices.push(Notice { at: now, news: :broken_up(rhythm) })
   }
 }
@@ -98,12 +99,12 @@ pub fn Watch.prominences(self, swamp: Swamp) -> List<Prominence> {
   claim result.size == swamp.school.fish.size
   claim every index, fish in swamp.school.fish {
     (result[index] == :dim)
-      == (@followed is not none
-        and @followed != group_in(swamp.school.fish, fish.rhythm)
+      == (@chosen_row is not none
+        and @chosen_row != group_in(swamp.school.fish, fish.rhythm)
         and swamp.followed != index)
   }
 
-  group = @followed else return List.filled(swamp.school.fish.size, Prominence.plain)
+  group = @chosen_row else return List.filled(swamp.school.fish.size, Prominence.plain)
   census = swamp.school.census()
   var all = List<Prominence>()
   for index, fish in swamp.school.fish {

@@ -81,7 +81,7 @@ test "a followed company of ten that loses a fish breaks up, and comes back unde
   expect watch.notices.is_empty()
   while roll_of(swamp).size == 1 { watch.tick(edit swamp) }
   expect roll_of(swamp)[0].group == :company(20_000) and figures(watch, swamp)[0].0 == "Sedge"
-  expect watch.followed is none and watch.notices.is_empty()
+  expect watch.chosen_row is none and watch.notices.is_empty()
   expect watch.company_name(swamp, swamp.school.fish[1]) == "Sedge"
 }
 
@@ -90,7 +90,7 @@ test "nothing is said of a catch or a break-up that the viewer isn't following" 
   set_followed(edit swamp, each(none, some(1)))
   watch.choose(:strays)
   while swamp.heron.act != :swallowing { watch.tick(edit swamp) }
-  expect roll_of(swamp).size == 1 and watch.notices.is_empty() and watch.followed == Group.strays
+  expect roll_of(swamp).size == 1 and watch.notices.is_empty() and watch.chosen_row == Group.strays
 }
 
 test "whatever is followed, every fish does just what it does when nobody is watching" {

@@ -41,6 +41,12 @@ pub fn Peril.catches(self, diver: Diver, companions: Size, luck: Percent) -> Boo
   @threatens(diver) and luck < odds(companions)
 }
 
-pub proof fn company_never_hurts(peril: Peril, diver: Diver, few: Size, many: Size, luck: Percent) {
+pub proof fn companions_never_hurt(
+  peril: Peril,
+  diver: Diver,
+  few: Size,
+  many: Size,
+  luck: Percent,
+) {
   claim if few <= many and peril.catches(diver, many, luck) { peril.catches(diver, few, luck) }
 }

@@ -1,5 +1,5 @@
 // Places in the water, in whole numbers so that rules about them can be proved. They're measured in
-// grains, and a fish is about 3,000 grains long.
+// grains. A grown fish is from about 3,000 grains long to nearly 6,000.
 
 pub const deepest = 50_000
 pub const sight = 13_000
@@ -18,8 +18,6 @@ spec fn squared(length: Int) -> Int { length * length }
 // The water is murky, so a fish sees only what's within a circle around it.
 pub fn Place.can_see(self, other: Place) -> Bool {
   claim result == (squared(@x - other.x) + squared(@depth - other.depth) <= squared(sight))
-  claim if (@x - other.x).abs() + (@depth - other.depth).abs() <= sight { result }
-  claim if (@x - other.x).abs() > sight or (@depth - other.depth).abs() > sight { not result }
 
   (across, down) = (other.x - @x, other.depth - @depth)
   across * across + down * down <= sight * sight
