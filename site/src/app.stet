@@ -78,7 +78,7 @@ view Page() {
       role="img"
       aria-label="A swamp, where companies of bronze fish rush to the surface for air."
       class.can-grip={session.can_grip}
-      class.gripping={session.swamp.grips.size > 0 or session.is_leading}
+      class.gripping={session.swamp.viewer.grips.size > 0 or session.is_leading}
       on.mount={@screen = element}
       on.pointerdown={session.pointer_down(event)}
       on.pointermove={session.pointer_move(event)}

@@ -2,9 +2,10 @@
 import page
 import shading { Vec2, vec2 }
 import ./draw/stage
-import ./life/hand { Finger }
+import ./life/hand
 import ./life/rhythm { Group }
 import ./life/swamp { Swamp }
+import ./life/viewer { Finger }
 import ./roll/watch { Watch }
 import ./rules/warmth { coolest, warmest }
 
@@ -27,7 +28,7 @@ pub var handle: F32? = none
 var pointer: Vec2? = none
 
 pub live can_grip = @pointer is some(at) and hand.grip_at(@swamp, at, @handle) is not none
-pub live is_leading = @swamp.lead() is not none
+pub live is_leading = @swamp.viewer.lead() is not none
 
 // The swamp is stocked when the window's shape is first known, since a wider one holds more fish.
 pub fn fit(aspect: F32) {
@@ -68,7 +69,7 @@ pub fn restock() {
   if @swamp.ticks > 0 { stock(Random.below(1_000_000)) }
 }
 
-pub fn stop_following() { @swamp.stop_following() }
+pub fn stop_following() { @swamp.viewer.stop_following() }
 
 pub fn choose_row(group: Group) { @watch.choose(group) }
 

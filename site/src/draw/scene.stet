@@ -46,7 +46,7 @@ pub fn draw(swamp: Swamp, watch: Watch, canvas: HTMLCanvasElement) {
     heron_art.draw(edit pass, swamp.heron, light)
     speck_art.draw(edit pass, swamp.specks, light)
     speck_art.draw_fireflies(edit pass, light)
-    if swamp.lead() is some(lead) {
+    if swamp.viewer.lead() is some(lead) {
       thread.draw(edit pass, swamp.school.fish[lead.fish].seen_at(), lead.pointer, light)
     }
   })
@@ -63,7 +63,7 @@ fn school_art(swamp: Swamp, watch: Watch) -> List<FishArt> {
 pub fn fish_at(swamp: Swamp, watch: Watch, at: Vec2) -> Int? {
   school = school_art(swamp, watch)
   there = List.filled_by(school.size, index => index).filter(index => school[index].covers(at))
-  there.max_by(index => (swamp.followed == index, school[index].layer(), index))
+  there.max_by(index => (swamp.viewer.followed_index() == index, school[index].layer(), index))
 }
 
 fn draw_under_water(edit pass: RenderPass, swamp: Swamp, watch: Watch, light: Light) {
@@ -75,7 +75,7 @@ fn draw_under_water(edit pass: RenderPass, swamp: Swamp, watch: Watch, light: Li
   leaf_art.draw_shade(edit pass, swamp.leaves.all)
   fish_art.draw(edit pass, school, light)
   weeds.draw(edit pass, :near, light)
-  if swamp.followed is some(index) {
+  if swamp.viewer.followed_index() is some(index) {
     spotlight.draw(edit pass, school[index].at, light)
     fish_art.draw(edit pass, [school[index]], light)
   }

@@ -5,39 +5,23 @@ import ../draw/scene
 import ../draw/stage { waterline_at }
 import ../roll/watch { Watch }
 import ./swamp { Swamp }
+import ./viewer { Finger, Grip, Thing, Touch }
 
 const picking_reach = 8
 pub const handle_reach = 4.5
 
-// A finger that has pressed a fish leads it once it has moved this far.
-const slack = 3
-
-// The browser's id for a pointer, which may also be a mouse or a pen.
-pub type Finger = Int
-
-pub type Thing = heron | leaf(id: Int)
-
-// `offset` is how far the thing's middle is from the pointer, so that it doesn't jump when taken.
-pub data Grip { thing: Thing, offset: F32 }
-
-// A finger that pressed the fish at this index, and is still down. `pointer` is none until it has
-// moved far enough from `start` to lead the fish.
-pub data Touch { finger: Finger, fish: Int, start: Vec2, pointer: Vec2? = none }
-
-pub fn Touch.move(edit self, to: Vec2) {
-  if @pointer is not none or (to - @start).length() >= slack { @pointer = to }
-}
-
-spec fn held_by(swamp: Swamp, finger: Finger) -> Thing? { swamp.grips.get(finger)?.thing }
+spec fn held_by(swamp: Swamp, finger: Finger) -> Thing? { swamp.viewer.grips.get(finger)?.thing }
 
 // The finger that's leading a fish.
 spec fn leader(swamp: Swamp) -> Finger? {
-  if swamp.lead() is none { none } else { swamp.touch?.finger }
+  if swamp.viewer.lead() is none { none } else { swamp.viewer.touch()?.finger }
 }
 
 // Whether every finger but this one still holds just what it held, and leads what it led.
 spec fn leaves_others_alone(now: Swamp, was: Swamp, finger: Finger) -> Bool {
-  keeps_lead = leader(was) is none or leader(was) == finger or identical(now.touch, was.touch)
+  keeps_lead = leader(was) is none
+    or leader(was) == finger
+    or identical(now.viewer.following, was.viewer.following)
   keeps_lead and every other: Finger {
     other == finger or held_by(now, other) == held_by(was, other)
   }
@@ -86,7 +70,6 @@ pub fn press(
   handle: F32? = none,
 ) {
   claim leaves_others_alone(swamp, old swamp, finger)
-  claim swamp.heron.is_held == any _, grip in swamp.grips { grip.thing == :heron }
   claim swamp.school.has_divers_of((old swamp).school)
 
   // A press alone leads nothing.
@@ -102,28 +85,27 @@ pub fn press(
         and (at - handle_at(old swamp)).length() < handle_reach
     }
   } else {
-    swamp.followed == (old swamp).followed and swamp.touch?.finger != finger
+    swamp.viewer.followed_index() == (old swamp).viewer.followed_index()
+      and swamp.viewer.touch()?.finger != finger
   }
 
   release(edit swamp, finger)
   if is_under_water(swamp, at) and not is_on_handle(swamp, at, handle) {
-    if swamp.lead() is none { pick_fish(edit swamp, finger, at, watch) }
+    if swamp.viewer.lead() is none { pick_fish(edit swamp, finger, at, watch) }
     return
   }
 
   grip = grip_at(swamp, at, handle) else Grip { thing: :leaf(swamp.float_leaf(at.x)), offset: 0 }
-  if is_held(swamp, grip.thing) { return }
-  swamp.grips[finger] = grip
-  swamp.heron.is_held = is_held(swamp, :heron)
+  if swamp.viewer.is_holding(grip.thing) { return }
+  swamp.viewer.grips[finger] = grip
   drag(edit swamp, finger, at)
 }
 
-fn is_held(swamp: Swamp, thing: Thing) -> Bool { swamp.grips.any((_, grip) => grip.thing == thing) }
-
 fn pick_fish(edit swamp: Swamp, finger: Finger, at: Vec2, watch: Watch) {
-  fish =
-    scene.fish_at(swamp, watch, at) else fish_near(swamp, at) else return swamp.stop_following()
-  swamp.follow(Touch { finger, fish, start: at })
+  fish = scene.fish_at(swamp, watch, at)
+    else fish_near(swamp, at)
+    else return swamp.viewer.stop_following()
+  swamp.viewer.follow(fish, Touch { finger, start: at })
 }
 
 fn fish_near(swamp: Swamp, at: Vec2) -> Int? {
@@ -138,16 +120,18 @@ fn fish_near(swamp: Swamp, at: Vec2) -> Int? {
 
 pub fn drag(edit swamp: Swamp, finger: Finger, to: Vec2) {
   claim leaves_others_alone(swamp, old swamp, finger)
-  claim identical(swamp.school, (old swamp).school) and swamp.followed == (old swamp).followed
+  claim identical(swamp.school, (old swamp).school)
+    and swamp.viewer.followed_index() == (old swamp).viewer.followed_index()
 
   // Leading begins just when the finger that pressed the fish is three units from where it pressed.
-  spec has_tugged =
-    (old swamp).touch is some(touch) and touch.finger == finger and (to - touch.start).length() >= 3
+  spec has_tugged = (old swamp).viewer.touch() is some(touch)
+    and touch.finger == finger
+    and (to - touch.start).length() >= 3
   claim leader(swamp) == if has_tugged { some(finger) } else { leader(old swamp) }
-  claim if leader(swamp) == finger { identical(swamp.lead()?.pointer, some(to)) }
+  claim if leader(swamp) == finger { identical(swamp.viewer.lead()?.pointer, some(to)) }
 
-  swamp.move_touch(finger, to)
-  grip = swamp.grips.get(finger) else return
+  swamp.viewer.move_touch(finger, to)
+  grip = swamp.viewer.grips.get(finger) else return
   match grip.thing {
     :heron => swamp.heron.lead_to(to.x + grip.offset)
     :leaf(id) => swamp.leaves.move(id, to.x + grip.offset)
@@ -156,13 +140,11 @@ pub fn drag(edit swamp: Swamp, finger: Finger, to: Vec2) {
 
 pub fn release(edit swamp: Swamp, finger: Finger) {
   claim leaves_others_alone(swamp, old swamp, finger) and held_by(swamp, finger) is none
-  claim swamp.heron.is_held == any _, grip in swamp.grips { grip.thing == :heron }
 
   // Letting go ends the leading, and the fish is still followed.
-  claim swamp.touch?.finger != finger
-  claim identical(swamp.school, (old swamp).school) and swamp.followed == (old swamp).followed
+  claim swamp.viewer.touch()?.finger != finger
+  claim identical(swamp.school, (old swamp).school)
+    and swamp.viewer.followed_index() == (old swamp).viewer.followed_index()
 
-  swamp.end_touch(finger)
-  _ = swamp.grips.swap_remove(finger)
-  swamp.heron.is_held = is_held(swamp, :heron)
+  swamp.viewer.lift(finger)
 }

@@ -47,7 +47,7 @@ test "a drag moves just the leaf that was taken, which doesn't jump to the point
   press(edit swamp, 1, vec2(-17, 0))
   drag(edit swamp, 1, vec2(-7, 30))
   expect swamp.leaves.all.map(leaf => leaf.x) == [first, -10, 40]
-  expect not swamp.heron.is_held
+  expect not swamp.viewer.is_holding(:heron)
 }
 
 test "the heron is held from a press on it until that finger lifts or presses again" {
@@ -56,11 +56,11 @@ test "the heron is held from a press on it until that finger lifts or presses ag
   press(edit swamp, 1, vec2(15, -16))
   drag(edit swamp, 1, vec2(-27, -16))
   run_for(edit swamp, 3s)
-  expect swamp.heron.is_held and abs(swamp.heron.x + 30) < 0.01
+  expect swamp.viewer.is_holding(:heron) and abs(swamp.heron.x + 30) < 0.01
   expect swamp.leaves.all.size == 1
 
   if is_released { release(edit swamp, 1) } else { press(edit swamp, 1, vec2(0, 30)) }
-  expect not swamp.heron.is_held
+  expect not swamp.viewer.is_holding(:heron)
 }
 
 test "two fingers each drag their own thing, and a third can take neither" {
@@ -73,13 +73,13 @@ test "two fingers each drag their own thing, and a third can take neither" {
     release(edit swamp, 3)
   }
 
-  expect swamp.heron.is_held and swamp.heron.goal == 12
+  expect swamp.viewer.is_holding(:heron) and swamp.heron.goal == 12
   expect swamp.leaves.all[1..].map(leaf => leaf.x) == [50]
 
   drag(edit swamp, 1, vec2(-20, -16))
   drag(edit swamp, 2, vec2(30, -1))
   release(edit swamp, 2)
-  expect swamp.heron.is_held and swamp.heron.goal == -20
+  expect swamp.viewer.is_holding(:heron) and swamp.heron.goal == -20
   expect swamp.leaves.all[1..].map(leaf => leaf.x) == [30]
 }
 
@@ -87,15 +87,17 @@ test "a press under the water follows the touched fish unless it's hidden, or no
   var swamp = wide_swamp()
   all = copy swamp.school.fish
   for index, fish in all {
-    swamp.stop_following()
+    swamp.viewer.stop_following()
     press(edit swamp, 1, fish.seen_at())
-    expect (swamp.followed == index) != is_hidden(fish, fish.seen_at(), all)
-      and swamp.grips.size == 0
+    expect (swamp.viewer.followed_index() == index) != is_hidden(fish, fish.seen_at(), all)
+      and swamp.viewer.grips.size == 0
   }
 
   // The fish all begin more than ten units below this.
   press(edit swamp, 1, vec2(0, 7.5))
-  expect swamp.followed is none and swamp.grips.size == 0 and swamp.leaves.all.size == 1
+  expect swamp.viewer.followed_index() is none
+    and swamp.viewer.grips.size == 0
+    and swamp.leaves.all.size == 1
 }
 
 test "the heron's handle is in front of a leaf, and takes a press only while it's there" {
@@ -105,6 +107,6 @@ test "the heron's handle is in front of a leaf, and takes a press only while it'
   _ = swamp.float_leaf(12)
   for _ in 0..30 { swamp.leaves.tick(80) }
   press(edit swamp, 1, vec2(F32(x), 2), handle: if has_handle { some(2) } else { none })
-  expect swamp.grips.get(1)?.thing == thing and swamp.leaves.all.size == 2
+  expect swamp.viewer.grips.get(1)?.thing == thing and swamp.leaves.all.size == 2
   expect swamp.heron.goal == 12
 }

@@ -25,7 +25,6 @@ pub data Heron {
   facing: F32 = -1,
   // How far its wings are open, from 0 to 1.
   spread: F32 = 0,
-  is_held: Bool = false,
   ticks_to_stay: Int = 0,
   act: Act = :watching,
   ticks_in_act: Size = 0,
@@ -56,8 +55,8 @@ pub fn Heron.beak_at(self) -> Vec2 { vec2(clamp(@prey.at.x, @x - reach, @x + rea
 pub fn Heron.progress(self) -> F32 { F32(@ticks_in_act) / F32(@act.ticks) }
 
 // Returns true if its beak has just hit the water. It has missed unless it's then told to swallow.
-pub fn Heron.tick(edit self, half_width: F32) -> Bool {
-  @drift(half_width)
+pub fn Heron.tick(edit self, half_width: F32, is_held: Bool) -> Bool {
+  @drift(half_width, is_held)
   @ticks_in_act += 1
   if @ticks_in_act < @act.ticks { return false }
 
@@ -66,8 +65,8 @@ pub fn Heron.tick(edit self, half_width: F32) -> Bool {
   has_struck
 }
 
-fn Heron.drift(edit self, half_width: F32) {
-  if not @is_held { @ticks_to_stay = max(@ticks_to_stay - 1, 0) }
+fn Heron.drift(edit self, half_width: F32, is_held: Bool) {
+  if not is_held { @ticks_to_stay = max(@ticks_to_stay - 1, 0) }
   @goal = clamp(@goal, 8 - half_width, half_width - 8)
   limit: F32 = if @ticks_to_stay > 0 or abs(@x) > half_width {
     hurrying_speed
@@ -77,7 +76,7 @@ fn Heron.drift(edit self, half_width: F32) {
 
   speed = clamp((@goal - @x) * 5, -limit, limit)
   @x += speed * tick_seconds
-  @spread = mix(@spread, if @is_held or abs(speed) > 10 { 1 } else { 0 }, 0.08)
+  @spread = mix(@spread, if is_held or abs(speed) > 10 { 1 } else { 0 }, 0.08)
 
   ahead = if @act == :striking {
     @prey.at.x - @x

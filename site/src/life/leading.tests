@@ -66,7 +66,7 @@ test "a led fish lets its company go up without it, and joins the next rise once
 
   expect first(swamp).diver.lung.air == 15_500 and swamp.tally.together.gulps >= 25
   release(edit swamp, 1)
-  expect swamp.lead() is none and swamp.followed == 0
+  expect swamp.viewer.lead() is none and swamp.viewer.followed_index() == 0
   start_a_rise(edit swamp)
   run_for(edit swamp, 1s)
   expect first(swamp).diver.course == :joining
@@ -138,7 +138,7 @@ test "a led fish can be caught as it gulps, and its newcomer isn't led" {
   run_for(edit swamp, 2s)
   expect swamp.tally.alone.taken == 1
   drag(edit swamp, 1, vec2(-20, 30))
-  expect swamp.lead() is none and swamp.followed is none
+  expect swamp.viewer.lead() is none and swamp.viewer.followed_index() is none
 }
 
 test "a fish is led from when its finger has moved three units, even if that moves back" {
@@ -146,10 +146,10 @@ test "a fish is led from when its finger has moved three units, even if that mov
   press(edit swamp, 1, vec2(5, 30))
   drag(edit swamp, 2, vec2(40, 30))
   for to in [vec2(7.9, 30), vec2(2.1, 30), vec2(7, 32)] { drag(edit swamp, 1, to) }
-  expect swamp.lead() is none
+  expect swamp.viewer.lead() is none
   for to in [vec2(5, 33), vec2(5, 30)] {
     drag(edit swamp, 1, to)
-    expect swamp.lead()?.pointer == to
+    expect swamp.viewer.lead()?.pointer == to
   }
 }
 
@@ -162,7 +162,7 @@ test "until a fish is led, every fish does just what it does untouched" {
     if tick == 300 { release(edit touched, 1) }
     touched.tick()
     untouched.tick()
-    expect touched.school.fish == untouched.school.fish and touched.followed == 0
+    expect touched.school.fish == untouched.school.fish and touched.viewer.followed_index() == 0
   }
 }
 
@@ -171,7 +171,8 @@ test "a drag up into the trees takes no heron, floats no leaf, and moves no fish
   before = copy swamp
   lead_to(edit swamp, vec2(12, -1))
   for to in [vec2(12, -16), vec2(30, -20)] { drag(edit swamp, 1, to) }
-  expect swamp.lead()?.fish == 0 and swamp.school.fish == before.school.fish
+  expect swamp.viewer.lead()?.fish == 0 and swamp.school.fish == before.school.fish
+  expect swamp.viewer.grips.size == 0
   expect swamp.heron == before.heron and swamp.leaves == before.leaves
 }
 
@@ -180,8 +181,8 @@ test "until a fish is led, only the latest press under the water can lead one" {
   press(edit swamp, 1, vec2(0, 30))
   press(edit swamp, 2, vec2(30, 30))
   drag(edit swamp, 1, vec2(10, 30))
-  expect swamp.lead() is none and swamp.followed == 1
+  expect swamp.viewer.lead() is none and swamp.viewer.followed_index() == 1
   release(edit swamp, 1)
   drag(edit swamp, 2, vec2(20, 30))
-  expect swamp.lead()?.fish == 1
+  expect swamp.viewer.lead()?.fish == 1
 }

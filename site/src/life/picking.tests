@@ -15,7 +15,7 @@ fn painting_order(swamp: Swamp, watch: Watch) -> List<Int> {
     .filled_by(all.size, index => index)
     .sorted_by(
       index => (
-        swamp.followed == index,
+        swamp.viewer.followed_index() == index,
         watch.chosen_row == census.group_of(all[index].rhythm),
         -all[index].distance(),
       )
@@ -46,7 +46,8 @@ test "a press picks the last fish that's painted there, or else the nearest with
     if at.y < 5.5 or opacities.any(opacity => 0 < opacity < 0.6) { continue }
     painted = painting_order(swamp, watch).last_where(one => opacities[one] > 0)
     press(edit swamp, 1, at, watch: watch)
-    expect swamp.followed == if painted is none { nearest_within_8(swamp, at) } else { painted }
+    expect swamp.viewer.followed_index()
+      == if painted is none { nearest_within_8(swamp, at) } else { painted }
   }
 }
 
@@ -59,8 +60,13 @@ test "within half a unit of y = 5, a press changes from floating a leaf to picki
   var swamp = swamp_of([fish_at(vec2(at.x, 7))])
   set_ticks(edit swamp, Int(ticks) * 10)
   press(edit swamp, 1, at)
-  if at.y >= 5.5 { expect swamp.followed == 0 and swamp.leaves.all.is_empty() }
-  if at.y <= 4.5 { expect swamp.followed is none and swamp.leaves.all.size == 1 }
+  if at.y >= 5.5 {
+    expect swamp.viewer.followed_index() == 0 and swamp.leaves.all.is_empty()
+  }
+
+  if at.y <= 4.5 {
+    expect swamp.viewer.followed_index() is none and swamp.leaves.all.size == 1
+  }
 }
 
 // The heron is at 9, so its handle is drawn down to 5.75 there, and takes a near miss down to 7.
@@ -69,5 +75,6 @@ test "under the water, the handle is in front of a fish, but a near miss of it i
     each((5.6, 5.6, true), (6.5, 6.5, false), (12.0, 6.5, true), (12.0, 7.1, false))
   var swamp = swamp_of([fish_at(vec2(9, F32(fish_y) + 0.2))])
   press(edit swamp, 1, vec2(9, F32(y)), handle: 3.25)
-  expect swamp.heron.is_held == takes_heron and (swamp.followed == 0) != takes_heron
+  expect swamp.viewer.is_holding(:heron) == takes_heron
+    and (swamp.viewer.followed_index() == 0) != takes_heron
 }

@@ -6,16 +6,16 @@ import ../rules/lung { reserve }
 import ../rules/peril { Percent, Peril }
 import ../rules/warmth { Warmth, air_cost }
 import ./fish { Fish }
-import ./hand { Finger, Grip, Touch }
 import ./heron { Heron, Prey }
 import ./leaves { Leaves }
 import ./minute { Event, Minute }
 import ./ripples { Ring }
 import ./school { School }
 import ./specks { Speck }
-import ./steering { Lead, Surroundings }
+import ./steering { Surroundings }
 import ./tally { Tally }
 import ./units { tick_seconds, to_across }
+import ./viewer { Viewer }
 
 const fish_per_unit = 2.2
 
@@ -31,15 +31,9 @@ pub type Swamp {
   pub leaves: Leaves = Leaves(),
   pub half_width: F32,
   pub warmth: Warmth = warmth.usual,
-  // The index of the fish that the viewer is following.
-  pub readonly followed: Int? = none,
-  pub readonly touch: Touch? = none,
-  // What each of the viewer's fingers has hold of.
-  pub grips: Map<Finger, Grip> = Map(),
+  pub viewer: Viewer = Viewer(),
   rng: Rng,
 }
-  // There's one touch at most, so one fish at most is led, and it's the one that's followed.
-  claim if @touch is some(touch) { @followed == touch.fish }
 
 pub fn Swamp.new(seed: Int, half_width: F32) -> Swamp {
   count = (half_width * 2 * fish_per_unit).to_int_clamped(0, 500)
@@ -53,27 +47,7 @@ pub fn Swamp.new(seed: Int, half_width: F32) -> Swamp {
 // An F32 can't count for ever in small steps, so this starts again every two hours.
 pub fn Swamp.seconds(self) -> F32 { F32(@ticks % (7200 * units.ticks_a_second)) * tick_seconds }
 
-pub fn Swamp.followed_fish(self) -> Fish? { @school.fish[try @followed] }
-
-pub fn Swamp.follow(edit self, touch: Touch) { (@followed, @touch) = (touch.fish, touch) }
-
-pub fn Swamp.stop_following(edit self) { (@followed, @touch) = (none, none) }
-
-pub fn Swamp.move_touch(edit self, finger: Finger, to: Vec2) {
-  if edit @touch is some(touch) and touch.finger == finger { touch.move(to) }
-}
-
-pub fn Swamp.end_touch(edit self, finger: Finger) {
-  if @touch?.finger == finger { @touch = none }
-}
-
-// This is none unless a fish is being led.
-pub fn Swamp.lead(self) -> Lead? {
-  claim if result is some(lead) { @followed == lead.fish }
-
-  touch = try @touch
-  Lead { fish: touch.fish, pointer: try touch.pointer }
-}
+pub fn Swamp.followed_fish(self) -> Fish? { @school.fish[try @viewer.followed_index()] }
 
 // Returns the leaf's id.
 pub fn Swamp.float_leaf(edit self, x: F32) -> Int {
@@ -122,7 +96,7 @@ pub fn Swamp.tick(edit self) {
     if @has_just_caught(index) {
       fish.diver.is_newcomer_for(was.school.fish[index].diver)
     } else {
-      was.school.ticks_to(index, was.warmth, was.lead()?.fish, fish.diver)
+      was.school.ticks_to(index, was.warmth, was.viewer.lead()?.fish, fish.diver)
     }
   }
 
@@ -151,7 +125,7 @@ pub fn Swamp.tick(edit self) {
   // A fish that's led takes no part in a rise unless it must, and can't be kept from its air.
   claim every index, fish in @school.fish {
     before = was.school.fish[index].diver
-    if was.lead()?.fish == index and not @has_just_caught(index) {
+    if was.viewer.lead()?.fish == index and not @has_just_caught(index) {
       if before.course == :gulping {
         fish.diver.place.depth == 0
       } else if fish.diver.lung.air > reserve {
@@ -199,12 +173,17 @@ pub fn Swamp.tick(edit self) {
     every fish in @school.fish { not @exposes(fish.diver) }
   }
 
+  // The heron is held just when some finger has it.
+  claim before Heron.tick(_, _, is_held) {
+    is_held == any _, grip in was.viewer.grips { grip.thing == :heron }
+  }
+
   // The viewer goes on following the same fish until it's caught, and never follows its newcomer.
   // The same goes for leading.
-  claim if was.followed is some(index) and @has_just_caught(index) {
-    @followed is none and @touch is none
+  claim if was.viewer.followed_index() is some(index) and @has_just_caught(index) {
+    @viewer.following is none
   } else {
-    @followed == was.followed and identical(@touch, was.touch)
+    identical(@viewer.following, was.viewer.following)
   }
 
   // Each catch is counted once, and nothing else is.
@@ -225,7 +204,7 @@ pub fn Swamp.tick(edit self) {
     seconds: @seconds(),
     heron_x: @heron.x,
     shelters: @leaves.all.map(leaf => leaf.x),
-    lead: @lead(),
+    lead: @viewer.lead(),
   }
 
   for index in @school.tick(@warmth, around) {
@@ -291,20 +270,20 @@ fn Swamp.hunt(edit self) {
     every fish in @school.fish { not @exposes(fish.diver) }
   }
 
-  claim if old @followed is some(index) and @has_just_caught(index) {
-    @followed is none and @touch is none
+  claim if (old @viewer).followed_index() is some(index) and @has_just_caught(index) {
+    @viewer.following is none
   } else {
-    @followed == old @followed and identical(@touch, old @touch)
+    identical(@viewer.following, old @viewer.following)
   }
 
   claim @has_noted_since(old @minute.events, old @tally)
 
-  if @heron.tick(@half_width) { @land_strike(@rng.below(100)) }
+  if @heron.tick(@half_width, @viewer.is_holding(:heron)) { @land_strike(@rng.below(100)) }
   if @heron.act == :watching { @choose_prey() }
 
   // The shadow of open wings reaches all the way to the bed, but a led fish pays it no heed.
   if @heron.spread > 0.5 {
-    @school.frighten(vec2(@heron.x, 20), vec2(20, 50), spared: @lead()?.fish)
+    @school.frighten(vec2(@heron.x, 20), vec2(20, 50), spared: @viewer.lead()?.fish)
   }
 }
 
@@ -341,7 +320,7 @@ fn Swamp.land_strike(edit self, luck: Percent) {
     @tally.record(fish.was_alone).taken += 1
     @minute.note(fish.rhythm, :caught)
     @heron.begin(:swallowing)
-    if @followed == index { @stop_following() }
+    if @viewer.followed_index() == index { @viewer.stop_following() }
     @school.replace(index, @half_width)
   }
 

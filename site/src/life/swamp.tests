@@ -1,5 +1,6 @@
 import ../draw/heron_pose { Pose, beak_length }
-import ../testing/swamps { run_for }
+import ../testing/swamps { run_for, set_followed }
+import ./viewer { Grip }
 
 // Only this file may write a swamp's read-only fields. The other helpers are in
 // testing/swamps.tests.
@@ -171,7 +172,7 @@ test "a catch ends the following of that fish, and of no other" {
   var swamp = before_a_catch()
   prey = swamp.heron.prey.index
   followed = if is_following_prey { prey } else { (prey + 1) % swamp.school.fish.size }
-  swamp.followed = followed
+  set_followed(edit swamp, followed)
   finish_strike(edit swamp)
   expect swamp.followed_fish()
     == if is_following_prey { none } else { some(swamp.school.fish[followed]) }
@@ -202,10 +203,14 @@ test "each fish's use of air follows the water's temperature from the very next 
   }
 }
 
+fn hold_heron_at(edit swamp: Swamp, x: F32) {
+  swamp.viewer.grips[1] = Grip { thing: :heron, offset: 0 }
+  swamp.heron.lead_to(x)
+}
+
 test "under open wings nobody joins a rise, but those at their reserve still go" {
   var swamp = Swamp(1, 15)
-  swamp.heron.is_held = true
-  swamp.heron.lead_to(0)
+  hold_heron_at(edit swamp, 0)
   run_for(edit swamp, 1s)
   for _ in 0..3600 {
     swamp.tick()
@@ -220,8 +225,8 @@ test "under open wings nobody joins a rise, but those at their reserve still go"
 // The heron is held here with its wings open, and is too busy to strike.
 fn with_wings_open_at(x: F32) -> Swamp {
   var swamp = Swamp(1, 60)
-  swamp.heron = Heron { x, goal: x, spread: 1, is_held: true, act: :swallowing, ticks_in_act: 1 }
-  swamp.heron.lead_to(x)
+  swamp.heron = Heron { x, goal: x, spread: 1, act: :swallowing, ticks_in_act: 1 }
+  hold_heron_at(edit swamp, x)
   swamp
 }
 
@@ -235,7 +240,8 @@ test "open wings frighten just the fish below them, for a second or two after th
   expect aside.size > 50 and not aside.any(fish => fish.is_frightened())
 
   frightened = swamp.school.fish.count(fish => fish.is_frightened())
-  (swamp.heron.is_held, swamp.heron.spread) = (false, 0)
+  swamp.viewer.lift(1)
+  swamp.heron.spread = 0
   for _ in 0..59 { swamp.tick() }
   expect swamp.school.fish.count(fish => fish.is_frightened()) == frightened
   for _ in 59..120 { swamp.tick() }

@@ -57,25 +57,28 @@ pub fn Watch.tick(edit self, edit swamp: Swamp) {
   // The viewer is told when their fish is caught. A notice stays for 300 ticks, and none is made
   // up.
   claim @notices.has(Notice { at: swamp.ticks, news: :fish_caught })
-    or not ((old swamp).followed is some(index) and swamp.has_just_caught(index))
+    or not ((old swamp).viewer.followed_index() is some(index) and swamp.has_just_caught(index))
   claim every notice in was.notices {
     @notices.has(notice) == (swamp.ticks - notice.at < 300) or notice.at == swamp.ticks
   }
 
   claim every notice in @notices {
     was.notices.has(notice) or match notice.news {
-      :fish_caught => (old swamp).followed is some(index) and swamp.has_just_caught(index)
+      :fish_caught =>
+        (old swamp).viewer.followed_index() is some(index) and swamp.has_just_caught(index)
       :broken_up(rhythm) => was.chosen_row == Group.company(rhythm) and @chosen_row is none
     }
   }
 
-  had_fish = swamp.followed is not none
+  had_fish = swamp.viewer.followed_index() is not none
   swamp.tick()
   now = swamp.ticks
   @notices.retain(notice => now - notice.at < notice_ticks)
 
   // In a tick, nothing but a catch ends the following of a fish.
-  if had_fish and swamp.followed is none { @notices.push(Notice { at: now, news: :fish_caught }) }
+  if had_fish and swamp.viewer.followed_index() is none {
+    @notices.push(Notice { at: now, news: :fish_caught })
+  }
 
   companies = swamp.school.census().companies()
   @names.give(companies)
@@ -101,14 +104,14 @@ pub fn Watch.prominences(self, swamp: Swamp) -> List<Prominence> {
     (result[index] == :dim)
       == (@chosen_row is not none
         and @chosen_row != group_in(swamp.school.fish, fish.rhythm)
-        and swamp.followed != index)
+        and swamp.viewer.followed_index() != index)
   }
 
   group = @chosen_row else return List.filled(swamp.school.fish.size, Prominence.plain)
   census = swamp.school.census()
   var all = List<Prominence>()
   for index, fish in swamp.school.fish {
-    is_followed = swamp.followed == index or census.group_of(fish.rhythm) == group
+    is_followed = swamp.viewer.followed_index() == index or census.group_of(fish.rhythm) == group
     all.push(if is_followed { :bright } else { :dim })
   }
 

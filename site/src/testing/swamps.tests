@@ -1,7 +1,6 @@
 // Builds and runs swamps, for tests that need no page.
-import shading { Vec2, vec2 }
+import shading { Vec2 }
 import ../life/fish { Fish }
-import ../life/hand { Touch }
 import ../life/leaves { Leaves }
 import ../life/swamp { Swamp, set_fish }
 import ../life/units { to_place }
@@ -31,7 +30,5 @@ pub fn run_for(edit swamp: Swamp, time: Duration) {
 
 // Follows the fish at this index, or none, with no finger left on it.
 pub fn set_followed(edit swamp: Swamp, index: Int?) {
-  fish = index else return swamp.stop_following()
-  swamp.follow(Touch { finger: 1, fish, start: vec2(0, 0) })
-  swamp.end_touch(1)
+  if index is some(fish) { swamp.viewer.follow(fish, none) } else { swamp.viewer.stop_following() }
 }
