@@ -32,3 +32,18 @@ pub fn run_for(edit swamp: Swamp, time: Duration) {
 pub fn set_followed(edit swamp: Swamp, index: Int?) {
   if index is some(fish) { swamp.viewer.follow(fish, none) } else { swamp.viewer.stop_following() }
 }
+
+// A swamp whose heron has just begun a strike that will catch its fish, some way off to one side.
+pub fn before_a_catch() -> Swamp {
+  var swamp = Swamp(1, 40), at_start = copy swamp
+  loop {
+    swamp.tick()
+    if swamp.heron.act == :striking and swamp.heron.ticks_in_act == 0 { at_start = copy swamp }
+    is_aside = (at_start.heron.prey.at.x - at_start.heron.x).abs() > 8
+    if swamp.heron.act == :swallowing and is_aside { return at_start }
+  }
+}
+
+pub fn finish_strike(edit swamp: Swamp) {
+  while swamp.heron.act == :striking { swamp.tick() }
+}
