@@ -125,7 +125,7 @@ test "a fish that's dragged into the trees waits for play, and then stops under 
   expect tab.count(css(".fish-card, .gripping")) == 0
 }
 
-// A test's pointer can't leave the window, so life/leading.tests has those cases.
+// A test's pointer can't leave the window, so press/leading.tests has those cases.
 test "a fish that's led to the window's edge stays in view, and closing its card ends the leading" {
   set_time_limit(240s)
   tab = open_swamp()

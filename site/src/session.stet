@@ -2,10 +2,10 @@
 import page
 import shading { Vec2, vec2 }
 import ./draw/stage
-import ./life/hand
 import ./life/rhythm { Group }
 import ./life/swamp { Swamp }
 import ./life/viewer { Finger }
+import ./press/hand
 import ./roll/watch { Watch }
 import ./rules/warmth { coolest, warmest }
 

@@ -1,5 +1,5 @@
-import ../life/hand { drag, press }
 import ../life/swamp { Swamp, set_fish }
+import ../press/hand { drag, press }
 import ../testing/swamps { fish_at, run_for }
 
 type Hundredths = Int where 20 <= it <= 500

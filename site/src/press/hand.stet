@@ -3,9 +3,9 @@ import shading { Vec2, abs, vec2 }
 import ../draw/fish_art { FishArt }
 import ../draw/scene
 import ../draw/stage { waterline_at }
+import ../life/swamp { Swamp }
+import ../life/viewer { Finger, Grip, Thing, Touch }
 import ../roll/watch { Watch }
-import ./swamp { Swamp }
-import ./viewer { Finger, Grip, Thing, Touch }
 
 const picking_reach = 8
 pub const handle_reach = 4.5

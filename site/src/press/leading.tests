@@ -1,10 +1,10 @@
 // Leading a fish, in swamps that are built by hand. The first fish is the one that's led, unless a
 // test says otherwise.
 import shading { Vec2, vec2 }
+import ../life/fish { Fish }
+import ../life/swamp { Swamp, set_fish }
 import ../testing/swamps { fish_at, run_for, set_followed, swamp_of }
-import ./fish { Fish }
 import ./hand { drag, press, release }
-import ./swamp { Swamp, set_fish }
 
 fn first(swamp: Swamp) -> Fish { swamp.school.fish[0] }
 

@@ -2,10 +2,10 @@
 import random
 import shading { Vec2, vec2 }
 import ../draw/fish_art { FishArt, opacity_at }
+import ../life/swamp { Swamp, set_ticks }
 import ../roll/watch { Watch }
 import ../testing/swamps { fish_at, set_followed, swamp_of }
 import ./hand { press }
-import ./swamp { Swamp, set_ticks }
 
 // The fish in the order that they're painted: far before near, a chosen row's after the rest, and
 // the followed one last.
