@@ -81,13 +81,10 @@ pub fn FishArt.dangling(at: Vec2, build: F32, scale: F32, seconds: F32) -> FishA
   }
 }
 
-// Higher layers are drawn over lower ones. So fish that stand out are in front of the rest, and
-// otherwise near ones are in front of far ones.
-pub fn FishArt.layer(self) -> F32 { @emphasis - @distance }
-
+// Later fish are painted over earlier ones.
 pub fn draw(edit pass: RenderPass, school: [FishArt], light: Light) {
   pass.draw_quads(
-    gpu.Buffer.of(school.sorted_by(fish => fish.layer())),
+    gpu.Buffer.of(school),
     :alpha,
     fish => fish.quad(),
     (pixel, fish) => fish.color_at(pixel.uv, light),

@@ -1,17 +1,18 @@
 // Draws a frame, from far to near.
 import browser
 import graphics { Frame, RenderPass }
-import shading { Vec2, transparent }
+import shading { transparent }
 import ../life/swamp { Swamp }
 import ../roll/watch { Watch }
 import ../rules/warmth { coolest, warmest }
 import ./depths
 import ./film
-import ./fish_art { FishArt }
+import ./fish_art
 import ./forest
 import ./heron_art
 import ./leaf_art
 import ./light { Light }
+import ./lineup { Lineup }
 import ./speck_art
 import ./spotlight
 import ./stage
@@ -37,7 +38,7 @@ pub fn draw(swamp: Swamp, watch: Watch, canvas: HTMLCanvasElement) {
 
   picture = frame.render_to_texture(frame.width, frame.height, transparent, (edit pass) => {
     pass.camera = camera
-    draw_under_water(edit pass, swamp, watch, light)
+    draw_under_water(edit pass, swamp, Lineup(swamp, watch), light)
     pass.fill_with_alpha(
       :premultiplied,
       pixel => surface.color_at(pixel.position_2d(), trees, waves, light),
@@ -54,29 +55,16 @@ pub fn draw(swamp: Swamp, watch: Watch, canvas: HTMLCanvasElement) {
   film.develop(frame, picture)
 }
 
-fn school_art(swamp: Swamp, watch: Watch) -> List<FishArt> {
-  prominences = watch.prominences(swamp)
-  List.filled_by(prominences.size, k => FishArt(swamp.school.fish[k], prominences[k]))
-}
-
-// The index of the fish that's drawn in front at this place, if any is drawn there.
-pub fn fish_at(swamp: Swamp, watch: Watch, at: Vec2) -> Int? {
-  school = school_art(swamp, watch)
-  there = List.filled_by(school.size, index => index).filter(index => school[index].covers(at))
-  there.max_by(index => (swamp.viewer.followed_index() == index, school[index].layer(), index))
-}
-
-fn draw_under_water(edit pass: RenderPass, swamp: Swamp, watch: Watch, light: Light) {
-  school = school_art(swamp, watch)
+fn draw_under_water(edit pass: RenderPass, swamp: Swamp, lineup: Lineup, light: Light) {
   pass.fill(pixel => depths.color_at(pixel.position_2d(), light))
   weeds.draw(edit pass, :far, light)
   weeds.draw(edit pass, :middle, light)
   speck_art.draw_motes(edit pass, light)
   leaf_art.draw_shade(edit pass, swamp.leaves.all)
-  fish_art.draw(edit pass, school, light)
+  fish_art.draw(edit pass, lineup.school(), light)
   weeds.draw(edit pass, :near, light)
-  if swamp.viewer.followed_index() is some(index) {
-    spotlight.draw(edit pass, school[index].at, light)
-    fish_art.draw(edit pass, [school[index]], light)
+  if lineup.spotlit() is some(fish) {
+    spotlight.draw(edit pass, fish.at, light)
+    fish_art.draw(edit pass, [fish], light)
   }
 }

@@ -1,7 +1,7 @@
 // What the viewer's pointers do in the swamp.
 import shading { Vec2, abs, vec2 }
 import ../draw/fish_art { FishArt }
-import ../draw/scene
+import ../draw/lineup { Lineup }
 import ../draw/stage { waterline_at }
 import ../life/swamp { Swamp }
 import ../life/viewer { Finger, Grip, Thing, Touch }
@@ -102,7 +102,7 @@ pub fn press(
 }
 
 fn pick_fish(edit swamp: Swamp, finger: Finger, at: Vec2, watch: Watch) {
-  fish = scene.fish_at(swamp, watch, at)
+  fish = Lineup(swamp, watch).front_at(at)
     else fish_near(swamp, at)
     else return swamp.viewer.stop_following()
   swamp.viewer.follow(fish, Touch { finger, start: at })
