@@ -86,7 +86,7 @@ view Page() {
       on.pointercancel={session.release(event.id)}
     ></canvas>
     if session.watch.chosen_row is some(:company(rhythm)) { <NameTag company={rhythm}/> }
-    if session.handle is not none { <HeronHandle/> }
+    if session.handle is :shown(_) { <HeronHandle/> }
     <Marker/>
     <div class="bar">
       <header>

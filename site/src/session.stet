@@ -6,6 +6,7 @@ import ./life/rhythm { Group }
 import ./life/swamp { Swamp }
 import ./life/viewer { Finger }
 import ./press/hand
+import ./press/target { Handle, target_at }
 import ./roll/watch { Watch }
 import ./rules/warmth { coolest, warmest }
 
@@ -23,11 +24,10 @@ pub var watch = Watch()
 pub var is_paused = false
 pub var camera = stage.camera_for(1)
 
-// While the roll hides the heron, this is the radius that its handle is drawn with.
-pub var handle: F32? = none
+pub var handle = Handle.hidden
 var pointer: Vec2? = none
 
-pub live can_grip = @pointer is some(at) and hand.grip_at(@swamp, at, @handle) is not none
+pub live can_grip = @pointer is some(at) and target_at(@swamp, @handle, at) is :thing(_)
 pub live is_leading = @swamp.viewer.lead() is not none
 
 // The swamp is stocked when the window's shape is first known, since a wider one holds more fish.
@@ -51,7 +51,7 @@ pub fn advance(ticks: Int) {
 
 // The sizes of the roll and the handle depend on the style sheet, so they have to be measured.
 pub fn look_for_heron() {
-  @handle = none
+  @handle = :hidden
   roll = page.rect(".roll") else return
   window = page.rect("canvas") else return
   uv = stage.to_uv(@camera, vec2(@swamp.heron.x, heron_y))
@@ -60,7 +60,7 @@ pub fn look_for_heron() {
     // The handle is round, but its box is that of a square on its corner. It has none until it has
     // been drawn.
     diagonal = page.rect(".heron-handle")?.height else 0.0
-    @handle = F32(diagonal / 8.0.sqrt() / window.height) * @camera.size.y
+    @handle = :shown(F32(diagonal / 8.0.sqrt() / window.height) * @camera.size.y)
   }
 }
 
@@ -83,9 +83,7 @@ pub fn float_leaf_anywhere() {
   _ = @swamp.float_leaf(F32(Random.below(181) - 90) / 100 * @swamp.half_width)
 }
 
-pub fn press(finger: Finger, at: Vec2) {
-  hand.press(edit @swamp, finger, at, watch: @watch, handle: @handle)
-}
+pub fn press(finger: Finger, at: Vec2) { hand.press(edit @swamp, finger, at, @watch, @handle) }
 
 pub fn drag(finger: Finger, to: Vec2) { hand.drag(edit @swamp, finger, to) }
 

@@ -1,6 +1,6 @@
 import ../life/swamp { Swamp, set_fish }
-import ../press/hand { drag, press }
-import ../testing/swamps { fish_at, run_for }
+import ../press/hand { drag }
+import ../testing/swamps { fish_at, plain_press, run_for }
 
 type Hundredths = Int where 20 <= it <= 500
 
@@ -20,7 +20,7 @@ test "in any window up to five times as wide as it's high, everything gets as ne
 
   // The three fingers take a fish, the heron and a new leaf.
   for finger, at in [vec2(0, 30), vec2(swamp.heron.x, -16), vec2(edge, -1)] {
-    press(edit swamp, finger, at)
+    plain_press(edit swamp, finger, at)
     drag(edit swamp, finger, vec2(edge, at.y))
   }
 

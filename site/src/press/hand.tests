@@ -1,7 +1,7 @@
-import shading { vec2 }
+import shading { abs, vec2 }
 import ../draw/fish_art { is_hidden }
 import ../rules/warmth { Warmth }
-import ../testing/swamps { run_for }
+import ../testing/swamps { plain_press, run_for }
 
 type Few = Finger where 1 <= it <= 3
 
@@ -20,7 +20,7 @@ test "whatever the viewer does, the heron and the leaves end up between the bank
   swamp.half_width = 38
   for move in moves {
     match move {
-      :press(finger, x, y) => press(edit swamp, finger, vec2(F32(x), F32(y)))
+      :press(finger, x, y) => plain_press(edit swamp, finger, vec2(F32(x), F32(y)))
       :drag(finger, x) => drag(edit swamp, finger, vec2(F32(x) * 9, 0))
       :release(finger) => release(edit swamp, finger)
       :warm(warmth) => swamp.warmth = warmth
@@ -40,11 +40,11 @@ fn wide_swamp() -> Swamp { Swamp(1, 80) }
 
 test "a drag moves just the leaf that was taken, which doesn't jump to the pointer" {
   var swamp = wide_swamp()
-  for x in [-20, 40] { press(edit swamp, 1, vec2(F32(x), -1)) }
+  for x in [-20, 40] { plain_press(edit swamp, 1, vec2(F32(x), -1)) }
   run_for(edit swamp, 1s)
   first = swamp.leaves.all[0].x
 
-  press(edit swamp, 1, vec2(-17, 0))
+  plain_press(edit swamp, 1, vec2(-17, 0))
   drag(edit swamp, 1, vec2(-7, 30))
   expect swamp.leaves.all.map(leaf => leaf.x) == [first, -10, 40]
   expect not swamp.viewer.is_holding(:heron)
@@ -53,22 +53,22 @@ test "a drag moves just the leaf that was taken, which doesn't jump to the point
 test "the heron is held from a press on it until that finger lifts or presses again" {
   is_released = each(true, false)
   var swamp = wide_swamp()
-  press(edit swamp, 1, vec2(15, -16))
+  plain_press(edit swamp, 1, vec2(15, -16))
   drag(edit swamp, 1, vec2(-27, -16))
   run_for(edit swamp, 3s)
   expect swamp.viewer.is_holding(:heron) and abs(swamp.heron.x + 30) < 0.01
   expect swamp.leaves.all.size == 1
 
-  if is_released { release(edit swamp, 1) } else { press(edit swamp, 1, vec2(0, 30)) }
+  if is_released { release(edit swamp, 1) } else { plain_press(edit swamp, 1, vec2(0, 30)) }
   expect not swamp.viewer.is_holding(:heron)
 }
 
 test "two fingers each drag their own thing, and a third can take neither" {
   var swamp = wide_swamp()
-  press(edit swamp, 1, vec2(12, -16))
-  press(edit swamp, 2, vec2(50, -1))
+  plain_press(edit swamp, 1, vec2(12, -16))
+  plain_press(edit swamp, 2, vec2(50, -1))
   for taken in [vec2(12, -16), vec2(50, -1)] {
-    press(edit swamp, 3, taken)
+    plain_press(edit swamp, 3, taken)
     drag(edit swamp, 3, vec2(0, 0))
     release(edit swamp, 3)
   }
@@ -88,13 +88,13 @@ test "a press under the water follows the touched fish unless it's hidden, or no
   all = copy swamp.school.fish
   for index, fish in all {
     swamp.viewer.stop_following()
-    press(edit swamp, 1, fish.seen_at())
+    plain_press(edit swamp, 1, fish.seen_at())
     expect (swamp.viewer.followed_index() == index) != is_hidden(fish, fish.seen_at(), all)
       and swamp.viewer.grips.size == 0
   }
 
   // The fish all begin more than ten units below this.
-  press(edit swamp, 1, vec2(0, 7.5))
+  plain_press(edit swamp, 1, vec2(0, 7.5))
   expect swamp.viewer.followed_index() is none
     and swamp.viewer.grips.size == 0
     and swamp.leaves.all.size == 1
@@ -106,7 +106,7 @@ test "the heron's handle is in front of a leaf, and takes a press only while it'
   var swamp = wide_swamp()
   _ = swamp.float_leaf(12)
   for _ in 0..30 { swamp.leaves.tick(80) }
-  press(edit swamp, 1, vec2(F32(x), 2), handle: if has_handle { some(2) } else { none })
+  press(edit swamp, 1, vec2(F32(x), 2), Watch(), if has_handle { :shown(2) } else { :hidden })
   expect swamp.viewer.grips.get(1)?.thing == thing and swamp.leaves.all.size == 2
   expect swamp.heron.goal == 12
 }

@@ -3,8 +3,8 @@
 import shading { Vec2, vec2 }
 import ../life/fish { Fish }
 import ../life/swamp { Swamp, set_fish }
-import ../testing/swamps { fish_at, run_for, set_followed, swamp_of }
-import ./hand { drag, press, release }
+import ../testing/swamps { fish_at, plain_press, run_for, set_followed, swamp_of }
+import ./hand { drag, release }
 
 fn first(swamp: Swamp) -> Fish { swamp.school.fish[0] }
 
@@ -13,7 +13,7 @@ fn is_at(swamp: Swamp, pointer: Vec2) -> Bool { (first(swamp).seen_at() - pointe
 // Finger 1 presses the first fish, tugs it, and comes to rest at `to`.
 fn lead_to(edit swamp: Swamp, to: Vec2) {
   start = first(swamp).seen_at()
-  press(edit swamp, 1, start)
+  plain_press(edit swamp, 1, start)
   drag(edit swamp, 1, start + vec2(4, 0))
   drag(edit swamp, 1, to)
 }
@@ -38,7 +38,7 @@ test "a led fish swims to the pointer about as fast as a fish rises, and waits t
 test "it's the fish that was pressed which swims to the pointer, though it isn't the first" {
   var swamp = swamp_of([-40, 0, 30].map(x => fish_at(vec2(F32(x), 30))))
   pointer = vec2(50, 15)
-  press(edit swamp, 1, swamp.school.fish[2].seen_at())
+  plain_press(edit swamp, 1, swamp.school.fish[2].seen_at())
   drag(edit swamp, 1, pointer)
   run_for(edit swamp, 5s)
   expect swamp.school.fish.map(fish => (fish.seen_at() - pointer).length() < 1)
@@ -123,7 +123,7 @@ test "a led fish waits at the nearest place in the water, and gets no air there"
 test "open wings frighten the fish beside a led one, which stays calm until it's let go" {
   var swamp = swamp_of([fish_at(vec2(9, 30)), fish_at(vec2(9, 35))])
   lead_to(edit swamp, vec2(9, 25))
-  press(edit swamp, 2, vec2(9, -16))
+  plain_press(edit swamp, 2, vec2(9, -16))
   run_for(edit swamp, 2s)
   expect is_at(swamp, vec2(9, 25))
   expect swamp.school.fish.map(fish => fish.is_frightened()) == [false, true]
@@ -143,7 +143,7 @@ test "a led fish can be caught as it gulps, and its newcomer isn't led" {
 
 test "a fish is led from when its finger has moved three units, even if that moves back" {
   var swamp = swamp_of([fish_at(vec2(0, 30))])
-  press(edit swamp, 1, vec2(5, 30))
+  plain_press(edit swamp, 1, vec2(5, 30))
   drag(edit swamp, 2, vec2(40, 30))
   for to in [vec2(7.9, 30), vec2(2.1, 30), vec2(7, 32)] { drag(edit swamp, 1, to) }
   expect swamp.viewer.lead() is none
@@ -156,7 +156,7 @@ test "a fish is led from when its finger has moved three units, even if that mov
 test "until a fish is led, every fish does just what it does untouched" {
   var touched = Swamp(1, 40), untouched = Swamp(1, 40)
   at = first(touched).seen_at()
-  press(edit touched, 1, at)
+  plain_press(edit touched, 1, at)
   drag(edit touched, 1, at + vec2(2, 0))
   for tick in 1..=600 {
     if tick == 300 { release(edit touched, 1) }
@@ -178,8 +178,8 @@ test "a drag up into the trees takes no heron, floats no leaf, and moves no fish
 
 test "until a fish is led, only the latest press under the water can lead one" {
   var swamp = swamp_of([fish_at(vec2(0, 30)), fish_at(vec2(30, 30))])
-  press(edit swamp, 1, vec2(0, 30))
-  press(edit swamp, 2, vec2(30, 30))
+  plain_press(edit swamp, 1, vec2(0, 30))
+  plain_press(edit swamp, 2, vec2(30, 30))
   drag(edit swamp, 1, vec2(10, 30))
   expect swamp.viewer.lead() is none and swamp.viewer.followed_index() == 1
   release(edit swamp, 1)

@@ -4,7 +4,7 @@ import shading { Vec2, vec2 }
 import ../draw/fish_art { FishArt, opacity_at }
 import ../life/swamp { Swamp, set_ticks }
 import ../roll/watch { Watch }
-import ../testing/swamps { fish_at, set_followed, swamp_of }
+import ../testing/swamps { fish_at, plain_press, set_followed, swamp_of }
 import ./hand { press }
 
 // The fish in the order that they're painted: far before near, a chosen row's after the rest, and
@@ -45,7 +45,7 @@ test "a press picks the last fish that's painted there, or else the nearest with
     // A fin is 0.62 opaque, so any less is the blur of an edge, a hundredth of a unit wide.
     if at.y < 5.5 or opacities.any(opacity => 0 < opacity < 0.6) { continue }
     painted = painting_order(swamp, watch).last_where(one => opacities[one] > 0)
-    press(edit swamp, 1, at, watch: watch)
+    press(edit swamp, 1, at, watch, :hidden)
     expect swamp.viewer.followed_index()
       == if painted is none { nearest_within_8(swamp, at) } else { painted }
   }
@@ -59,7 +59,7 @@ test "within half a unit of y = 5, a press changes from floating a leaf to picki
   at = vec2(F32(across) / 4 - 25, F32(height % 64) / 8)
   var swamp = swamp_of([fish_at(vec2(at.x, 7))])
   set_ticks(edit swamp, Int(ticks) * 10)
-  press(edit swamp, 1, at)
+  plain_press(edit swamp, 1, at)
   if at.y >= 5.5 {
     expect swamp.viewer.followed_index() == 0 and swamp.leaves.all.is_empty()
   }
@@ -74,7 +74,7 @@ test "under the water, the handle is in front of a fish, but a near miss of it i
   (fish_y, y, takes_heron) =
     each((5.6, 5.6, true), (6.5, 6.5, false), (12.0, 6.5, true), (12.0, 7.1, false))
   var swamp = swamp_of([fish_at(vec2(9, F32(fish_y) + 0.2))])
-  press(edit swamp, 1, vec2(9, F32(y)), handle: 3.25)
+  press(edit swamp, 1, vec2(9, F32(y)), Watch(), :shown(3.25))
   expect swamp.viewer.is_holding(:heron) == takes_heron
     and (swamp.viewer.followed_index() == 0) != takes_heron
 }

@@ -1,7 +1,7 @@
 // The handle that shows where the heron is, while the roll hides it. The help calls it a pin.
 import icons { Icon }
 import ../draw/stage
-import ../press/hand { handle_at, handle_reach }
+import ../press/target { handle_at, handle_reach }
 import ../session
 
 // It's only a picture. A press goes through it to the swamp, just as one by the keyboard's ring

@@ -4,6 +4,8 @@ import ../life/fish { Fish }
 import ../life/leaves { Leaves }
 import ../life/swamp { Swamp, set_fish }
 import ../life/units { to_place }
+import ../press/hand
+import ../roll/watch { Watch }
 import ../rules/diver { Diver }
 import ../rules/lung { Air, Capacity }
 
@@ -46,4 +48,9 @@ pub fn before_a_catch() -> Swamp {
 
 pub fn finish_strike(edit swamp: Swamp) {
   while swamp.heron.act == :striking { swamp.tick() }
+}
+
+// A press while no row is chosen, and the heron has no handle.
+pub fn plain_press(edit swamp: Swamp, finger: Int, at: Vec2) {
+  hand.press(edit swamp, finger, at, Watch(), :hidden)
 }
