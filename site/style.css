@@ -96,9 +96,9 @@ main:has(.roll) .fish-card { max-width: calc(100% - 23.7rem); }
 .key span::before { content: ""; display: inline-block; width: 3px; height: 0.55rem; margin-right: 0.3rem; background: var(--ink); }
 .key .caught::before { width: 0.45rem; clip-path: polygon(0 0, 100% 0, 50% 100%); }
 
-/* The handle points up at the heron, and it's no larger than the spot that takes a press. */
+/* The handle points up at the heron. Its size and place come from src/press/heron_handle.stet. */
 .heron-handle {
-  position: fixed; height: min(var(--span) * 0.9, 2.5rem); aspect-ratio: 1; translate: -50% -50%; rotate: 45deg;
+  position: fixed; aspect-ratio: 1; translate: -50% -50%; rotate: 45deg;
   border: 1px solid #f2cd8a; border-radius: 0 50% 50%; color: #f2cd8a; background: #07130fe8;
   pointer-events: none;
 }

@@ -10,8 +10,9 @@ import ./life/specks
 import ./life/swamp { Swamp }
 import ./life/units { ticks_a_second }
 import ./marker { Marker }
+import ./press/heron_handle { HeronHandle }
+import ./press/target { handle_at }
 import ./readings { Readings }
-import ./roll/heron_handle { HeronHandle }
 import ./roll/name_tag { NameTag }
 import ./roll/notices { Notices }
 import ./roll/panel { Roll }
@@ -67,7 +68,7 @@ task play {
     }
 
     ticks_owed -= ticks_owed.floor()
-    session.look_for_heron()
+    session.measure_handle()
     scene.draw(session.swamp, session.watch, canvas)
   }
 }
@@ -86,7 +87,9 @@ view Page() {
       on.pointercancel={session.release(event.id)}
     ></canvas>
     if session.watch.chosen_row is some(:company(rhythm)) { <NameTag company={rhythm}/> }
-    if session.handle is :shown(_) { <HeronHandle/> }
+    if session.handle is :shown(_) {
+      <HeronHandle at={handle_at(session.swamp)} camera={session.camera}/>
+    }
     <Marker/>
     <div class="bar">
       <header>

@@ -1,19 +1,16 @@
 // The swamp that the page is showing, and all that the viewer can do to it.
-import page
 import shading { Vec2, vec2 }
 import ./draw/stage
 import ./life/rhythm { Group }
 import ./life/swamp { Swamp }
 import ./life/viewer { Finger }
 import ./press/hand
+import ./press/heron_handle
 import ./press/target { Handle, target_at }
 import ./roll/watch { Watch }
 import ./rules/warmth { coolest, warmest }
 
 const first_seed = 1
-
-// The middle of the heron's body is this high.
-const heron_y = -17
 
 // The swamp has been going for this many ticks when it's first seen, so that fish are already
 // rising.
@@ -23,7 +20,6 @@ pub var swamp = Swamp(first_seed, 0)
 pub var watch = Watch()
 pub var is_paused = false
 pub var camera = stage.camera_for(1)
-
 pub var handle = Handle.hidden
 var pointer: Vec2? = none
 
@@ -49,20 +45,7 @@ pub fn advance(ticks: Int) {
   for _ in 0..ticks { @watch.tick(edit @swamp) }
 }
 
-// The sizes of the roll and the handle depend on the style sheet, so they have to be measured.
-pub fn look_for_heron() {
-  @handle = :hidden
-  roll = page.rect(".roll") else return
-  window = page.rect("canvas") else return
-  uv = stage.to_uv(@camera, vec2(@swamp.heron.x, heron_y))
-  (x, y) = (F64(uv.x) * window.width, F64(uv.y) * window.height)
-  if roll.x <= x <= roll.x + roll.width and y <= roll.y + roll.height {
-    // The handle is round, but its box is that of a square on its corner. It has none until it has
-    // been drawn.
-    diagonal = page.rect(".heron-handle")?.height else 0.0
-    @handle = :shown(F32(diagonal / 8.0.sqrt() / window.height) * @camera.size.y)
-  }
-}
+pub fn measure_handle() { @handle = heron_handle.measure(@swamp, @camera) }
 
 // Until the first frame there's no swamp to stock.
 pub fn restock() {
