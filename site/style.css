@@ -32,7 +32,7 @@ h1, h2 { margin: 0; font: italic 400 1.7rem/1.15 Georgia, serif; color: #f2cd8a;
 .controls input { width: 7rem; min-width: 0; margin-inline: 0.4rem; }
 .controls output { min-width: 2.9rem; white-space: nowrap; font-variant-numeric: tabular-nums; }
 .controls button { border-radius: 50%; color: inherit; }
-/* A touch's end isn't heard if what it began on has gone, as Pause's icon may. */
+/* src/taps/crowd.stet relies on this, so that a touch begins on the button and not on its icon. */
 .controls button svg { pointer-events: none; }
 .controls button[aria-expanded=true] { background: #f2cd8a30; }
 
