@@ -105,6 +105,18 @@ test "a finger lets go when it lifts behind the help, or its touch is interrupte
   expect tab.count(css(".gripping")) == 0
 }
 
+test "a leaf that's floated in a pause stays a bud, and opens in play" {
+  set_time_limit(240s)
+  tab = open_swamp()
+  tab.click("Pause")
+  click_at(tab, vec2(50, -1))
+  wait(1s)
+  expect can_grip_at(tab, vec2(50, -1)) and not can_grip_at(tab, vec2(54, -1))
+  tab.click("Play")
+  wait(1s)
+  expect can_grip_at(tab, vec2(54, -1))
+}
+
 test "a heron that's dragged in a pause stays where it is, and goes there in play" {
   set_time_limit(240s)
   tab = open_swamp()

@@ -3,7 +3,7 @@
 import shading { Vec2, vec2 }
 import ../life/fish { Fish }
 import ../life/swamp { Swamp, set_fish }
-import ../testing/swamps { fish_at, plain_press, run_for, set_followed, swamp_of }
+import ../testing/swamps { finish_strike, fish_at, plain_press, run_for, set_followed, swamp_of }
 import ./hand { drag, release }
 
 fn first(swamp: Swamp) -> Fish { swamp.school.fish[0] }
@@ -130,6 +130,19 @@ test "open wings frighten the fish beside a led one, which stays calm until it's
   release(edit swamp, 1)
   swamp.tick()
   expect first(swamp).is_frightened()
+}
+
+test "a strike frightens a led fish that's gulping, which cuts its gulp short and comes back" {
+  var swamp = swamp_of([fish_at(vec2(9, 10), air: 5_001)])
+  lead_to(edit swamp, vec2(9, 30))
+  while swamp.heron.act != :striking { swamp.tick() }
+  _ = swamp.float_leaf(first(swamp).at().x)
+  finish_strike(edit swamp)
+  expect first(swamp).is_frightened()
+  while first(swamp).diver.course == :gulping { swamp.tick() }
+  expect not first(swamp).diver.lung.is_full()
+  run_for(edit swamp, 3s)
+  expect is_at(swamp, vec2(9, 30))
 }
 
 test "a led fish can be caught as it gulps, and its newcomer isn't led" {

@@ -54,6 +54,7 @@ test "a strike throws up spray, but not through a leaf that has covered the spot
   // A drop flies less than half a unit in its first tick.
   spray = swamp.specks.count(speck => not speck.is_bubble and (speck.at - aim).length() < 0.5)
   expect if has_leaf { spray == 0 } else { spray >= 30 }
+  expect swamp.rings.last()?.at == aim
 }
 
 test "a heron that's dragged away in mid-strike doesn't splash beyond its reach" {
