@@ -1,13 +1,10 @@
 // Leading a fish, on the page.
 import shading { Vec2, vec2 }
-import test_tabs { BrowserTab, css, open_tab, wait }
+import test_tabs { css, open_tab, wait }
 import ./life/fish { Fish }
 import ./testing/pages { find_fish, open_swamp, pass_frames, twin }
-import ./testing/pointing {
-  can_grip_at, click_at, color_at, finger_down_at, finger_move_to, hold_key, point_at, press_arrows,
-  press_at, tap_at,
-}
-import ./testing/reading { air_on_card, brightness, has_card, plight_on_card }
+import ./testing/pointing { can_grip_at, click_at, color_at, finger_down_at, finger_move_to, hold_key, point_at, press_arrows, press_at, tap_at }
+import ./testing/reading { air_on_card, brightness, has_card, is_collared, plight_on_card }
 import ./testing/swamps { run_for }
 
 with test_tabs
@@ -16,13 +13,6 @@ with test_tabs
 fn is_fresh(fish: Fish) -> Bool {
   lung = fish.diver.lung
   lung.air - lung.joining_level() > 13_500 and 20 < fish.at().y < 40 and fish.at().x.abs() < 30
-}
-
-// Whether the followed fish is here, going by the bright collar that's drawn around it.
-fn is_collared(tab: BrowserTab, at: Vec2) -> Bool {
-  [vec2(3.4, 0), vec2(-3.4, 0), vec2(0, 3.4)].all(
-    side => brightness(color_at(tab, at + side)) > 400
-  )
 }
 
 test "a fish that's dragged says that it's following, and swims to the pointer" {

@@ -1,5 +1,7 @@
 // Reads the page's words, and judges its colors.
+import shading { Vec2, vec2 }
 import test_tabs { BrowserTab, TestColor, css }
+import ./pointing { color_at }
 
 pub fn has_card(tab: BrowserTab) -> Bool { tab.count(css(".fish-card")) == 1 }
 
@@ -34,3 +36,10 @@ pub fn brightness(color: TestColor) -> Int { color.r + color.g + color.b }
 pub fn is_leaf_green(color: TestColor) -> Bool { color.g > color.r + 15 and color.g > color.b + 45 }
 
 pub fn is_slate(color: TestColor) -> Bool { color.b > color.r + 10 and color.b > color.g }
+
+// Whether the followed fish is here, going by the bright collar that's drawn around it.
+pub fn is_collared(tab: BrowserTab, at: Vec2) -> Bool {
+  [vec2(3.4, 0), vec2(-3.4, 0), vec2(0, 3.4)].all(
+    side => brightness(color_at(tab, at + side)) > 400
+  )
+}
