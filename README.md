@@ -118,8 +118,8 @@ These are proved:
 - A press under the waterline, as that's drawn and as it heaves, floats no leaf. It takes hold of
   nothing but the heron, within 4.5 units of the middle of its handle.
 - A press above the waterline never picks a fish, or changes which is followed.
-- Each finger holds a thing of its own: one's press, drag or release never takes away what another
-  is holding. In every tick, the heron is held just when some finger has it.
+- One finger's press, drag or release never takes away what another is holding. In every tick, the
+  heron is held just when some finger has it.
 - No press, drag or release moves a fish, or changes its course or its air.
 - Holding a shortcut's key down repeats it only if it's marked as one that may repeat. Those are the
   keys that move the heron and change the temperature.
@@ -127,7 +127,8 @@ These are proved:
 These are only tested:
 
 - Above the waterline, a press takes hold of the leaf or the heron that's there, and a drag moves
-  it. If there's neither, it floats a leaf. The mouse's right button does nothing.
+  it. If there's neither, it floats a leaf. Each finger holds a thing of its own, and the mouse's
+  right button does nothing.
 - **Under the water, a press picks the fish that's drawn there,** fins and all, unless one is being
   led. Weeds don't get in the way, and only the blurred pixel at its edge is in doubt. Thousands of
   presses are checked against what the fish's shader paints.
@@ -214,7 +215,7 @@ These are only tested:
 - The focus stays on its row as others come and go. Notices are in a live region, for a screen
   reader, even while the help is open.
 - The roll stays above the water, and scrolls if it must, in windows down to 360 pixels wide. Under
-  992 it takes the title's place. Under 560, the card moves to the readings' place while it's open.
+  992 it takes the title's place, and under 560 it moves the card down to the readings' place.
 
 ### The window and time
 
