@@ -3,7 +3,10 @@ import shading { Vec2, vec2 }
 import test_tabs { css, open_tab, wait }
 import ./life/fish { Fish }
 import ./testing/pages { find_fish, open_swamp, pass_frames, twin }
-import ./testing/pointing { can_grip_at, click_at, color_at, finger_down_at, finger_move_to, hold_key, point_at, press_arrows, press_at, tap_at }
+import ./testing/pointing {
+  can_grip_at, click_at, color_at, finger_down_at, finger_move_to, hold_key, point_at, press_arrows,
+  press_at, tap_at,
+}
 import ./testing/reading { air_on_card, brightness, has_card, is_collared, plight_on_card }
 import ./testing/swamps { run_for }
 
